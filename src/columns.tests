@@ -1,0 +1,21 @@
+// Makes rows whose slots are all of one kind.
+fn rows_of(needs: [List<Size>]) -> List<List<Slot>> {
+  needs.map(row => row.map(need => Slot(0, need)))
+}
+
+fn Grid.widths(self) -> List<List<Size>> { @rows.map(row => row.map(slot => slot.column_width())) }
+
+test "a column is as wide as the widest slot of its run" {
+  expect Grid(rows_of([[1, 7], [5, 2], [3, 4]])).widths() == [[5, 7], [5, 7], [5, 7]]
+}
+
+test "a row without a column ends that column's run, and not those to its left" {
+  expect Grid(rows_of([[1, 7], [5], [3, 4], [], [2]])).widths() == [[5, 7], [5], [5, 4], [], [2]]
+}
+
+test "rows share no column from the first whose kinds differ" {
+  grid = Grid([[Slot(0, 1), Slot(1, 2), Slot(0, 3)], [Slot(0, 4), Slot(2, 5), Slot(0, 6)]])
+  expect grid.widths() == [[4, 2, 3], [4, 5, 6]]
+}
+
+expect Grid([]).widths() == []
