@@ -1,9 +1,13 @@
 // Makes rows whose slots are all of one kind.
-fn rows_of(needs: [List<Size>]) -> List<List<Slot>> {
-  needs.map(row => row.map(need => Slot(0, need)))
+fn rows_of(widths: [List<Width>]) -> List<List<Slot>> {
+  widths.map(row => row.map(width => Slot(0, width)))
 }
 
-fn Grid.widths(self) -> List<List<Size>> { @rows.map(row => row.map(slot => slot.column_width())) }
+const tight = Spacing { gap: 0, min_width: 0 }
+
+fn Grid.widths(self, spacing: Spacing = tight) -> List<List<Size>> {
+  @rows.map(row => row.map(slot => slot.column_width(spacing)))
+}
 
 test "a column is as wide as the widest slot of its run" {
   expect Grid(rows_of([[1, 7], [5, 2], [3, 4]])).widths() == [[5, 7], [5, 7], [5, 7]]
@@ -16,6 +20,10 @@ test "a row without a column ends that column's run, and not those to its left" 
 test "rows share no column from the first whose kinds differ" {
   grid = Grid([[Slot(0, 1), Slot(1, 2), Slot(0, 3)], [Slot(0, 4), Slot(2, 5), Slot(0, 6)]])
   expect grid.widths() == [[4, 2, 3], [4, 5, 6]]
+}
+
+test "the gap is added to the widest slot, and counts toward the minimum" {
+  expect Grid(rows_of([[0, 2, 3]])).widths(Spacing { gap: 2, min_width: 4 }) == [[4, 4, 5]]
 }
 
 expect Grid([]).widths() == []

@@ -1,0 +1,63 @@
+// A proportional font, in which "i" is narrow and "m" is wide.
+fn font_width(text: Str) -> Int {
+  10 * text.char_count() - 6 * text.count("i") + 5 * text.count("m")
+}
+
+fn Layout.positions(self, line: Int) -> List<Int> { @cells(line).map(cell => cell.x) }
+
+test "each column is as wide as its widest cell, plus the gap" {
+  expect align("a\tbbb\tc\ndddd\te\tf") == "a    bbb c\ndddd e   f"
+}
+
+test "a line without a column ends its run" {
+  expect align("a\tb\nlong\tc\nplain\nd\te") == "a    b\nlong c\nplain\nd e"
+}
+
+test "a line's last cell widens no column" {
+  expect align("a\tvery long\nb\tc\td") == "a very long\nb c d"
+}
+
+test "an indenting tab is as wide as the minimum" {
+  expect align("if\n\tx\n\t\ty", Options { min_width: 4 }) == "if\n    x\n        y"
+}
+
+test "line endings, and text without tabs, come through as they are" {
+  text = each("", "\n", "a  b \n\n", "a\r\nb\r\n", "a\rb")
+  expect align(text) == text
+}
+
+test "a carriage return is kept, but isn't in a cell" {
+  layout = Layout("a\tb\r\nccc\t\r\n", Options {}, unicode.display_width)
+  expect layout.padded_text() == "a   b\r\nccc \r\n"
+  expect layout.line_count() == 3 and layout.source(0) == "a\tb\r"
+  expect layout.cells(1).map(cell => cell.text) == ["ccc", ""]
+}
+
+test "wide and combining characters are aligned as a terminal shows them" {
+  expect align("日本\t1\ne\u{301}\t2") == "日本 1\ne\u{301}    2"
+}
+
+test "proportional type gets positions" {
+  layout = Layout("iii\tx\ty\nmm\tz", Options { gap: 8 }, font_width)
+  expect layout.cells(0) == [
+    Cell { text: "iii", offset: 0, x: 0 },
+    Cell { text: "x", offset: 4, x: 38 },
+    Cell { text: "y", offset: 6, x: 56 },
+  ]
+
+  expect layout.positions(1) == [0, 38]
+}
+
+test "the largest widths add up exactly" {
+  layout = Layout("a\tb\tc", Options { gap: 0xffff_ffff }, _ => 0xffff_ffff)
+  expect layout.positions(0) == [0, 2 * 0xffff_ffff, 4 * 0xffff_ffff]
+}
+
+test "a width that's out of range is refused" {
+  width = each(-1, 0x1_0000_0000)
+  expect Layout("a\nb\tc", Options {}, _ => width) fails Problem.bad_width(1, width)
+}
+
+test "a line with a line feed in it is refused" {
+  expect Layout.from_lines(["a", "b\nc"], Options {}, font_width) fails Problem.line_feed(1)
+}
