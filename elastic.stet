@@ -1,6 +1,6 @@
 // Lines up cells across adjacent lines with elastic tabstops, in fixed or proportional widths.
 //
-// `align` pads a text with spaces. A Layout also gives each cell's position.
+// `align` pads a text with spaces. A Layout also gives each cell's position, and follows edits.
 
 pub module
 
@@ -21,8 +21,13 @@ pub data Options {
 // A piece of a line, and where to draw it. `offset` is where its text starts in the line, in bytes.
 pub data Cell { text: Str, offset: Size, x: Int }
 
-// In each case, `line` is a position among the lines that were passed to the call that failed.
+// The lines from `start` up to, but not including, `end`.
+pub type Span = columns.Span
+
+// Here `line` is a position among the lines that were passed to the call that failed.
 pub type Problem =
+  // An edit's `start` and `end` aren't a range of the layout's lines.
+  | out_of_range(start: Int, end: Int, line_count: Size)
   // A line has a line feed in it, so it's really several.
   | line_feed(line: Size)
   // The measuring function returned something that isn't a Width.
@@ -31,6 +36,7 @@ pub type Problem =
 Problem is Shown {
   fn text(self) -> Text {
     match self {
+      :out_of_range(start, end, count) => "{start}..{end} isn't a range within lines 0..{count}"
       :line_feed(line) => "the line at index {line} has a line feed in it"
       :bad_width(line, width) => "a cell of the line at index {line} was measured as {width} wide"
     }
@@ -43,7 +49,7 @@ pub fn align(text: Str, options: Options = Options {}) -> Text fails Problem {
 }
 
 // Some lines of text, and the positions of their cells. Lines are numbered from 0.
-pub type Layout { spacing: Spacing, lines: List<Line>, grid: Grid }
+pub type Layout { lines: List<Line>, grid: Grid }
 
 type Line { source: Text, cuts: List<Cut> }
 
@@ -65,7 +71,40 @@ pub fn Layout.from_lines<E>(
 ) -> Layout fails Problem | E {
   (split_lines, rows) = split_and_measure(lines, measure)
   spacing = Spacing { gap: options.gap, min_width: options.min_width }
-  Layout { spacing, lines: split_lines, grid: Grid(rows) }
+  Layout { lines: split_lines, grid: Grid(rows, spacing) }
+}
+
+// Replaces the lines from `start` up to `end`, and returns the lines to redraw, by their new
+// numbers. Those are the new lines, and exactly the old ones in which a cell's x has changed.
+//
+// Only the new lines are measured, so `measure` has to give the same widths as the one that the
+// layout was made with. If the call fails, nothing changes.
+pub fn Layout.replace<E>(
+  edit self,
+  start: Int,
+  end: Int,
+  lines: [Str],
+  measure: fn(Str) -> Int fails E,
+) -> ignorable Span fails Problem | E {
+  if not (0 <= start <= end <= @lines.size) { fail Problem.out_of_range(start, end, @lines.size) }
+  (split_lines, rows) = split_and_measure(lines, measure)
+  @lines.replace_range(start, end, split_lines)
+  @grid.replace(start, end, rows)
+}
+
+// Inserts lines before line `at`, or after the last if `at` is the line count. See `replace`.
+pub fn Layout.insert<E>(
+  edit self,
+  at: Int,
+  lines: [Str],
+  measure: fn(Str) -> Int fails E,
+) -> ignorable Span fails Problem | E {
+  @replace(at, at, lines, measure)
+}
+
+// Removes the lines from `start` up to `end`. See `replace`.
+pub fn Layout.remove(edit self, start: Int, end: Int) -> ignorable Span fails Problem {
+  @replace(start, end, [], _ => panic("there's no new text to measure"))
 }
 
 fn split_and_measure<E>(
@@ -119,7 +158,7 @@ pub fn Layout.cells(self, line: Int) -> List<Cell> {
   for column, cut in @lines[line].cuts {
     cells.push(Cell { text: source[offset..cut.start], offset, x })
     offset = cut.end
-    x += @grid.rows[line][column].column_width(@spacing)
+    x += @grid.rows[line][column].column_width(@grid.spacing)
   }
 
   cells.push(Cell { text: without_return(source[offset..]), offset, x })
@@ -132,7 +171,7 @@ pub fn Layout.padded_line(self, line: Int) -> Text {
   require 0 <= line < @line_count()
 
   var output = ""
-  add_padded(edit output, @lines[line], @grid.rows[line], @spacing)
+  add_padded(edit output, @lines[line], @grid.rows[line], @grid.spacing)
   output
 }
 
@@ -141,7 +180,7 @@ pub fn Layout.padded_text(self) -> Text {
   var output = ""
   for at, line in @lines {
     if at > 0 { output.push('\n') }
-    add_padded(edit output, line, @grid.rows[at], @spacing)
+    add_padded(edit output, line, @grid.rows[at], @grid.spacing)
   }
 
   output

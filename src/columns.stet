@@ -37,32 +37,88 @@ fn Slot.widest(self, side: Side) -> Width {
   }
 }
 
-pub type Grid { pub readonly rows: List<List<Slot>> }
+fn Slot.with_widest(self, side: Side, widest: Width) -> Slot {
+  match side {
+    :above => Slot { ..self, widest_above: widest }
+    :below => Slot { ..self, widest_below: widest }
+  }
+}
 
-pub fn Grid.new(take rows: List<List<Slot>>) -> Grid {
-  for at in 0..rows.size { update_row(edit rows, at, :above) }
-  for at in reverse 0..rows.size { update_row(edit rows, at, :below) }
-  Grid { rows }
+pub type Grid { pub readonly rows: List<List<Slot>>, pub readonly spacing: Spacing }
+
+// The lines from `start` up to, but not including, `end`.
+pub data Span { start: Size, end: Size }
+
+pub fn Grid.new(take rows: List<List<Slot>>, spacing: Spacing) -> Grid {
+  var grid = Grid { rows: [], spacing }
+  _ = grid.replace(0, 0, rows)
+  grid
+}
+
+// Replaces the rows from `start` up to `end`. Returns the new rows, along with the old ones that
+// have a column whose width changed. Those adjoin the new ones, as their runs reach the edit.
+pub fn Grid.replace(edit self, start: Size, end: Size, take rows: List<List<Slot>>) -> Span {
+  require start <= end <= @rows.size
+
+  new = Span { start, end: start + rows.size }
+  @rows.replace_range(start, end, rows)
+  moved_end = update_downward(edit @rows, new, @spacing)
+  moved_start = update_upward(edit @rows, new, @spacing)
+  Span { start: moved_start, end: moved_end }
+}
+
+// What an update did to a row. A row can change without moving, if a wider slot lies further on.
+type Effect = unchanged | changed | moved
+
+// Updates the new rows from above, and then the old rows below them until one is unchanged. Returns
+// the end of the rows that are new or moved.
+fn update_downward(edit rows: [List<Slot>], new: Span, spacing: Spacing) -> Size {
+  var moved_end = new.end
+  for at in new.start..rows.size {
+    effect = if at == 0 {
+      inherit(edit rows[at], [], :above, spacing)
+    } else {
+      inherit(edit rows[at], rows[at - 1], :above, spacing)
+    }
+
+    if at < new.end { continue }
+    if effect is :unchanged { break }
+    if effect is :moved { moved_end = at + 1 }
+  }
+
+  moved_end
+}
+
+// The mirror image of update_downward. Returns the start of the rows that are new or moved.
+fn update_upward(edit rows: [List<Slot>], new: Span, spacing: Spacing) -> Size {
+  var moved_start = new.start
+  for at in reverse 0..new.end {
+    effect = if at + 1 == rows.size {
+      inherit(edit rows[at], [], :below, spacing)
+    } else {
+      inherit(edit rows[at], rows[at + 1], :below, spacing)
+    }
+
+    if at >= new.start { continue }
+    if effect is :unchanged { break }
+    if effect is :moved { moved_start = at }
+  }
+
+  moved_start
 }
 
 // Brings one side of a row up to date with the row on that side of it.
-fn update_row(edit rows: [List<Slot>], at: Size, side: Side) {
-  match side {
-    :above if at > 0 => inherit(edit rows[at], rows[at - 1], side)
-    :below if at + 1 < rows.size => inherit(edit rows[at], rows[at + 1], side)
-    else => inherit(edit rows[at], [], side)
-  }
-}
-
-fn inherit(edit row: [Slot], neighbor: [Slot], side: Side) {
-  var is_shared = true
+fn inherit(edit row: [Slot], neighbor: [Slot], side: Side, spacing: Spacing) -> Effect {
+  var is_shared = true, has_changed = false, has_moved = false
   for column in 0..row.size {
-    edit slot = row[column]
+    slot = row[column]
     is_shared = is_shared and column < neighbor.size and neighbor[column].kind == slot.kind
     widest = if is_shared { max(slot.width, neighbor[column].widest(side)) } else { slot.width }
-    match side {
-      :above => slot.widest_above = widest
-      :below => slot.widest_below = widest
-    }
+    updated = slot.with_widest(side, widest)
+    if updated != slot { has_changed = true }
+    if updated.column_width(spacing) != slot.column_width(spacing) { has_moved = true }
+    row[column] = updated
   }
+
+  if has_moved { :moved } else if has_changed { :changed } else { :unchanged }
 }
