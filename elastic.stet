@@ -6,12 +6,22 @@ pub module
 
 import unicode
 import ./src/columns { Grid, Slot, Spacing }
-import ./src/split { Cut }
+import ./src/split { Cut, Syntax }
 
 // A width from 0 to 2^32 - 1, in whatever unit the caller measures text.
 pub type Width = columns.Width
 
+// Text at which lines are split, such as `Marker { text: "//" }` or
+// `Marker { text: ":", padding: :after }`.
+pub type Marker = split.Marker
+
+// Use `MarkerText.of` to check a marker that comes from a user.
+pub type MarkerText = split.MarkerText
+pub type PaddingSide = split.PaddingSide
+
 pub data Options {
+  // Lines are split at these, and always at tabs. Where several match, the longest wins.
+  markers: List<Marker> = [],
   // The least padding after a cell.
   gap: Width = 1,
   // The least width of a column, including its padding. It's also the width of an indenting tab.
@@ -49,7 +59,7 @@ pub fn align(text: Str, options: Options = Options {}) -> Text fails Problem {
 }
 
 // Some lines of text, and the positions of their cells. Lines are numbered from 0.
-pub type Layout { lines: List<Line>, grid: Grid }
+pub type Layout { syntax: Syntax, lines: List<Line>, grid: Grid }
 
 type Line { source: Text, cuts: List<Cut> }
 
@@ -69,9 +79,10 @@ pub fn Layout.from_lines<E>(
   options: Options,
   measure: fn(Str) -> Int fails E,
 ) -> Layout fails Problem | E {
-  (split_lines, rows) = split_and_measure(lines, measure)
+  syntax = Syntax { markers: options.markers }
+  (split_lines, rows) = split_and_measure(lines, syntax, measure)
   spacing = Spacing { gap: options.gap, min_width: options.min_width }
-  Layout { lines: split_lines, grid: Grid(rows, spacing) }
+  Layout { syntax, lines: split_lines, grid: Grid(rows, spacing) }
 }
 
 // Replaces the lines from `start` up to `end`, and returns the lines to redraw, by their new
@@ -87,7 +98,7 @@ pub fn Layout.replace<E>(
   measure: fn(Str) -> Int fails E,
 ) -> ignorable Span fails Problem | E {
   if not (0 <= start <= end <= @lines.size) { fail Problem.out_of_range(start, end, @lines.size) }
-  (split_lines, rows) = split_and_measure(lines, measure)
+  (split_lines, rows) = split_and_measure(lines, @syntax, measure)
   @lines.replace_range(start, end, split_lines)
   @grid.replace(start, end, rows)
 }
@@ -109,6 +120,7 @@ pub fn Layout.remove(edit self, start: Int, end: Int) -> ignorable Span fails Pr
 
 fn split_and_measure<E>(
   sources: [Str],
+  syntax: Syntax,
   measure: fn(Str) -> Int fails E,
 ) -> (List<Line>, List<List<Slot>>) fails Problem | E {
   var lines = List<Line>(), rows = List<List<Slot>>()
@@ -116,7 +128,7 @@ fn split_and_measure<E>(
   rows.reserve_exact(sources.size)
   for index, source in sources {
     if source.has('\n') { fail Problem.line_feed(index) }
-    line = Line { source, cuts: split.find_cuts(without_return(source)) }
+    line = Line { source, cuts: split.find_cuts(without_return(source), syntax) }
     rows.push(line.measured(index, measure))
     lines.push(line)
   }

@@ -1,11 +1,15 @@
 // Compares the package with a slow, plain version that's written from SPEC.md's words.
-import elastic { Layout, Options, Span }
+import elastic { Layout, Marker, Options, Span }
 import random
 
 // What ends a cell. A line is generated as its cells, so the model has no text to split.
-table Stop | text: Str {
-  tab      | "\t"
+table Stop | ends_cell: Str | padding: Str | begins_next: Str {
+  tab      | ""             | "\t"         | ""
+  colon    | ":"            | ""           | ""
+  equals   | ""             | "  "         | "="
 }
+
+const markers: List<Marker> = [Marker { text: ":", padding: :after }, Marker { text: "=" }]
 
 data Piece { letters: Int, stop: Stop }
 
@@ -15,13 +19,15 @@ data Line { pieces: List<Piece> }
 fn measure(text: Str) -> Int { text.size * 7 % 11 }
 
 fn Line.cell(self, column: Int) -> Text {
-  if column == @pieces.size { "end" } else { "x".repeat(@pieces[column].letters) }
+  opening = if column > 0 { @pieces[column - 1].stop.begins_next } else { "" }
+  piece = @pieces.get(column) else return opening + "end"
+  opening + "x".repeat(piece.letters) + piece.stop.ends_cell
 }
 
 fn Line.source(self) -> Text {
   var source = ""
-  for piece in @pieces { source.add("x".repeat(piece.letters) + piece.stop.text) }
-  source + "end"
+  for column, piece in @pieces { source.add(@cell(column) + piece.stop.padding) }
+  source + @cell(@pieces.size)
 }
 
 fn sources(lines: [Line]) -> List<Text> { lines.map(line => line.source()) }
@@ -95,7 +101,10 @@ fn random_line(edit rng: random.Rng) -> Line {
   var pieces = List<Piece>()
   for _ in 0..column_count {
     stop = if rng.below(4) > 0 { Stop.tab } else { Stop.all[rng.below(Stop.all.size)] }
-    pieces.push(Piece { letters: rng.below(9) + if stop is :tab { 0 } else { 1 }, stop })
+
+    // A marker only splits a line if it has text on its padded side.
+    may_be_empty = stop is not :equals and pieces.last()?.stop != :colon
+    pieces.push(Piece { letters: rng.below(9) + if may_be_empty { 0 } else { 1 }, stop })
   }
 
   Line { pieces }
@@ -103,7 +112,7 @@ fn random_line(edit rng: random.Rng) -> Line {
 
 test "random edits match the model" (seed: u32) {
   var rng = random.new(seed), lines = List<Line>()
-  options = Options { gap: rng.below(3), min_width: rng.below(10) }
+  options = Options { markers, gap: rng.below(3), min_width: rng.below(10) }
   var layout = Layout.from_lines([], options, measure)
   for _ in 0..20 {
     start = rng.below(lines.size + 1)

@@ -1,0 +1,108 @@
+import elastic { Layout, Marker, MarkerText, Options, align }
+
+const comment = Marker { text: "//" }
+const equals = Marker { text: "=" }
+const colon = Marker { text: ":", padding: :after }
+
+fn split(line: Str, options: Options) -> List<Text> {
+  layout = Layout(line, options, text => text.size)
+  var texts = List<Text>()
+  for cell in layout.cells(0) { texts.push(cell.text) }
+  texts
+}
+
+test "padding before a marker lines the markers up" {
+  expect align("a() // 1\nlong()// 2", Options { markers: [comment] }) == "a()    // 1\nlong() // 2"
+}
+
+test "padding after a marker lines up what follows it" {
+  expect align("a: 1\nlong:2", Options { markers: [colon] }) == "a:    1\nlong: 2"
+}
+
+test "old padding shrinks, but spaces on the marker's other side stay" {
+  options = Options { markers: [comment, colon] }
+  expect align("a     //  1\nb  :    2", options) == "a //  1\nb  : 2"
+}
+
+test "a marker with no text on its padded side is left alone" {
+  text = each("    // note", "// note", "label:", "label:  ", "label:\r", ":")
+  expect align(text, Options { markers: [comment, colon] }) == text
+}
+
+test "a marker beside a tab makes no second column" {
+  expect split("a:\t// b", Options { markers: [comment, colon] }) == ["a:", "// b"]
+}
+
+test "markers that touch make cells of their own" {
+  expect split("a::b==c", Options { markers: [colon, equals] }) == ["a:", ":", "b", "=", "=c"]
+}
+
+test "the longest marker wins, wherever it's listed" {
+  arrow = Marker { text: "=>" }
+  markers: List<Marker> = if each(true, false) { [equals, arrow] } else { [arrow, equals] }
+  expect align("a => 1\nlong = 2", Options { markers }) == "a => 1\nlong = 2"
+}
+
+test "different markers share no column" {
+  text = "a = 1 // x\nbb = 22 // y\nlong() // z"
+  expect align(text, Options { markers: [equals, comment] })
+    == "a  = 1  // x\nbb = 22 // y\nlong() // z"
+}
+
+test "a marker needn't be ASCII" {
+  expect split("é←a→b", Options { markers: [Marker { text: "→" }] }) == ["é←a", "→b"]
+}
+
+test "a marker that could be taken for padding is refused" {
+  expect MarkerText.of(each("", " ", " #", "# ", "a\tb", "\n", "\r")) is none
+  expect MarkerText.of("not in") is not none
+}
+
+table Token       | text: Str {
+  letter          | "a"
+  wide            | "日"
+  space           | " "
+  tab             | "\t"
+  feed            | "\n"
+  carriage_return | "\r"
+  slash           | "/"
+  equals          | "="
+  colon           | ":"
+}
+
+fn text_of(tokens: [Token]) -> Text {
+  var text = ""
+  for token in tokens { text.add(token.text) }
+  text
+}
+
+fn without_blanks(text: Str) -> Text { text.replace(" ", "").replace("\t", "") }
+
+test "only padding changes, whatever the markers" (text: Text, markers: List<Marker>) {
+  expect without_blanks(align(text, Options { markers })) == without_blanks(text)
+}
+
+test "each cell is drawn whole, at its position" (tokens: List<Token>, gap: u8, min_width: u8) {
+  options = Options { markers: [comment, equals, colon], gap, min_width }
+  text = text_of(tokens)
+  layout = Layout(text, options, cell => cell.char_count())
+  expect without_blanks(layout.padded_text()) == without_blanks(text)
+  for line in 0..layout.line_count() {
+    var drawn = ""
+    for cell in layout.cells(line) {
+      expect layout.source(line)[cell.offset..].starts_with(cell.text)
+      expect drawn.char_count() <= cell.x
+      drawn = drawn.pad_end(cell.x) + cell.text
+    }
+
+    if layout.source(line).ends_with("\r") { drawn.add("\r") }
+    expect layout.padded_line(line) == drawn
+  }
+}
+
+// Tabs become spaces, so a text that has them has fewer columns the second time.
+test "aligning at markers a second time changes nothing" (tokens: List<Token>) {
+  options = Options { markers: [comment, equals, colon] }
+  once = align(text_of(tokens.filter(token => token is not :tab)), options)
+  expect align(once, options) == once
+}
