@@ -19,6 +19,9 @@ pub type Marker = split.Marker
 pub type MarkerText = split.MarkerText
 pub type PaddingSide = split.PaddingSide
 
+// A visible ASCII character other than a backslash.
+pub type Quote = split.Quote
+
 pub data Options {
   // Lines are split at these, and always at tabs. Where several match, the longest wins.
   markers: List<Marker> = [],
@@ -26,6 +29,8 @@ pub data Options {
   gap: Width = 1,
   // The least width of a column, including its padding. It's also the width of an indenting tab.
   min_width: Width = 0,
+  // There are no markers between a pair of one of these, where a backslash escapes what follows.
+  quotes: List<Quote> = [],
 }
 
 // A piece of a line, and where to draw it. `offset` is where its text starts in the line, in bytes.
@@ -79,7 +84,7 @@ pub fn Layout.from_lines<E>(
   options: Options,
   measure: fn(Str) -> Int fails E,
 ) -> Layout fails Problem | E {
-  syntax = Syntax { markers: options.markers }
+  syntax = Syntax { markers: options.markers, quotes: options.quotes }
   (split_lines, rows) = split_and_measure(lines, syntax, measure)
   spacing = Spacing { gap: options.gap, min_width: options.min_width }
   Layout { syntax, lines: split_lines, grid: Grid(rows, spacing) }

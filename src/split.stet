@@ -13,10 +13,21 @@ pub type PaddingSide =
   // The marker ends a cell, so what follows it lines up, as the values in `name: value` do.
   | after
 
-pub data Marker { text: MarkerText, padding: PaddingSide = :before }
+pub data Marker {
+  text: MarkerText,
+  padding: PaddingSide = :before,
+  // Whether it's only a marker where its padded side has a space, a tab or the end of the line.
+  // That keeps `=` from splitting `a <= b`, and `:` from splitting `12:30`.
+  needs_space: Bool = false,
+  // Whether it's the last marker that counts on its line, as one that starts a comment is.
+  is_final: Bool = false,
+}
+
+// A character that opens and closes a string.
+pub type Quote = u8 where '!' <= it <= '~', it != '\\'
 
 // What decides where lines are split, besides their tabs.
-pub data Syntax { markers: List<Marker> }
+pub data Syntax { markers: List<Marker>, quotes: List<Quote> }
 
 // The bytes between two cells, which are the padding that the line came with. There may be none.
 // `kind` is 0 for a tab, and otherwise one more than the marker's index.
@@ -24,10 +35,16 @@ pub data Cut { start: Size, end: Size, kind: Size }
 
 pub fn find_cuts(line: [u8], syntax: Syntax) -> List<Cut> {
   var cuts = List<Cut>(), cell_start: Size = 0, at: Size = 0
+  var markers_from: Size = 0  // This is past the current string, or the rest of a comment.
   while at < line.size {
     var cut: Cut? = none
     if line[at] == '\t' {
       cut = Cut { start: at, end: at + 1, kind: 0 }
+    } else if at < markers_from {
+      at += 1
+    } else if syntax.quotes.any(quote => quote == line[at]) {
+      markers_from = string_end(line, at)
+      at += 1
     } else if find_marker(line, at, syntax.markers) is some(index) {
       marker = syntax.markers[index]
       cut = match marker.padding {
@@ -35,6 +52,7 @@ pub fn find_cuts(line: [u8], syntax: Syntax) -> List<Cut> {
         :after => cut_after(line, at + marker.text.size, index + 1)
       }
 
+      if marker.is_final { markers_from = line.size }
       at += marker.text.size
     } else {
       at += 1
@@ -55,13 +73,35 @@ fn find_marker(line: [u8], at: Size, markers: [Marker]) -> Size? {
   var longest: Size? = none, longest_size = 0
   for index, marker in markers {
     if marker.text[0] != line[at] or marker.text.size <= longest_size { continue }
-    if line[at..].starts_with(marker.text) {
+    if line[at..].starts_with(marker.text)
+        and (not marker.needs_space or has_space(line, at, marker)) {
       longest = index
       longest_size = marker.text.size
     }
   }
 
   longest
+}
+
+fn has_space(line: [u8], at: Size, marker: Marker) -> Bool {
+  beside = match marker.padding {
+    :before => at - 1
+    :after => at + marker.text.size
+  }
+
+  line.get(beside) is none | some(' ' | '\t')
+}
+
+// Returns the end of the string that opens at `start`. One that's still being typed has no closing
+// quote, and takes the rest of the line.
+fn string_end(line: [u8], start: Size) -> Size {
+  var at = start + 1
+  while at < line.size {
+    if line[at] == line[start] { return at + 1 }
+    at += if line[at] == '\\' { 2 } else { 1 }
+  }
+
+  line.size
 }
 
 // A marker with no text before it in its cell makes no cut, so a comment keeps its indentation.

@@ -1,4 +1,4 @@
-import elastic { Layout, Marker, MarkerText, Options, align }
+import elastic { Layout, Marker, MarkerText, Options, Quote, align }
 
 const comment = Marker { text: "//" }
 const equals = Marker { text: "=" }
@@ -58,6 +58,38 @@ test "a marker that could be taken for padding is refused" {
   expect MarkerText.of("not in") is not none
 }
 
+const code = Options {
+  markers: [
+    Marker { text: "=", needs_space: true },
+    Marker { text: ":", padding: :after, needs_space: true },
+    Marker { text: "//", is_final: true },
+  ],
+  quotes: ['"', '\''],
+}
+
+test "a marker that needs a space splits no operator or time" {
+  expect split("a <= b == c", code) == ["a <= b", "== c"]
+  expect split("at: 12:30", code) == ["at:", "12:30"]
+}
+
+test "no marker counts after a final one, but a tab does" {
+  expect split("a = 1 // b = 2 // c\td", code) == ["a", "= 1", "// b = 2 // c", "d"]
+  expect split("  // b = 2", code) == ["  // b = 2"]
+}
+
+test "no marker counts in a string" {
+  string = each(`"a // b"`, `"a \" // b"`, `"a \\"`, `'a " // b'`, `""`)
+  expect split("f({string}) // it's", code) == ["f({string})", "// it's"]
+}
+
+test "a string that isn't closed takes the rest of its line, and no more" {
+  expect align("\"a  // b\\\nc  // d", code) == "\"a  // b\\\nc // d"
+}
+
+test "a tab in a string still splits it" {
+  expect split("'a\tb = c' = d", code) == ["'a", "b = c'", "= d"]
+}
+
 table Token       | text: Str {
   letter          | "a"
   wide            | "日"
@@ -78,8 +110,12 @@ fn text_of(tokens: [Token]) -> Text {
 
 fn without_blanks(text: Str) -> Text { text.replace(" ", "").replace("\t", "") }
 
-test "only padding changes, whatever the markers" (text: Text, markers: List<Marker>) {
-  expect without_blanks(align(text, Options { markers })) == without_blanks(text)
+test "only padding changes, whatever the markers" (
+  text: Text,
+  markers: List<Marker>,
+  quotes: List<Quote>,
+) {
+  expect without_blanks(align(text, Options { markers, quotes })) == without_blanks(text)
 }
 
 test "each cell is drawn whole, at its position" (tokens: List<Token>, gap: u8, min_width: u8) {
