@@ -1,0 +1,64 @@
+// Lays out and edits a million lines that are all in one run, and a line of a million cells. It
+// checks the answers, and prints the times.
+import elastic { Layout, Marker, Options, Span }
+import unicode { display_width }
+
+const line_count = 1_000_000
+const middle = line_count / 2
+const options = Options { markers: [Marker { text: "//", is_final: true }], quotes: ['"'] }
+
+fn timed(what: Str, times: Int, work: fn() fails elastic.Problem) {
+  start = Clock.monotonic()
+  for _ in 0..times { work() }
+  Console.print("{what}: {(Clock.monotonic() - start) / times}")
+}
+
+fn check(is_right: Bool) {
+  if not is_right { panic("wrong answer") }
+}
+
+fn long_run() {
+  text = List.filled_by(line_count, i => "item {i % 1000}\tcall({i % 77}) // a note").join("\n")
+  var layout = Layout("", options, display_width), padded = ""
+  timed("lay out a million lines", 1, () => { layout = Layout(text, options, display_width) })
+  timed("pad them", 1, () => { padded = layout.padded_text() })
+  check(padded.starts_with("item 0   call(0)  // a note\n"))
+
+  original: Text = layout.source(middle)
+  timed("type in a line, moving no other, and undo", 1000, () => {
+    redraw = layout.replace(middle, middle + 1, ["a\tb // c"], display_width)
+    check(redraw == Span { start: middle, end: middle + 1 })
+    layout.replace(middle, middle + 1, [original], display_width)
+  })
+
+  timed("widen the run, and undo", 5, () => {
+    redraw = layout.replace(middle, middle + 1, ["the widest of all\t"], display_width)
+    check(redraw == Span { start: 0, end: line_count } and layout.cells(0)[1].x == 18)
+    layout.replace(middle, middle + 1, [original], display_width)
+  })
+
+  timed("insert a line at the top, and undo", 20, () => {
+    layout.insert(0, ["a\tb // c"], display_width)
+    layout.remove(0, 1)
+  })
+
+  check(layout.padded_text() == padded)
+}
+
+fn long_lines() {
+  timed("align a million cells in a line", 1, () => {
+    check(elastic.align("a\t".repeat(1_000_000)) == "a ".repeat(1_000_000))
+  })
+
+  for piece in [" ", "/ ", `\"`] {
+    line = piece.repeat(5_000_000)
+    timed("align a line of five million `{piece}`", 1, () => {
+      check(elastic.align(line, options) == line)
+    })
+  }
+}
+
+fn main() {
+  long_run()
+  long_lines()
+}
