@@ -6,6 +6,7 @@ pub module
 
 import unicode
 import ./src/columns { Grid, Slot, Spacing }
+import ./src/gap_list { GapList }
 import ./src/split { Cut, Syntax }
 
 // A width from 0 to 2^32 - 1, in whatever unit the caller measures text.
@@ -42,7 +43,7 @@ pub type Span = columns.Span
 // Here `line` is a position among the lines that were passed to the call that failed.
 pub type Problem =
   // An edit's `start` and `end` aren't a range of the layout's lines.
-  | out_of_range(start: Int, end: Int, line_count: Size)
+  | out_of_range(start: Int, end: Int, line_count: Int)
   // A line has a line feed in it, so it's really several.
   | line_feed(line: Size)
   // The measuring function returned something that isn't a Width.
@@ -64,7 +65,7 @@ pub fn align(text: Str, options: Options = Options {}) -> Text fails Problem {
 }
 
 // Some lines of text, and the positions of their cells. Lines are numbered from 0.
-pub type Layout { syntax: Syntax, lines: List<Line>, grid: Grid }
+pub type Layout { syntax: Syntax, lines: GapList<Line>, grid: Grid }
 
 type Line { source: Text, cuts: List<Cut> }
 
@@ -85,9 +86,10 @@ pub fn Layout.from_lines<E>(
   measure: fn(Str) -> Int fails E,
 ) -> Layout fails Problem | E {
   syntax = Syntax { markers: options.markers, quotes: options.quotes }
-  (split_lines, rows) = split_and_measure(lines, syntax, measure)
-  spacing = Spacing { gap: options.gap, min_width: options.min_width }
-  Layout { syntax, lines: split_lines, grid: Grid(rows, spacing) }
+  grid = Grid(Spacing { gap: options.gap, min_width: options.min_width })
+  var layout = Layout { syntax, lines: GapList(), grid }
+  layout.insert(0, lines, measure)
+  layout
 }
 
 // Replaces the lines from `start` up to `end`, and returns the lines to redraw, by their new
@@ -102,7 +104,10 @@ pub fn Layout.replace<E>(
   lines: [Str],
   measure: fn(Str) -> Int fails E,
 ) -> ignorable Span fails Problem | E {
-  if not (0 <= start <= end <= @lines.size) { fail Problem.out_of_range(start, end, @lines.size) }
+  if not (0 <= start <= end <= @lines.count()) {
+    fail Problem.out_of_range(start, end, @lines.count())
+  }
+
   (split_lines, rows) = split_and_measure(lines, @syntax, measure)
   @lines.replace_range(start, end, split_lines)
   @grid.replace(start, end, rows)
@@ -157,13 +162,13 @@ fn Line.measured<E>(self, index: Size, measure: fn(Str) -> Int fails E) -> List<
   row
 }
 
-pub fn Layout.line_count(self) -> Size { @lines.size }
+pub fn Layout.line_count(self) -> Int { @lines.count() }
 
 // Returns a line as it was given.
 pub fn Layout.source(self, line: Int) -> Str {
   require 0 <= line < @line_count()
 
-  @lines[line].source
+  @lines.at(line).source
 }
 
 // Returns a line's cells from left to right. There's always at least one, and it's at x = 0.
@@ -172,10 +177,10 @@ pub fn Layout.cells(self, line: Int) -> List<Cell> {
 
   source = @source(line)
   var cells = List<Cell>(), offset: Size = 0, x = 0
-  for column, cut in @lines[line].cuts {
+  for column, cut in @lines.at(line).cuts {
     cells.push(Cell { text: source[offset..cut.start], offset, x })
     offset = cut.end
-    x += @grid.rows[line][column].column_width(@grid.spacing)
+    x += @grid.rows.at(line)[column].column_width(@grid.spacing)
   }
 
   cells.push(Cell { text: without_return(source[offset..]), offset, x })
@@ -188,16 +193,16 @@ pub fn Layout.padded_line(self, line: Int) -> Text {
   require 0 <= line < @line_count()
 
   var output = ""
-  add_padded(edit output, @lines[line], @grid.rows[line], @grid.spacing)
+  add_padded(edit output, @lines.at(line), @grid.rows.at(line), @grid.spacing)
   output
 }
 
 // Returns every padded line, with line feeds between them.
 pub fn Layout.padded_text(self) -> Text {
   var output = ""
-  for at, line in @lines {
+  for at in 0..@line_count() {
     if at > 0 { output.push('\n') }
-    add_padded(edit output, line, @grid.rows[at], @grid.spacing)
+    add_padded(edit output, @lines.at(at), @grid.rows.at(at), @grid.spacing)
   }
 
   output

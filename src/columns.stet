@@ -4,6 +4,8 @@
 // there down, so the run's widest is the larger of the two. Each of those depends only on the slot
 // itself and on the next row in that direction.
 
+import ./gap_list { GapList }
+
 // A width in the caller's unit. With this limit, no line that fits in memory has a position that
 // overflows.
 pub type Width = Int where 0 <= it <= 0xffff_ffff
@@ -44,21 +46,17 @@ fn Slot.with_widest(self, side: Side, widest: Width) -> Slot {
   }
 }
 
-pub type Grid { pub readonly rows: List<List<Slot>>, pub readonly spacing: Spacing }
+pub type Grid { pub readonly rows: GapList<List<Slot>>, pub readonly spacing: Spacing }
 
 // The lines from `start` up to, but not including, `end`.
 pub data Span { start: Size, end: Size }
 
-pub fn Grid.new(take rows: List<List<Slot>>, spacing: Spacing) -> Grid {
-  var grid = Grid { rows: [], spacing }
-  _ = grid.replace(0, 0, rows)
-  grid
-}
+pub fn Grid.new(spacing: Spacing) -> Grid { Grid { rows: GapList(), spacing } }
 
 // Replaces the rows from `start` up to `end`. Returns the new rows, along with the old ones that
 // have a column whose width changed. Those adjoin the new ones, as their runs reach the edit.
 pub fn Grid.replace(edit self, start: Size, end: Size, take rows: List<List<Slot>>) -> Span {
-  require start <= end <= @rows.size
+  require start <= end <= @rows.count()
 
   new = Span { start, end: start + rows.size }
   @rows.replace_range(start, end, rows)
@@ -72,15 +70,10 @@ type Effect = unchanged | changed | moved
 
 // Updates the new rows from above, and then the old rows below them until one is unchanged. Returns
 // the end of the rows that are new or moved.
-fn update_downward(edit rows: [List<Slot>], new: Span, spacing: Spacing) -> Size {
+fn update_downward(edit rows: GapList<List<Slot>>, new: Span, spacing: Spacing) -> Size {
   var moved_end = new.end
-  for at in new.start..rows.size {
-    effect = if at == 0 {
-      inherit(edit rows[at], [], :above, spacing)
-    } else {
-      inherit(edit rows[at], rows[at - 1], :above, spacing)
-    }
-
+  for at in new.start..rows.count() {
+    effect = update_row(edit rows, at, :above, spacing)
     if at < new.end { continue }
     if effect is :unchanged { break }
     if effect is :moved { moved_end = at + 1 }
@@ -90,15 +83,10 @@ fn update_downward(edit rows: [List<Slot>], new: Span, spacing: Spacing) -> Size
 }
 
 // The mirror image of update_downward. Returns the start of the rows that are new or moved.
-fn update_upward(edit rows: [List<Slot>], new: Span, spacing: Spacing) -> Size {
+fn update_upward(edit rows: GapList<List<Slot>>, new: Span, spacing: Spacing) -> Size {
   var moved_start = new.start
   for at in reverse 0..new.end {
-    effect = if at + 1 == rows.size {
-      inherit(edit rows[at], [], :below, spacing)
-    } else {
-      inherit(edit rows[at], rows[at + 1], :below, spacing)
-    }
-
+    effect = update_row(edit rows, at, :below, spacing)
     if at >= new.start { continue }
     if effect is :unchanged { break }
     if effect is :moved { moved_start = at }
@@ -108,6 +96,21 @@ fn update_upward(edit rows: [List<Slot>], new: Span, spacing: Spacing) -> Size {
 }
 
 // Brings one side of a row up to date with the row on that side of it.
+fn update_row(edit rows: GapList<List<Slot>>, at: Int, side: Side, spacing: Spacing) -> Effect {
+  require 0 <= at < rows.count()
+
+  beside = if side is :above { at - 1 } else { at + 1 }
+  var row = rows.exchange(at, [])
+  effect = if 0 <= beside < rows.count() {
+    inherit(edit row, rows.at(beside), side, spacing)
+  } else {
+    inherit(edit row, [], side, spacing)
+  }
+
+  _ = rows.exchange(at, row)
+  effect
+}
+
 fn inherit(edit row: [Slot], neighbor: [Slot], side: Side, spacing: Spacing) -> Effect {
   var is_shared = true, has_changed = false, has_moved = false
   for column in 0..row.size {

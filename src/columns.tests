@@ -7,7 +7,9 @@ fn widths(
   rows: [List<Slot>],
   spacing: Spacing = Spacing { gap: 0, min_width: 0 },
 ) -> List<List<Size>> {
-  Grid(copy rows, spacing).rows.map(row => row.map(slot => slot.column_width(spacing)))
+  var grid = Grid(spacing)
+  _ = grid.replace(0, 0, copy rows)
+  List.filled_by(rows.size, at => grid.rows.at(at).map(slot => slot.column_width(spacing)))
 }
 
 test "a column is as wide as the widest slot of its run" {
@@ -31,3 +33,15 @@ test "the gap is added to the widest slot, and counts toward the minimum" {
 }
 
 expect widths([]) == []
+
+test "an update goes no further than the row after the run" {
+  // An update that reached one of these rows would correct it.
+  stale: List<Slot> = [Slot { kind: 0, width: 1, widest_above: 99, widest_below: 99 }]
+  var rows = GapList<List<Slot>>.new()
+  rows.replace_range(0, 0, [stale] + rows_of([[], [1], [5], [1], []]) + [stale])
+  edited = Span { start: 3, end: 4 }
+  spacing = Spacing { gap: 0, min_width: 0 }
+  expect update_downward(edit rows, edited, spacing) == 5
+  expect update_upward(edit rows, edited, spacing) == 2
+  expect rows.at(0) == stale and rows.at(6) == stale
+}

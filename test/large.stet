@@ -10,11 +10,16 @@ const options = Options { markers: [Marker { text: "//", is_final: true }], quot
 fn timed(what: Str, times: Int, work: fn() fails elastic.Problem) {
   start = Clock.monotonic()
   for _ in 0..times { work() }
-  Console.print("{what}: {(Clock.monotonic() - start) / times}")
+  Console.print("{what}, {times.with_noun("time", "times")}: {Clock.monotonic() - start}")
 }
 
 fn check(is_right: Bool) {
   if not is_right { panic("wrong answer") }
+}
+
+fn insert_and_remove(edit layout: Layout, at: Int) {
+  layout.insert(at, ["a\tb // c"], display_width)
+  layout.remove(at, at + 1)
 }
 
 fn long_run() {
@@ -37,10 +42,16 @@ fn long_run() {
     layout.replace(middle, middle + 1, [original], display_width)
   })
 
-  timed("insert a line at the top, and undo", 20, () => {
-    layout.insert(0, ["a\tb // c"], display_width)
-    layout.remove(0, 1)
+  timed("insert a line at the top and the bottom, and undo", 5, () => {
+    for at in [0, line_count] { insert_and_remove(edit layout, at) }
   })
+
+  insert_and_remove(edit layout, middle)
+  timed(
+    "insert a line near the last edit, and undo",
+    1000,
+    () => insert_and_remove(edit layout, middle),
+  )
 
   check(layout.padded_text() == padded)
 }

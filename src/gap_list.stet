@@ -1,0 +1,56 @@
+// A list with a gap where its size last changed, so that inserting or removing items near there
+// doesn't shift all those that follow.
+
+// `back` holds the items after the gap, last first, so both halves grow and shrink at the gap.
+pub type GapList<T: Owned> { front: List<T>, back: List<T> }
+
+pub fn GapList.new() -> GapList<T> { GapList { front: [], back: [] } }
+
+pub fn GapList.count(self) -> Int { @front.size + @back.size }
+
+pub fn GapList.at(self, index: Int) -> read T {
+  require 0 <= index < @count()
+
+  if index < @front.size { @front[index] } else { @back[@count() - 1 - index] }
+}
+
+// Stores an item, and returns the one that was there.
+pub fn GapList.exchange(edit self, index: Int, take item: T) -> T {
+  require 0 <= index < @count()
+
+  if index < @front.size { return replace(edit @front[index], item) }
+  from_end = @count() - 1 - index
+  replace(edit @back[from_end], item)
+}
+
+pub fn GapList.replace_range(edit self, start: Int, end: Int, take more: List<T>) {
+  require 0 <= start <= end <= @count()
+
+  if more.size == end - start {
+    for offset, item in take more { _ = @exchange(start + offset, item) }
+    return
+  }
+
+  @move_gap(end)
+  @front.truncate(start)
+  if @front.is_empty() { @front = more } else { @front.append(more) }
+}
+
+fn GapList.move_gap(edit self, to: Int) {
+  require 0 <= to <= @count()
+
+  if to < @front.size {
+    move_tail(edit @front, to, edit @back)
+  } else {
+    kept = @count() - to
+    move_tail(edit @back, kept, edit @front)
+  }
+}
+
+// Moves all but the first `kept` items to the end of `target`, last first.
+fn move_tail<T: Owned>(edit source: List<T>, kept: Int, edit target: List<T>) {
+  require 0 <= kept <= source.size
+
+  target.reserve(source.size - kept)
+  while source.size > kept { target.push(source.remove(source.size - 1)) }
+}
