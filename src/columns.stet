@@ -4,6 +4,8 @@
 // there down, so the run's widest is the larger of the two. Each of those depends only on the slot
 // itself and on the next row in that direction.
 
+part proofs/columns
+
 import ./gap_list { GapList }
 
 // A width in the caller's unit. With this limit, no line that fits in memory has a position that
@@ -18,6 +20,7 @@ pub type Slot {
   widest_above: Width,
   widest_below: Width,
 }
+  claim @width <= @widest_above and @width <= @widest_below
 
 pub fn Slot.new(kind: Size, width: Width) -> Slot {
   Slot { kind, width, widest_above: width, widest_below: width }
@@ -40,6 +43,8 @@ fn Slot.widest(self, side: Side) -> Width {
 }
 
 fn Slot.with_widest(self, side: Side, widest: Width) -> Slot {
+  proved require @width <= widest
+
   match side {
     :above => Slot { ..self, widest_above: widest }
     :below => Slot { ..self, widest_below: widest }
@@ -47,6 +52,74 @@ fn Slot.with_widest(self, side: Side, widest: Width) -> Slot {
 }
 
 pub type Grid { pub readonly rows: GapList<List<Slot>>, pub readonly spacing: Spacing }
+  claim is_settled(@rows.items(), 0, @rows.items().size, :above)
+  claim is_settled(@rows.items(), 0, @rows.items().size, :below)
+
+pub spec fn share_column(a: [Slot], b: [Slot], column: Int) -> Bool {
+  0 <= column < min(a.size, b.size) and every c in 0..=column { a[c].kind == b[c].kind }
+}
+
+// Whether two rows hold the same cells, whatever has been worked out about their runs.
+pub spec fn same_cells(a: [Slot], b: [Slot]) -> Bool {
+  a.size == b.size and every c in 0..a.size { a[c].kind == b[c].kind and a[c].width == b[c].width }
+}
+
+pub spec fn same_widths(a: [Slot], b: [Slot], spacing: Spacing) -> Bool {
+  a.size == b.size
+    and every c in 0..a.size { a[c].column_width(spacing) == b[c].column_width(spacing) }
+}
+
+// Whether rows `a` and `b`, and all those between them, share a column.
+pub spec fn in_one_run(rows: [List<Slot>], a: Int, b: Int, column: Int) -> Bool {
+  0 <= a < rows.size
+    and 0 <= b < rows.size
+    and 0 <= column < rows[a].size
+    and every at in min(a, b)..max(a, b) { share_column(rows[at], rows[at + 1], column) }
+}
+
+// A column has one width throughout its run, and no cell of the run comes within the gap of its
+// end.
+pub proof fn column_fits_its_run(grid: Grid, a: Int, b: Int, column: Int) {
+  spec rows = grid.rows.items()
+
+  require in_one_run(rows, a, b, column)
+
+  claim column < rows[b].size
+  claim rows[a][column].column_width(grid.spacing) == rows[b][column].column_width(grid.spacing)
+  claim rows[a][column].column_width(grid.spacing)
+    >= max(rows[b][column].width + grid.spacing.gap, grid.spacing.min_width)
+
+  run_has_one_width(grid, min(a, b), max(a, b), column)
+}
+
+// A column is no wider than some cell of its run needs.
+pub proof fn column_is_tight(grid: Grid, at: Int, column: Int) {
+  spec rows = grid.rows.items()
+
+  require 0 <= at < rows.size and 0 <= column < rows[at].size
+
+  claim any widest in 0..rows.size {
+    in_one_run(rows, at, widest, column)
+      and column < rows[widest].size
+      and rows[at][column].column_width(grid.spacing)
+        == max(rows[widest][column].width + grid.spacing.gap, grid.spacing.min_width)
+  }
+
+  widest_is_in_run(grid, at, column, :above)
+  widest_is_in_run(grid, at, column, :below)
+}
+
+// Two grids that hold the same cells are the same, whatever edits led to each.
+pub proof fn history_is_ignored(a: Grid, b: Grid) {
+  require a.rows.items().size == b.rows.items().size
+  require every at in 0..a.rows.items().size { same_cells(a.rows.items()[at], b.rows.items()[at]) }
+  claim every at in 0..a.rows.items().size { a.rows.items()[at] == b.rows.items()[at] }
+
+  prove every at in 0..a.rows.items().size { a.rows.items()[at] == b.rows.items()[at] } by {
+    side_is_determined(a.rows.items(), b.rows.items(), at, :above)
+    side_is_determined(a.rows.items(), b.rows.items(), at, :below)
+  }
+}
 
 // The lines from `start` up to, but not including, `end`.
 pub data Span { start: Size, end: Size }
@@ -57,11 +130,32 @@ pub fn Grid.new(spacing: Spacing) -> Grid { Grid { rows: GapList(), spacing } }
 // have a column whose width changed. Those adjoin the new ones, as their runs reach the edit.
 pub fn Grid.replace(edit self, start: Size, end: Size, take rows: List<List<Slot>>) -> Span {
   require start <= end <= @rows.count()
+  spec before = (old @rows).items()
+  spec new_end = start + (old rows).size
+
+  claim @spacing == old @spacing and @rows.items().size == before.size - end + new_end
+  claim result.start <= start and new_end <= result.end <= @rows.items().size
+  claim every at in start..new_end { same_cells(@rows.items()[at], (old rows)[at - start]) }
+
+  // The old rows keep their cells, and are in the result exactly if a column's width changed.
+  claim every at in 0..start {
+    same_cells(@rows.items()[at], before[at])
+      and same_widths(@rows.items()[at], before[at], @spacing) == (at < result.start)
+  }
+
+  claim every at in new_end..@rows.items().size {
+    same_cells(@rows.items()[at], before[at - new_end + end])
+      and same_widths(@rows.items()[at], before[at - new_end + end], @spacing) == (at >= result.end)
+  }
 
   new = Span { start, end: start + rows.size }
   @rows.replace_range(start, end, rows)
+  spec spliced = @rows.items()
   moved_end = update_downward(edit @rows, new, @spacing)
+  spec halfway = @rows.items()
+  proof other_side_stays_settled(spliced, halfway, new.end, halfway.size, :above, :below)
   moved_start = update_upward(edit @rows, new, @spacing)
+  proof other_side_stays_settled(halfway, @rows.items(), 0, halfway.size, :below, :above)
   Span { start: moved_start, end: moved_end }
 }
 
@@ -71,11 +165,47 @@ type Effect = unchanged | changed | moved
 // Updates the new rows from above, and then the old rows below them until one is unchanged. Returns
 // the end of the rows that are new or moved.
 fn update_downward(edit rows: GapList<List<Slot>>, new: Span, spacing: Spacing) -> Size {
+  spec before = (old rows).items()
+  proved require new.start <= new.end <= rows.items().size
+  proved require is_settled(rows.items(), 0, new.start, :above)
+  proved require is_settled(rows.items(), new.end + 1, rows.items().size, :above)
+  proved require is_settled(rows.items(), new.end, rows.items().size, :below)
+
+  claim rows.items().size == before.size and new.end <= result <= before.size
+  claim every i in 0..new.start { rows.items()[i] == before[i] }
+  claim every i in 0..before.size { same_except(rows.items()[i], before[i], :above) }
+  claim is_settled(rows.items(), 0, before.size, :above)
+  claim every i in new.end..before.size {
+    same_widths(rows.items()[i], before[i], spacing) == (i >= result)
+  }
+
   var moved_end = new.end
   for at in new.start..rows.count() {
+    invariant rows.items().size == before.size and new.end <= moved_end <= max(at, new.end)
+    invariant every i in 0..before.size {
+      if i < new.start or i >= at { rows.items()[i] == before[i] }
+    }
+
+    invariant every i in 0..before.size { same_except(rows.items()[i], before[i], :above) }
+    invariant is_settled(rows.items(), 0, at, :above)
+    invariant every i in new.end..at {
+      same_widths(rows.items()[i], before[i], spacing) == (i >= moved_end)
+    }
+
     effect = update_row(edit rows, at, :above, spacing)
     if at < new.end { continue }
     if effect is :unchanged { break }
+    proof if at > new.end {
+      moves_with_neighbor(
+        before[at],
+        before[at - 1],
+        rows.items()[at],
+        rows.items()[at - 1],
+        :above,
+        spacing,
+      )
+    }
+
     if effect is :moved { moved_end = at + 1 }
   }
 
@@ -84,11 +214,47 @@ fn update_downward(edit rows: GapList<List<Slot>>, new: Span, spacing: Spacing) 
 
 // The mirror image of update_downward. Returns the start of the rows that are new or moved.
 fn update_upward(edit rows: GapList<List<Slot>>, new: Span, spacing: Spacing) -> Size {
+  spec before = (old rows).items()
+  proved require new.start <= new.end <= rows.items().size
+  proved require is_settled(rows.items(), new.end, rows.items().size, :below)
+  proved require is_settled(rows.items(), 0, new.start - 1, :below)
+  proved require is_settled(rows.items(), 0, new.start, :above)
+
+  claim rows.items().size == before.size and result <= new.start
+  claim every i in new.end..before.size { rows.items()[i] == before[i] }
+  claim every i in 0..before.size { same_except(rows.items()[i], before[i], :below) }
+  claim is_settled(rows.items(), 0, before.size, :below)
+  claim every i in 0..new.start {
+    same_widths(rows.items()[i], before[i], spacing) == (i < result)
+  }
+
   var moved_start = new.start
   for at in reverse 0..new.end {
+    invariant rows.items().size == before.size and min(at, new.start) <= moved_start <= new.start
+    invariant every i in 0..before.size {
+      if i < at or i >= new.end { rows.items()[i] == before[i] }
+    }
+
+    invariant every i in 0..before.size { same_except(rows.items()[i], before[i], :below) }
+    invariant is_settled(rows.items(), at, before.size, :below)
+    invariant every i in at..new.start {
+      same_widths(rows.items()[i], before[i], spacing) == (i < moved_start)
+    }
+
     effect = update_row(edit rows, at, :below, spacing)
     if at >= new.start { continue }
     if effect is :unchanged { break }
+    proof if at + 1 < new.start {
+      moves_with_neighbor(
+        before[at],
+        before[at + 1],
+        rows.items()[at],
+        rows.items()[at + 1],
+        :below,
+        spacing,
+      )
+    }
+
     if effect is :moved { moved_start = at }
   }
 
@@ -98,6 +264,13 @@ fn update_upward(edit rows: GapList<List<Slot>>, new: Span, spacing: Spacing) ->
 // Brings one side of a row up to date with the row on that side of it.
 fn update_row(edit rows: GapList<List<Slot>>, at: Int, side: Side, spacing: Spacing) -> Effect {
   require 0 <= at < rows.count()
+  spec before = (old rows).items()
+
+  claim rows.items().size == before.size
+  claim every i in 0..before.size { i == at or rows.items()[i] == before[i] }
+  claim same_except(rows.items()[at], before[at], side) and is_current(rows.items(), at, side)
+  claim if result is :unchanged { rows.items()[at] == before[at] }
+  claim (result is not :moved) == same_widths(rows.items()[at], before[at], spacing)
 
   beside = if side is :above { at - 1 } else { at + 1 }
   var row = rows.exchange(at, [])
@@ -112,8 +285,31 @@ fn update_row(edit rows: GapList<List<Slot>>, at: Int, side: Side, spacing: Spac
 }
 
 fn inherit(edit row: [Slot], neighbor: [Slot], side: Side, spacing: Spacing) -> Effect {
+  claim same_except(row, old row, side) and follows(row, neighbor, side)
+  claim if result is :unchanged { row == old row }
+  claim (result is not :moved) == same_widths(row, old row, spacing)
+
   var is_shared = true, has_changed = false, has_moved = false
   for column in 0..row.size {
+    invariant same_except(row, old row, side)
+    invariant every c in 0..row.size {
+      if c >= column or not has_changed { row[c] == (old row)[c] }
+    }
+
+    invariant is_shared == (column == 0 or share_column(old row, neighbor, column - 1))
+    invariant every c in 0..column {
+      row[c].widest(side)
+        == if share_column(old row, neighbor, c) {
+          max(row[c].width, neighbor[c].widest(side))
+        } else {
+          row[c].width
+        }
+    }
+
+    invariant has_moved == any c in 0..column {
+      row[c].column_width(spacing) != (old row)[c].column_width(spacing)
+    }
+
     slot = row[column]
     is_shared = is_shared and column < neighbor.size and neighbor[column].kind == slot.kind
     widest = if is_shared { max(slot.width, neighbor[column].widest(side)) } else { slot.width }

@@ -1,0 +1,165 @@
+// The terms and lemmas that the proofs in columns.stet use.
+
+part of columns
+
+// Whether two rows differ at most in what they know of one side.
+spec fn same_except(a: [Slot], b: [Slot], side: Side) -> Bool {
+  same_cells(a, b) and every c in 0..a.size {
+    if side is :above {
+      a[c].widest_below == b[c].widest_below
+    } else {
+      a[c].widest_above == b[c].widest_above
+    }
+  }
+}
+
+// Whether one side of a row is up to date with the row on that side of it.
+spec fn follows(row: [Slot], neighbor: [Slot], side: Side) -> Bool {
+  every c in 0..row.size {
+    row[c].widest(side)
+      == if share_column(row, neighbor, c) {
+        max(row[c].width, neighbor[c].widest(side))
+      } else {
+        row[c].width
+      }
+  }
+}
+
+spec fn row_or_empty(rows: [List<Slot>], at: Int) -> [Slot] {
+  if 0 <= at < rows.size { rows[at] } else { [] }
+}
+
+spec fn is_current(rows: [List<Slot>], at: Int, side: Side) -> Bool {
+  follows(
+    row_or_empty(rows, at),
+    row_or_empty(rows, if side is :above { at - 1 } else { at + 1 }),
+    side,
+  )
+}
+
+spec fn is_settled(rows: [List<Slot>], start: Int, end: Int, side: Side) -> Bool {
+  every at in start..end { is_current(rows, at, side) }
+}
+
+proof fn other_side_stays_settled(
+  before: [List<Slot>],
+  after: [List<Slot>],
+  start: Int,
+  end: Int,
+  updated: Side,
+  other: Side,
+) {
+  require updated != other and before.size == after.size and 0 <= start and end <= before.size
+  require every at in 0..before.size { same_except(after[at], before[at], updated) }
+  require is_settled(before, start, end, other)
+  claim is_settled(after, start, end, other)
+
+  prove every at in start..end { is_current(after, at, other) } by {
+    beside = if other is :above { at - 1 } else { at + 1 }
+    still_follows(
+      before[at],
+      row_or_empty(before, beside),
+      after[at],
+      row_or_empty(after, beside),
+      updated,
+      other,
+    )
+  }
+}
+
+proof fn still_follows(
+  row: [Slot],
+  neighbor: [Slot],
+  new_row: [Slot],
+  new_neighbor: [Slot],
+  updated: Side,
+  other: Side,
+) {
+  require updated != other and follows(row, neighbor, other)
+  require same_except(new_row, row, updated) and same_except(new_neighbor, neighbor, updated)
+  claim follows(new_row, new_neighbor, other)
+
+  prove every c in 0..row.size {
+    share_column(row, neighbor, c) == share_column(new_row, new_neighbor, c)
+  }
+}
+
+// An old row only moves if the one between it and the edit does, so the moved rows have no holes.
+proof fn moves_with_neighbor(
+  row: [Slot],
+  neighbor: [Slot],
+  new_row: [Slot],
+  new_neighbor: [Slot],
+  side: Side,
+  spacing: Spacing,
+) {
+  require follows(row, neighbor, side) and follows(new_row, new_neighbor, side)
+  require follows(neighbor, row, if side is :above { :below } else { :above })
+  require same_except(new_row, row, side) and same_except(new_neighbor, neighbor, side)
+  claim if same_widths(new_neighbor, neighbor, spacing) { same_widths(new_row, row, spacing) }
+
+  prove every c in 0..row.size {
+    share_column(row, neighbor, c) == share_column(new_row, new_neighbor, c)
+  }
+
+  prove every c in 0..row.size {
+    share_column(row, neighbor, c) == share_column(neighbor, row, c)
+  }
+}
+
+proof fn run_has_one_width(grid: Grid, first: Int, last: Int, column: Int) {
+  spec rows = grid.rows.items()
+
+  require first <= last and in_one_run(rows, first, last, column)
+  decreases last - first
+
+  claim column < rows[last].size
+  claim rows[first][column].column_width(grid.spacing)
+    == rows[last][column].column_width(grid.spacing)
+
+  if first < last {
+    run_has_one_width(grid, first, last - 1, column)
+    prove is_current(rows, last, :above) and is_current(rows, last - 1, :below)
+    prove share_column(rows[last - 1], rows[last], column)
+      and share_column(rows[last], rows[last - 1], column)
+  }
+}
+
+proof fn widest_is_in_run(grid: Grid, at: Int, column: Int, side: Side) {
+  spec rows = grid.rows.items()
+
+  require 0 <= at < rows.size and 0 <= column < rows[at].size
+  decreases if side is :above { at } else { rows.size - at }
+
+  claim any widest in 0..rows.size {
+    in_one_run(rows, at, widest, column)
+      and column < rows[widest].size
+      and rows[at][column].widest(side) == rows[widest][column].width
+  }
+
+  beside = if side is :above { at - 1 } else { at + 1 }
+  prove is_current(rows, at, side) and in_one_run(rows, at, at, column)
+  if share_column(rows[at], row_or_empty(rows, beside), column) {
+    widest_is_in_run(grid, beside, column, side)
+    prove share_column(rows[beside], rows[at], column)
+    prove every other in 0..rows.size {
+      if in_one_run(rows, beside, other, column) { in_one_run(rows, at, other, column) }
+    }
+  }
+}
+
+proof fn side_is_determined(a: [List<Slot>], b: [List<Slot>], at: Int, side: Side) {
+  require a.size == b.size and 0 <= at < a.size
+  require every i in 0..a.size { same_cells(a[i], b[i]) }
+  require is_settled(a, 0, a.size, side) and is_settled(b, 0, b.size, side)
+  decreases if side is :above { at } else { a.size - at }
+  claim every c in 0..a[at].size { a[at][c].widest(side) == b[at][c].widest(side) }
+
+  beside = if side is :above { at - 1 } else { at + 1 }
+  if 0 <= beside < a.size { side_is_determined(a, b, beside, side) }
+  prove is_current(a, at, side) and is_current(b, at, side)
+  prove every c in 0..a[at].size {
+    share_column(a[at], row_or_empty(a, beside), c)
+      == share_column(b[at], row_or_empty(b, beside), c)
+  }
+}
