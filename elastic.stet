@@ -66,8 +66,17 @@ pub fn align(text: Str, options: Options = Options {}) -> Text fails Problem {
 
 // Some lines of text, and the positions of their cells. Lines are numbered from 0.
 pub type Layout { syntax: Syntax, lines: GapList<Line>, grid: Grid }
+  claim rows_match(@lines.items(), @grid.rows.items())
 
 type Line { source: Text, cuts: List<Cut> }
+  claim split.cut_only_padding(@source.bytes, @cuts)
+
+// Whether each line has a row, with a slot for each cut.
+spec fn rows_match(lines: [Line], rows: [List<Slot>]) -> Bool {
+  lines.size == rows.size and every at in 0..lines.size { lines[at].cuts.size == rows[at].size }
+}
+
+spec fn without_blanks(text: [u8]) -> [u8] { text.filter(byte => byte != ' ' and byte != '\t') }
 
 // Lays out a text. As in an editor, a final line feed is followed by an empty line.
 //
@@ -104,6 +113,36 @@ pub fn Layout.replace<E>(
   lines: [Str],
   measure: fn(Str) -> Int fails E,
 ) -> ignorable Span fails Problem | E {
+  spec before = (old @lines).items()
+  spec new_end = start + lines.size
+
+  claim if fails { identical(self, old self) }
+  claim if succeeds {
+    @line_count() == before.size - end + new_end and every at in 0..@line_count() {
+      @lines.items()[at].source
+        == if at < start {
+          before[at].source
+        } else if at < new_end {
+          lines[at - start]
+        } else {
+          before[at - new_end + end].source
+        }
+    }
+  }
+
+  claim if succeeds {
+    result.start <= start
+      and new_end <= result.end <= @line_count()
+      and every at in 0..@line_count() {
+        start <= at < new_end
+          or (result.start <= at < result.end) != columns.same_widths(
+            @grid.rows.items()[at],
+            (old @grid).rows.items()[if at < start { at } else { at - new_end + end }],
+            @grid.spacing,
+          )
+      }
+  }
+
   if not (0 <= start <= end <= @lines.count()) {
     fail Problem.out_of_range(start, end, @lines.count())
   }
@@ -133,10 +172,21 @@ fn split_and_measure<E>(
   syntax: Syntax,
   measure: fn(Str) -> Int fails E,
 ) -> (List<Line>, List<List<Slot>>) fails Problem | E {
+  claim if succeeds {
+    result.0.size == sources.size and rows_match(result.0, result.1)
+  }
+
+  claim if succeeds {
+    every at in 0..sources.size { result.0[at].source == sources[at] }
+  }
+
   var lines = List<Line>(), rows = List<List<Slot>>()
   lines.reserve_exact(sources.size)
   rows.reserve_exact(sources.size)
   for index, source in sources {
+    invariant lines.size == index and rows_match(lines, rows)
+    invariant every at in 0..index { lines[at].source == sources[at] }
+
     if source.has('\n') { fail Problem.line_feed(index) }
     line = Line { source, cuts: split.find_cuts(without_return(source), syntax) }
     rows.push(line.measured(index, measure))
@@ -150,6 +200,8 @@ fn without_return(line: Str) -> Str { line.trim_suffix("\r") }
 
 fn Line.measured<E>(self, index: Size, measure: fn(Str) -> Int fails E) -> List<Slot>
     fails Problem | E {
+  claim if succeeds { result.size == @cuts.size }
+
   var row = List<Slot>(), offset: Size = 0
   row.reserve_exact(@cuts.size)
   for cut in @cuts {
@@ -174,10 +226,22 @@ pub fn Layout.source(self, line: Int) -> Str {
 // Returns a line's cells from left to right. There's always at least one, and it's at x = 0.
 pub fn Layout.cells(self, line: Int) -> List<Cell> {
   require 0 <= line < @line_count()
+  spec row = @grid.rows.items()[line]
+
+  claim result.size == row.size + 1 and result[0].x == 0
+  claim every c in 0..row.size {
+    result[c + 1].x == result[c].x + row[c].column_width(@grid.spacing)
+  }
 
   source = @source(line)
   var cells = List<Cell>(), offset: Size = 0, x = 0
   for column, cut in @lines.at(line).cuts {
+    invariant cells.size == column and (if column == 0 { x == 0 } else { cells[0].x == 0 })
+    invariant every c in 0..column {
+      (if c + 1 < column { cells[c + 1].x } else { x })
+        == cells[c].x + row[c].column_width(@grid.spacing)
+    }
+
     cells.push(Cell { text: source[offset..cut.start], offset, x })
     offset = cut.end
     x += @grid.rows.at(line)[column].column_width(@grid.spacing)
@@ -191,6 +255,7 @@ pub fn Layout.cells(self, line: Int) -> List<Cell> {
 // wide.
 pub fn Layout.padded_line(self, line: Int) -> Text {
   require 0 <= line < @line_count()
+  claim without_blanks(result.bytes) == without_blanks(@source(line).bytes)
 
   var output = ""
   add_padded(edit output, @lines.at(line), @grid.rows.at(line), @grid.spacing)
@@ -209,12 +274,38 @@ pub fn Layout.padded_text(self) -> Text {
 }
 
 fn add_padded(edit output: Text, line: Line, row: [Slot], spacing: Spacing) {
+  spec source = line.source.bytes
+  spec before = without_blanks((old output).bytes)
+
+  claim without_blanks(output.bytes) == before + without_blanks(source)
+
   var offset: Size = 0
   for column, cut in line.cuts {
+    invariant offset == if column == 0 { 0 } else { line.cuts[column - 1].end }
+    invariant offset <= source.size
+      and without_blanks(output.bytes) == before + without_blanks(source[..offset])
+
     output.add(line.source[offset..cut.start])
-    for _ in row[column].width..row[column].column_width(spacing) { output.push(' ') }
+    add_spaces(edit output, row[column].column_width(spacing) - row[column].width)
+    proof padding_is_blank(source, offset, cut.start, cut.end)
     offset = cut.end
   }
 
   output.add(line.source[offset..])
+  prove source == source[..offset] + source[offset..]
+}
+
+fn add_spaces(edit output: Text, count: Int) {
+  claim without_blanks(output.bytes) == without_blanks((old output).bytes)
+
+  for _ in 0..count { output.push(' ') }
+}
+
+proof fn padding_is_blank(line: [u8], cell_start: Int, start: Int, end: Int) {
+  require 0 <= cell_start <= start and split.is_padding(line, start, end)
+  claim without_blanks(line[..end])
+    == without_blanks(line[..cell_start]) + without_blanks(line[cell_start..start])
+
+  prove line[..end] == line[..cell_start] + line[cell_start..start] + line[start..end]
+  prove without_blanks(line[start..end]).size == 0
 }

@@ -33,10 +33,25 @@ pub data Syntax { markers: List<Marker>, quotes: List<Quote> }
 // `kind` is 0 for a tab, and otherwise one more than the marker's index.
 pub data Cut { start: Size, end: Size, kind: Size }
 
+pub spec fn is_padding(line: [u8], start: Int, end: Int) -> Bool {
+  0 <= start <= end <= line.size and every at in start..end { line[at] == ' ' or line[at] == '\t' }
+}
+
+// Whether the cuts are in order, and leave all but spaces and tabs in the cells.
+pub spec fn cut_only_padding(line: [u8], cuts: [Cut]) -> Bool {
+  (every cut in cuts { is_padding(line, cut.start, cut.end) })
+    and every i in 1..cuts.size { cuts[i - 1].end <= cuts[i].start }
+}
+
 pub fn find_cuts(line: [u8], syntax: Syntax) -> List<Cut> {
+  claim cut_only_padding(line, result)
+
   var cuts = List<Cut>(), cell_start: Size = 0, at: Size = 0
   var markers_from: Size = 0  // This is past the current string, or the rest of a comment.
   while at < line.size {
+    invariant cut_only_padding(line, cuts) and cell_start <= at
+    invariant cuts.is_empty() or cuts[cuts.size - 1].end == cell_start
+
     var cut: Cut? = none
     if line[at] == '\t' {
       cut = Cut { start: at, end: at + 1, kind: 0 }
@@ -106,6 +121,11 @@ fn string_end(line: [u8], start: Size) -> Size {
 
 // A marker with no text before it in its cell makes no cut, so a comment keeps its indentation.
 fn cut_before(line: [u8], cell_start: Size, marker_start: Size, kind: Size) -> Cut? {
+  require marker_start <= line.size
+  claim if result is some(cut) {
+    cell_start <= cut.start and is_padding(line, cut.start, cut.end)
+  }
+
   var start = marker_start
   while start > cell_start and line[start - 1] == ' ' { start -= 1 }
   if start > cell_start { Cut { start, end: marker_start, kind } } else { none }
