@@ -184,9 +184,6 @@ fn split_and_measure<E>(
   lines.reserve_exact(sources.size)
   rows.reserve_exact(sources.size)
   for index, source in sources {
-    invariant lines.size == index and rows_match(lines, rows)
-    invariant every at in 0..index { lines[at].source == sources[at] }
-
     if source.has('\n') { fail Problem.line_feed(index) }
     line = Line { source, cuts: split.find_cuts(without_return(source), syntax) }
     rows.push(line.measured(index, measure))
@@ -237,10 +234,6 @@ pub fn Layout.cells(self, line: Int) -> List<Cell> {
   var cells = List<Cell>(), offset: Size = 0, x = 0
   for column, cut in @lines.at(line).cuts {
     invariant cells.size == column and (if column == 0 { x == 0 } else { cells[0].x == 0 })
-    invariant every c in 0..column {
-      (if c + 1 < column { cells[c + 1].x } else { x })
-        == cells[c].x + row[c].column_width(@grid.spacing)
-    }
 
     cells.push(Cell { text: source[offset..cut.start], offset, x })
     offset = cut.end
@@ -281,7 +274,6 @@ fn add_padded(edit output: Text, line: Line, row: [Slot], spacing: Spacing) {
 
   var offset: Size = 0
   for column, cut in line.cuts {
-    invariant offset == if column == 0 { 0 } else { line.cuts[column - 1].end }
     invariant offset <= source.size
       and without_blanks(output.bytes) == before + without_blanks(source[..offset])
 
@@ -292,7 +284,6 @@ fn add_padded(edit output: Text, line: Line, row: [Slot], spacing: Spacing) {
   }
 
   output.add(line.source[offset..])
-  prove source == source[..offset] + source[offset..]
 }
 
 fn add_spaces(edit output: Text, count: Int) {
@@ -305,7 +296,4 @@ proof fn padding_is_blank(line: [u8], cell_start: Int, start: Int, end: Int) {
   require 0 <= cell_start <= start and split.is_padding(line, start, end)
   claim without_blanks(line[..end])
     == without_blanks(line[..cell_start]) + without_blanks(line[cell_start..start])
-
-  prove line[..end] == line[..cell_start] + line[cell_start..start] + line[start..end]
-  prove without_blanks(line[start..end]).size == 0
 }

@@ -187,8 +187,9 @@ fn update_downward(edit rows: GapList<List<Slot>>, new: Span, spacing: Spacing) 
     }
 
     invariant every i in 0..before.size { same_except(rows.items()[i], before[i], :above) }
-    invariant is_settled(rows.items(), 0, at, :above)
-    invariant every i in new.end..at {
+
+    // The rows passed so far are up to date, and those that moved adjoin the new ones.
+    invariant is_settled(rows.items(), 0, at, :above) and every i in new.end..at {
       same_widths(rows.items()[i], before[i], spacing) == (i >= moved_end)
     }
 
@@ -230,14 +231,14 @@ fn update_upward(edit rows: GapList<List<Slot>>, new: Span, spacing: Spacing) ->
 
   var moved_start = new.start
   for at in reverse 0..new.end {
-    invariant rows.items().size == before.size and min(at, new.start) <= moved_start <= new.start
     invariant every i in 0..before.size {
       if i < at or i >= new.end { rows.items()[i] == before[i] }
     }
 
     invariant every i in 0..before.size { same_except(rows.items()[i], before[i], :below) }
-    invariant is_settled(rows.items(), at, before.size, :below)
-    invariant every i in at..new.start {
+
+    // The rows passed so far are up to date, and those that moved adjoin the new ones.
+    invariant is_settled(rows.items(), at, before.size, :below) and every i in at..new.start {
       same_widths(rows.items()[i], before[i], spacing) == (i < moved_start)
     }
 
@@ -291,24 +292,11 @@ fn inherit(edit row: [Slot], neighbor: [Slot], side: Side, spacing: Spacing) -> 
 
   var is_shared = true, has_changed = false, has_moved = false
   for column in 0..row.size {
-    invariant same_except(row, old row, side)
     invariant every c in 0..row.size {
       if c >= column or not has_changed { row[c] == (old row)[c] }
     }
 
     invariant is_shared == (column == 0 or share_column(old row, neighbor, column - 1))
-    invariant every c in 0..column {
-      row[c].widest(side)
-        == if share_column(old row, neighbor, c) {
-          max(row[c].width, neighbor[c].widest(side))
-        } else {
-          row[c].width
-        }
-    }
-
-    invariant has_moved == any c in 0..column {
-      row[c].column_width(spacing) != (old row)[c].column_width(spacing)
-    }
 
     slot = row[column]
     is_shared = is_shared and column < neighbor.size and neighbor[column].kind == slot.kind

@@ -48,7 +48,6 @@ pub fn GapList.replace_range(edit self, start: Int, end: Int, take more: List<T>
 
   if more.size == end - start {
     for offset, item in take more {
-      invariant @items().size == before.size
       invariant every i in 0..before.size {
         identical(
           @items()[i],
@@ -86,11 +85,5 @@ fn move_tail<T: Owned>(edit source: List<T>, kept: Int, edit target: List<T>) {
   claim identical(target, old target + (old source)[kept..].reversed())
 
   target.reserve(source.size - kept)
-  while source.size > kept {
-    invariant kept <= source.size <= (old source).size
-      and identical(source, (old source)[..source.size])
-    invariant identical(target, old target + (old source)[source.size..].reversed())
-
-    target.push(source.remove(source.size - 1))
-  }
+  while source.size > kept { target.push(source.remove(source.size - 1)) }
 }

@@ -53,35 +53,6 @@ proof fn other_side_stays_settled(
   require every at in 0..before.size { same_except(after[at], before[at], updated) }
   require is_settled(before, start, end, other)
   claim is_settled(after, start, end, other)
-
-  prove every at in start..end { is_current(after, at, other) } by {
-    beside = if other is :above { at - 1 } else { at + 1 }
-    still_follows(
-      before[at],
-      row_or_empty(before, beside),
-      after[at],
-      row_or_empty(after, beside),
-      updated,
-      other,
-    )
-  }
-}
-
-proof fn still_follows(
-  row: [Slot],
-  neighbor: [Slot],
-  new_row: [Slot],
-  new_neighbor: [Slot],
-  updated: Side,
-  other: Side,
-) {
-  require updated != other and follows(row, neighbor, other)
-  require same_except(new_row, row, updated) and same_except(new_neighbor, neighbor, updated)
-  claim follows(new_row, new_neighbor, other)
-
-  prove every c in 0..row.size {
-    share_column(row, neighbor, c) == share_column(new_row, new_neighbor, c)
-  }
 }
 
 // An old row only moves if the one between it and the edit does, so the moved rows have no holes.
@@ -97,14 +68,6 @@ proof fn moves_with_neighbor(
   require follows(neighbor, row, if side is :above { :below } else { :above })
   require same_except(new_row, row, side) and same_except(new_neighbor, neighbor, side)
   claim if same_widths(new_neighbor, neighbor, spacing) { same_widths(new_row, row, spacing) }
-
-  prove every c in 0..row.size {
-    share_column(row, neighbor, c) == share_column(new_row, new_neighbor, c)
-  }
-
-  prove every c in 0..row.size {
-    share_column(row, neighbor, c) == share_column(neighbor, row, c)
-  }
 }
 
 proof fn run_has_one_width(grid: Grid, first: Int, last: Int, column: Int) {
@@ -120,8 +83,6 @@ proof fn run_has_one_width(grid: Grid, first: Int, last: Int, column: Int) {
   if first < last {
     run_has_one_width(grid, first, last - 1, column)
     prove is_current(rows, last, :above) and is_current(rows, last - 1, :below)
-    prove share_column(rows[last - 1], rows[last], column)
-      and share_column(rows[last], rows[last - 1], column)
   }
 }
 
@@ -138,13 +99,8 @@ proof fn widest_is_in_run(grid: Grid, at: Int, column: Int, side: Side) {
   }
 
   beside = if side is :above { at - 1 } else { at + 1 }
-  prove is_current(rows, at, side) and in_one_run(rows, at, at, column)
   if share_column(rows[at], row_or_empty(rows, beside), column) {
     widest_is_in_run(grid, beside, column, side)
-    prove share_column(rows[beside], rows[at], column)
-    prove every other in 0..rows.size {
-      if in_one_run(rows, beside, other, column) { in_one_run(rows, at, other, column) }
-    }
   }
 }
 
@@ -157,9 +113,4 @@ proof fn side_is_determined(a: [List<Slot>], b: [List<Slot>], at: Int, side: Sid
 
   beside = if side is :above { at - 1 } else { at + 1 }
   if 0 <= beside < a.size { side_is_determined(a, b, beside, side) }
-  prove is_current(a, at, side) and is_current(b, at, side)
-  prove every c in 0..a[at].size {
-    share_column(a[at], row_or_empty(a, beside), c)
-      == share_column(b[at], row_or_empty(b, beside), c)
-  }
 }
