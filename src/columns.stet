@@ -189,7 +189,8 @@ fn update_downward(edit rows: GapList<List<Slot>>, new: Span, spacing: Spacing) 
     invariant every i in 0..before.size { same_except(rows.items()[i], before[i], :above) }
 
     // The rows passed so far are up to date, and those that moved adjoin the new ones.
-    invariant is_settled(rows.items(), 0, at, :above) and every i in new.end..at {
+    invariant is_settled(rows.items(), 0, at, :above)
+    invariant every i in new.end..at {
       same_widths(rows.items()[i], before[i], spacing) == (i >= moved_end)
     }
 
@@ -231,6 +232,8 @@ fn update_upward(edit rows: GapList<List<Slot>>, new: Span, spacing: Spacing) ->
 
   var moved_start = new.start
   for at in reverse 0..new.end {
+    // The prover can find this for itself, but only by a long search.
+    invariant rows.items().size == before.size and min(at, new.start) <= moved_start <= new.start
     invariant every i in 0..before.size {
       if i < at or i >= new.end { rows.items()[i] == before[i] }
     }
@@ -238,7 +241,8 @@ fn update_upward(edit rows: GapList<List<Slot>>, new: Span, spacing: Spacing) ->
     invariant every i in 0..before.size { same_except(rows.items()[i], before[i], :below) }
 
     // The rows passed so far are up to date, and those that moved adjoin the new ones.
-    invariant is_settled(rows.items(), at, before.size, :below) and every i in at..new.start {
+    invariant is_settled(rows.items(), at, before.size, :below)
+    invariant every i in at..new.start {
       same_widths(rows.items()[i], before[i], spacing) == (i < moved_start)
     }
 
