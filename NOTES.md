@@ -15,3 +15,14 @@
 4. An edit measures only the new text, and revisits only the runs that it touches.
 5. I'm told of every line that an edit moved, and of no other old line.
 6. An edit that fails changes nothing.
+
+## Other rules
+- A marker with no text on its padded side, within its cell, doesn't split the line. So a comment on
+  a line of its own keeps its indentation, and `label:` gains no trailing spaces.
+- A tab splits a line even in a string or a comment, and a tab at the end of a line is padded too.
+- In a string, a backslash escapes the next character. A string that isn't closed takes the rest of
+  its line, and no string spans lines.
+- If two markers have the same text and both apply, the first one listed is used.
+- A text is split into lines at line feeds, so one that ends with a line feed has an empty last line.
+- A carriage return at the end of a line is kept in padded text, but isn't part of any cell.
+- A line's last cell is never measured.
