@@ -22,6 +22,7 @@
 - A tab splits a line even in a string or a comment, and a tab at the end of a line is padded too.
 - In a string, a backslash escapes the next character. A string that isn't closed takes the rest of
   its line, and no string spans lines.
+- A quote opens a string even if a marker begins with it. One that's further into a marker doesn't.
 - If two markers have the same text and both apply, the first one listed is used.
 - A text is split into lines at line feeds, so one that ends with a line feed has an empty last line.
 - A carriage return at the end of a line is kept in padded text, but isn't part of any cell.

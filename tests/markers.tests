@@ -1,4 +1,6 @@
 import elastic { Layout, Marker, MarkerText, Options, Quote, align }
+import random
+import ./plain_split { random_options, random_source, split_plainly }
 
 const comment = Marker { text: "//" }
 const equals = Marker { text: "=" }
@@ -72,6 +74,36 @@ test "a marker that needs a space splits no operator or time" {
   expect split("at: 12:30", code) == ["at:", "12:30"]
 }
 
+// Such a marker makes no cut of its own, so it only shows by hiding the `=` that follows.
+test "a tab or the edge of the line will do for a marker that needs a space" {
+  hash = Marker { text: "#", needs_space: true, is_final: true }
+  options = Options { markers: [hash, equals] }
+  expect split("a\t# b = c", options) == ["a", "# b = c"]
+  expect split("# b = c", options) == ["# b = c"]
+  expect split("a# b = c", options) == ["a# b", "= c"]
+}
+
+test "a tab or the end of the line will do after a marker too" {
+  label = Marker { text: "=:", padding: :after, needs_space: true }
+  options = Options { markers: [equals, label] }
+  expect split("a =:\tb", options) == ["a =:", "b"]
+  expect split("a =:" + each("", "\r"), options) == ["a =:"]
+  expect split("a =:b", options) == ["a", "=:b"]
+}
+
+test "of two markers with the same text, the first that applies is used" {
+  spaced = Marker { text: "=", padding: :after, needs_space: true }
+  expect split("a = b", Options { markers: [spaced, equals] }) == ["a =", "b"]
+  expect split("a = b", Options { markers: [equals, spaced] }) == ["a", "= b"]
+  expect split("a =b", Options { markers: [spaced, equals] }) == ["a", "=b"]
+}
+
+test "a marker that's padded after can be final" {
+  options = Options { markers: [Marker { ..colon, is_final: true }, equals] }
+  expect split("url: http://a?b=c", options) == ["url:", "http://a?b=c"]
+  expect split("url:\thttp://a?b=c", options) == ["url:", "http://a?b=c"]
+}
+
 test "no marker counts after a final one, but a tab does" {
   expect split("a = 1 // b = 2 // c\td", code) == ["a", "= 1", "// b = 2 // c", "d"]
   expect split("  // b = 2", code) == ["  // b = 2"]
@@ -88,6 +120,30 @@ test "a string that isn't closed takes the rest of its line, and no more" {
 
 test "a tab in a string still splits it" {
   expect split("'a\tb = c' = d", code) == ["'a", "b = c'", "= d"]
+}
+
+test "a quote opens a string even if a marker begins with it, but not inside a marker" {
+  options = Options {
+    markers: [Marker { text: "'" }, Marker { text: "#'" }, equals],
+    quotes: ['\''],
+  }
+
+  expect split("a ' b = c", options) == ["a ' b = c"]
+  expect split("a #' b = c", options) == ["a", "#' b", "= c"]
+}
+
+fn check_split(source: Str, options: Options) {
+  cells = Layout(source, options, text => text.size).cells(0)
+  plain = split_plainly(source, options)
+  expect cells.map(cell => copy cell.text) == plain.cells
+  expect cells.map(cell => cell.offset) == plain.offsets
+}
+
+test "random lines split as the plain version splits them" (seed: u32) {
+  var rng = random.new(seed)
+  for _ in 0..100 {
+    check_split(random_source(edit rng), random_options(edit rng))
+  }
 }
 
 table Token       | text: Str {

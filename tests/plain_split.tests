@@ -1,0 +1,98 @@
+// A slow, plain way to split a line, written from the words of README.md and NOTES.md. It finds the
+// tabs and markers that count, and only then makes the cells.
+import elastic { Marker, Options }
+import random
+
+pub type Stop = tab | marker(Marker)
+
+// `stops[i]` is what ends `cells[i]`, so there's one more cell than there are stops.
+pub data Line { source: Text, cells: List<Text>, offsets: List<Int>, stops: List<Stop> }
+
+fn applies(marker: Marker, before: [u8], rest: [u8]) -> Bool {
+  after = rest.strip_prefix(marker.text) else return false
+  beside = if marker.padding is :before { before.last() } else { after.first() }
+  not marker.needs_space or beside is none or beside == ' ' or beside == '\t'
+}
+
+fn find_stops(text: [u8], options: Options) -> List<(Int, Stop)> {
+  var stops = List<(Int, Stop)>(), marker_end = 0, is_past_final = false
+  var open_quote: u8? = none, is_escaped = false
+  for at, byte in text {
+    if byte == '\t' { stops.push((at, :tab)) }
+    if at < marker_end or is_past_final { continue }
+
+    if open_quote is not none {
+      if open_quote == byte and not is_escaped { open_quote = none }
+      is_escaped = byte == '\\' and not is_escaped
+    } else if options.quotes.any(quote => quote == byte) {
+      open_quote = byte
+    } else {
+      // The sort is stable, so markers of one size stay in the order that they were listed.
+      longest_first = options.markers.sorted_by(marker => -marker.text.size)
+      if longest_first.first_where(marker => applies(marker, text[..at], text[at..]))
+          is some(found) {
+        stops.push((at, :marker(found)))
+        marker_end = at + found.text.size
+        is_past_final = found.is_final
+      }
+    }
+  }
+
+  stops
+}
+
+pub fn split_plainly(source: Str, options: Options) -> Line {
+  text = source.trim_suffix("\r")
+  var cells = List<Text>(), offsets: List<Int> = [0], stops = List<Stop>()
+  for (at, stop) in find_stops(text, options) {
+    start = offsets[cells.size]
+    match stop {
+      :tab => {
+        cells.push(text[start..at])
+        offsets.push(at + 1)
+      }
+      :marker(marker) if marker.padding is :before => {
+        cell = text[start..at].trim_end_chars(" ")
+        if cell.is_empty() { continue }
+        cells.push(cell)
+        offsets.push(at)
+      }
+      :marker(marker) => {
+        rest = text[at + marker.text.size..].trim_start_chars(" ")
+        if rest.is_empty() or rest.starts_with("\t") { continue }
+        cells.push(text[start..at + marker.text.size])
+        offsets.push(text.size - rest.size)
+      }
+    }
+
+    stops.push(stop)
+  }
+
+  cells.push(text[offsets[cells.size]..])
+  Line { source, cells, offsets, stops }
+}
+
+// These overlap one another and the quotes, and are few enough that a list often repeats one.
+const marker_texts: List<elastic.MarkerText> = [
+  "=", "=", "==", "=:", ":", ":", "= :", "→", "'", "='",
+]
+
+const pieces: List<Text> = [
+  "a", "é", " ", " ", "\t", "\t", "\r", "=", "=", ":", "→", "\"", "'", "\\",
+]
+
+pub fn random_options(edit rng: random.Rng) -> Options {
+  markers = List.filled_by(rng.below(6), _ => Marker {
+    text: marker_texts[rng.below(marker_texts.size)],
+    padding: if rng.below(2) == 0 { :before } else { :after },
+    needs_space: rng.below(2) == 0,
+    is_final: rng.below(3) == 0,
+  })
+
+  quotes: List<elastic.Quote> = ['"', '\'']
+  Options { markers, quotes: quotes[..rng.below(3)], gap: rng.below(3), min_width: rng.below(10) }
+}
+
+pub fn random_source(edit rng: random.Rng) -> Text {
+  List.filled_by(rng.below(14), _ => pieces[rng.below(pieces.size)]).join("")
+}
