@@ -1,5 +1,7 @@
 // Finds where a line splits into cells.
 
+part split_rules
+
 // Spaces at a marker's edge couldn't be told from padding, and the rest already end cells or lines.
 pub type MarkerText = Text
   where not it.is_empty(), "can't be empty",
@@ -33,24 +35,22 @@ pub data Syntax { markers: List<Marker>, quotes: List<Quote> }
 // `kind` is 0 for a tab, and otherwise one more than the marker's index.
 pub data Cut { start: Size, end: Size, kind: Size }
 
-pub spec fn is_padding(line: [u8], start: Int, end: Int) -> Bool {
-  0 <= start <= end <= line.size and every at in start..end { line[at] == ' ' or line[at] == '\t' }
-}
-
-// Whether the cuts are in order, and leave all but spaces and tabs in the cells.
-pub spec fn cut_only_padding(line: [u8], cuts: [Cut]) -> Bool {
-  (every cut in cuts { is_padding(line, cut.start, cut.end) })
-    and every i in 1..cuts.size { cuts[i - 1].end <= cuts[i].start }
-}
-
 pub fn find_cuts(line: [u8], syntax: Syntax) -> List<Cut> {
+  claim follows_rules(line, syntax, result)
+
+  // Whatever the rules say, no text is lost, no space inside a cell is taken out, and no tab stays.
   claim cut_only_padding(line, result)
+  claim every cut in result { is_at_tab_or_marker(line, cut, syntax.markers) }
+  claim tabs_are_cut(line, line.size, result)
 
   var cuts = List<Cut>(), cell_start: Size = 0, at: Size = 0
   var markers_from: Size = 0  // This is past the current string, or the rest of a comment.
   while at < line.size {
     invariant cut_only_padding(line, cuts) and cell_start <= at
     invariant cuts.is_empty() or cuts[cuts.size - 1].end == cell_start
+    invariant at <= line.size and tabs_are_cut(line, at, cuts)
+    invariant as_specs(cuts) + cuts_from(line, syntax, at, cell_start, markers_from)
+      == cuts_from(line, syntax, 0, 0, 0)
 
     var cut: Cut? = none
     if line[at] == '\t' {
@@ -85,8 +85,14 @@ pub fn find_cuts(line: [u8], syntax: Syntax) -> List<Cut> {
 
 // Returns the index of the longest marker that starts at `at`, or of the first if some are equal.
 fn find_marker(line: [u8], at: Size, markers: [Marker]) -> Size? {
+  require at < line.size
+  claim result == chosen_marker(line, at, markers)
+
   var longest: Size? = none, longest_size = 0
   for index, marker in markers {
+    invariant longest == chosen_marker(line, at, markers[..index])
+    invariant longest_size == if longest is some(best) { markers[best].text.size } else { 0 }
+
     if marker.text[0] != line[at] or marker.text.size <= longest_size { continue }
     if line[at..].starts_with(marker.text)
         and (not marker.needs_space or has_space(line, at, marker)) {
@@ -110,8 +116,13 @@ fn has_space(line: [u8], at: Size, marker: Marker) -> Bool {
 // Returns the end of the string that opens at `start`. One that's still being typed has no closing
 // quote, and takes the rest of the line.
 fn string_end(line: [u8], start: Size) -> Size {
+  require start < line.size
+  claim result == end_of_string(line, line[start], start + 1)
+
   var at = start + 1
   while at < line.size {
+    invariant end_of_string(line, line[start], at) == end_of_string(line, line[start], start + 1)
+
     if line[at] == line[start] { return at + 1 }
     at += if line[at] == '\\' { 2 } else { 1 }
   }
@@ -123,8 +134,10 @@ fn string_end(line: [u8], start: Size) -> Size {
 fn cut_before(line: [u8], cell_start: Size, marker_start: Size, kind: Size) -> Cut? {
   require marker_start <= line.size
   claim if result is some(cut) {
-    cell_start <= cut.start and is_padding(line, cut.start, cut.end)
+    cut.start == spaces_start(line, marker_start) and cut.end == marker_start and cut.kind == kind
   }
+
+  claim (result is not none) == (spaces_start(line, marker_start) > cell_start)
 
   var start = marker_start
   while start > cell_start and line[start - 1] == ' ' { start -= 1 }

@@ -1,0 +1,157 @@
+// Says where a line splits. `find_cuts` is proved to follow these rules, and shares no code with
+// them.
+
+part of split
+
+pub spec fn is_padding(line: [u8], start: Int, end: Int) -> Bool {
+  0 <= start <= end <= line.size and every at in start..end { line[at] == ' ' or line[at] == '\t' }
+}
+
+// Whether the cuts are in order, and leave all but spaces and tabs in the cells.
+pub spec fn cut_only_padding(line: [u8], cuts: [Cut]) -> Bool {
+  (every cut in cuts { is_padding(line, cut.start, cut.end) })
+    and every i in 1..cuts.size { cuts[i - 1].end <= cuts[i].start }
+}
+
+// Whether a cut is a single tab, or else spaces that touch the padded side of its marker.
+pub spec fn is_at_tab_or_marker(line: [u8], cut: Cut, markers: [Marker]) -> Bool {
+  if not (cut.start <= cut.end <= line.size and cut.kind <= markers.size) { return false }
+  if cut.kind == 0 { return cut.end == cut.start + 1 and line[cut.start] == '\t' }
+
+  marker = markers[cut.kind - 1]
+  marker_start: Int = if marker.padding is :before { cut.end } else { cut.start - marker.text.size }
+  appears_at(line, marker.text.bytes, marker_start)
+    and every at in cut.start..cut.end { line[at] == ' ' }
+}
+
+// Whether each tab before `end` has a cut.
+pub spec fn tabs_are_cut(line: [u8], end: Int, cuts: [Cut]) -> Bool {
+  every at in 0..min(end, line.size) {
+    line[at] != '\t' or any cut in cuts { cut.start == at and cut.kind == 0 }
+  }
+}
+
+// Whether these are exactly the cuts that the rules below give.
+pub spec fn follows_rules(line: [u8], syntax: Syntax, cuts: [Cut]) -> Bool {
+  as_specs(cuts) == cuts_from(line, syntax, 0, 0, 0)
+}
+
+// A Cut whose numbers have no limit, since a line in a proof can be of any length.
+spec data SpecCut { start: Int, end: Int, kind: Int }
+
+spec fn as_specs(cuts: [Cut]) -> [SpecCut] {
+  cuts.map(cut => SpecCut { start: cut.start, end: cut.end, kind: cut.kind })
+}
+
+// The cuts from `at` on, in a cell that began at `cell_start`. Only tabs count before
+// `markers_from`.
+spec fn cuts_from(
+  line: [u8],
+  syntax: Syntax,
+  at: Int,
+  cell_start: Int,
+  markers_from: Int,
+) -> [SpecCut] {
+  require 0 <= cell_start <= at
+  decreases line.size - at
+
+  if at >= line.size { return [] }
+  if line[at] == '\t' {
+    return [SpecCut { start: at, end: at + 1, kind: 0 }]
+      + cuts_from(line, syntax, at + 1, at + 1, markers_from)
+  }
+
+  if at < markers_from {
+    return cuts_from(line, syntax, at + 1, cell_start, markers_from)
+  }
+
+  if any quote in syntax.quotes { quote == line[at] } {
+    return cuts_from(line, syntax, at + 1, cell_start, end_of_string(line, line[at], at + 1))
+  }
+
+  index = chosen_marker(line, at, syntax.markers)
+    else return cuts_from(line, syntax, at + 1, cell_start, markers_from)
+  marker = syntax.markers[index]
+  marker_end = at + marker.text.size
+  next_from = if marker.is_final { line.size } else { markers_from }
+  match marker.padding {
+    :before => {
+      start = spaces_start(line, at)
+      if start > cell_start {
+        return [SpecCut { start, end: at, kind: index + 1 }]
+          + cuts_from(line, syntax, marker_end, at, next_from)
+      }
+    }
+    :after => {
+      end = spaces_end(line, marker_end)
+      if not is_blank_or_edge(line, end) {
+        return [SpecCut { start: marker_end, end, kind: index + 1 }]
+          + cuts_from(line, syntax, end, end, next_from)
+      }
+    }
+  }
+
+  cuts_from(line, syntax, marker_end, cell_start, next_from)
+}
+
+// Of the markers that apply, the longest is chosen, and of those the first that's listed.
+spec fn chosen_marker(line: [u8], at: Int, markers: [Marker]) -> Int? {
+  claim (result is none) == every marker in markers { not applies(marker, line, at) }
+  claim if result is some(chosen) {
+    0 <= chosen < markers.size
+      and applies(markers[chosen], line, at)
+      and every index, other in markers {
+        if applies(other, line, at) {
+          other.text.size < markers[chosen].text.size
+            or (other.text.size == markers[chosen].text.size and chosen <= index)
+        }
+      }
+  }
+
+  last = markers.last() else return none
+  earlier = chosen_marker(line, at, markers[..markers.size - 1])
+  if not applies(last, line, at) { return earlier }
+  if earlier is some(index) and markers[index].text.size >= last.text.size {
+    earlier
+  } else {
+    markers.size - 1
+  }
+}
+
+// Where a string that's open at `at` ends: after its closing quote, or else with the line.
+spec fn end_of_string(line: [u8], quote: u8, at: Int) -> Int {
+  require 0 <= at
+  decreases line.size + 1 - at
+
+  if at >= line.size { return line.size }
+  if line[at] == quote { return at + 1 }
+  end_of_string(line, quote, if line[at] == '\\' { at + 2 } else { at + 1 })
+}
+
+// Whether a marker's text is at `at`, with a space on its padded side if it needs one.
+spec fn applies(marker: Marker, line: [u8], at: Int) -> Bool {
+  beside = if marker.padding is :before { at - 1 } else { at + marker.text.size }
+  appears_at(line, marker.text.bytes, at)
+    and (not marker.needs_space or is_blank_or_edge(line, beside))
+}
+
+spec fn is_blank_or_edge(line: [u8], at: Int) -> Bool {
+  at < 0 or at >= line.size or line[at] == ' ' or line[at] == '\t'
+}
+
+spec fn spaces_start(line: [u8], end: Int) -> Int {
+  require 0 <= end <= line.size
+  claim 0 <= result <= end and every at in result..end { line[at] == ' ' }
+  claim result == 0 or line[result - 1] != ' '
+
+  if end > 0 and line[end - 1] == ' ' { spaces_start(line, end - 1) } else { end }
+}
+
+spec fn spaces_end(line: [u8], start: Int) -> Int {
+  require 0 <= start <= line.size
+  decreases line.size - start
+  claim start <= result <= line.size and every at in start..result { line[at] == ' ' }
+  claim result == line.size or line[result] != ' '
+
+  if start < line.size and line[start] == ' ' { spaces_end(line, start + 1) } else { start }
+}
