@@ -4,6 +4,8 @@
 
 pub module
 
+part src/layout_rules
+
 import unicode
 import ./src/columns { Grid, Slot, Spacing }
 import ./src/gap_list { GapList }
@@ -67,14 +69,10 @@ pub fn align(text: Str, options: Options = Options {}) -> Text fails Problem {
 // Some lines of text, and the positions of their cells. Lines are numbered from 0.
 pub type Layout { syntax: Syntax, lines: GapList<Line>, grid: Grid }
   claim rows_match(@lines.items(), @grid.rows.items())
+  claim every line in @lines.items() { line.is_split_by(@syntax) }
 
 type Line { source: Text, cuts: List<Cut> }
   claim split.cut_only_padding(@source.bytes, @cuts)
-
-// Whether each line has a row, with a slot for each cut.
-spec fn rows_match(lines: [Line], rows: [List<Slot>]) -> Bool {
-  lines.size == rows.size and every at in 0..lines.size { lines[at].cuts.size == rows[at].size }
-}
 
 spec fn without_blanks(text: [u8]) -> [u8] { text.filter(byte => byte != ' ' and byte != '\t') }
 
@@ -84,6 +82,12 @@ spec fn without_blanks(text: [u8]) -> [u8] { text.filter(byte => byte != ' ' and
 // since nothing comes after that one.
 pub fn Layout.new<E>(text: Str, options: Options, measure: fn(Str) -> Int fails E) -> Layout
     fails Problem | E {
+  claim if succeeds {
+    result.lays_out(text.bytes.parts('\n'), options) and result.is_measured_by(measure)
+  }
+
+  claim if gives_widths(measure) { succeeds }
+
   Layout.from_lines(text.split('\n').list(), options, measure)
 }
 
@@ -94,6 +98,12 @@ pub fn Layout.from_lines<E>(
   options: Options,
   measure: fn(Str) -> Int fails E,
 ) -> Layout fails Problem | E {
+  claim if succeeds {
+    result.lays_out(lines, options) and result.is_measured_by(measure)
+  }
+
+  claim if gives_widths(measure) and are_single_lines(lines) { succeeds }
+
   syntax = Syntax { markers: options.markers, quotes: options.quotes }
   grid = Grid(Spacing { gap: options.gap, min_width: options.min_width })
   var layout = Layout { syntax, lines: GapList(), grid }
@@ -113,40 +123,19 @@ pub fn Layout.replace<E>(
   lines: [Str],
   measure: fn(Str) -> Int fails E,
 ) -> ignorable Span fails Problem | E {
-  spec before = (old @lines).items()
-  spec new_end = start + lines.size
-
-  claim if fails { identical(self, old self) }
   claim if succeeds {
-    @line_count() == before.size - end + new_end and every at in 0..@line_count() {
-      @lines.items()[at].source
-        == if at < start {
-          before[at].source
-        } else if at < new_end {
-          lines[at - start]
-        } else {
-          before[at - new_end + end].source
-        }
-    }
+    @is_edit_of(old self, start, end, lines, result)
+  } else {
+    identical(self, old self)
   }
 
-  claim if succeeds {
-    result.start <= start
-      and new_end <= result.end <= @line_count()
-      and every at in 0..@line_count() {
-        start <= at < new_end
-          or (result.start <= at < result.end) != columns.same_widths(
-            @grid.rows.items()[at],
-            (old @grid).rows.items()[if at < start { at } else { at - new_end + end }],
-            @grid.spacing,
-          )
-      }
+  claim if (old self).has_range(start, end) and are_single_lines(lines) and gives_widths(measure) {
+    succeeds
   }
 
-  if not (0 <= start <= end <= @lines.count()) {
-    fail Problem.out_of_range(start, end, @lines.count())
-  }
+  claim if (old self).is_measured_by(measure) { @is_measured_by(measure) }
 
+  @check_range(start, end)
   (split_lines, rows) = split_and_measure(lines, @syntax, measure)
   @lines.replace_range(start, end, split_lines)
   @grid.replace(start, end, rows)
@@ -159,12 +148,40 @@ pub fn Layout.insert<E>(
   lines: [Str],
   measure: fn(Str) -> Int fails E,
 ) -> ignorable Span fails Problem | E {
+  claim if succeeds {
+    @is_edit_of(old self, at, at, lines, result)
+  } else {
+    identical(self, old self)
+  }
+
+  claim if (old self).has_range(at, at) and are_single_lines(lines) and gives_widths(measure) {
+    succeeds
+  }
+
+  claim if (old self).is_measured_by(measure) { @is_measured_by(measure) }
+
   @replace(at, at, lines, measure)
 }
 
 // Removes the lines from `start` up to `end`. See `replace`.
 pub fn Layout.remove(edit self, start: Int, end: Int) -> ignorable Span fails Problem {
-  @replace(start, end, [], _ => panic("there's no new text to measure"))
+  claim if succeeds {
+    @is_edit_of(old self, start, end, [], result)
+  } else {
+    identical(self, old self)
+  }
+
+  claim succeeds == (old self).has_range(start, end)
+
+  @check_range(start, end)
+  @lines.replace_range(start, end, [])
+  @grid.replace(start, end, [])
+}
+
+fn Layout.check_range(self, start: Int, end: Int) fails Problem {
+  if not (0 <= start <= end <= @lines.count()) {
+    fail Problem.out_of_range(start, end, @lines.count())
+  }
 }
 
 fn split_and_measure<E>(
@@ -177,8 +194,16 @@ fn split_and_measure<E>(
   }
 
   claim if succeeds {
-    every at in 0..sources.size { result.0[at].source == sources[at] }
+    every at in 0..sources.size {
+      result.0[at].source == sources[at] and result.0[at].is_split_by(syntax)
+    }
   }
+
+  claim if succeeds {
+    every at in 0..sources.size { result.0[at].has_widths(result.1[at], measure) }
+  }
+
+  claim if gives_widths(measure) and are_single_lines(sources) { succeeds }
 
   var lines = List<Line>(), rows = List<List<Slot>>()
   lines.reserve_exact(sources.size)
@@ -197,11 +222,15 @@ fn without_return(line: Str) -> Str { line.trim_suffix("\r") }
 
 fn Line.measured<E>(self, index: Size, measure: fn(Str) -> Int fails E) -> List<Slot>
     fails Problem | E {
-  claim if succeeds { result.size == @cuts.size }
+  claim if succeeds { row_matches(self, result) }
+  claim if succeeds { @has_widths(result, measure) }
+  claim if gives_widths(measure) { succeeds }
 
   var row = List<Slot>(), offset: Size = 0
   row.reserve_exact(@cuts.size)
-  for cut in @cuts {
+  for column, cut in @cuts {
+    invariant row.size == column and offset == @cell_start(column)
+
     measured = measure(@source[offset..cut.start])
     width = Width.of(measured) else fail Problem.bad_width(index, measured)
     row.push(Slot(cut.kind, width))
