@@ -4,7 +4,7 @@
 
 pub module
 
-part src/layout_rules
+part src/layout_rules, src/proofs/layout
 
 import unicode
 import ./src/columns { Grid, Slot, Spacing }
@@ -63,7 +63,19 @@ Problem is Shown {
 
 // Aligns text for a terminal or a fixed-width font, by padding it with spaces.
 pub fn align(text: Str, options: Options = Options {}) -> Text fails Problem {
-  Layout.new(text, options, unicode.display_width).padded_text()
+  claim if succeeds {
+    any layout: Layout {
+      layout.lays_out(text.bytes.parts('\n'), options)
+        and layout.is_measured_by(unicode.display_width)
+        and result.bytes == layout.padded_lines().join("\n")
+    }
+  }
+
+  claim if succeeds { without_blanks(result.bytes) == without_blanks(text.bytes) }
+
+  layout = Layout.new(text, options, unicode.display_width)
+  proof parts_rejoin(text.bytes, layout.sources(), "\n")
+  layout.padded_text()
 }
 
 // Some lines of text, and the positions of their cells. Lines are numbered from 0.
@@ -73,8 +85,6 @@ pub type Layout { syntax: Syntax, lines: GapList<Line>, grid: Grid }
 
 type Line { source: Text, cuts: List<Cut> }
   claim split.cut_only_padding(@source.bytes, @cuts)
-
-spec fn without_blanks(text: [u8]) -> [u8] { text.filter(byte => byte != ' ' and byte != '\t') }
 
 // Lays out a text. As in an editor, a final line feed is followed by an empty line.
 //
@@ -253,8 +263,13 @@ pub fn Layout.source(self, line: Int) -> Str {
 pub fn Layout.cells(self, line: Int) -> List<Cell> {
   require 0 <= line < @line_count()
   spec row = @grid.rows.items()[line]
+  spec stored = @lines.items()[line]
 
   claim result.size == row.size + 1 and result[0].x == 0
+  claim every c, cell in result {
+    cell.text.bytes == stored.cell(c) and cell.offset == stored.cell_start(c)
+  }
+
   claim every c in 0..row.size {
     result[c + 1].x == result[c].x + row[c].column_width(@grid.spacing)
   }
@@ -263,6 +278,10 @@ pub fn Layout.cells(self, line: Int) -> List<Cell> {
   var cells = List<Cell>(), offset: Size = 0, x = 0
   for column, cut in @lines.at(line).cuts {
     invariant cells.size == column and (if column == 0 { x == 0 } else { cells[0].x == 0 })
+    invariant offset == stored.cell_start(column)
+    invariant every c, cell in cells {
+      cell.text.bytes == stored.cell(c) and cell.offset == stored.cell_start(c)
+    }
 
     cells.push(Cell { text: source[offset..cut.start], offset, x })
     offset = cut.end
@@ -277,6 +296,7 @@ pub fn Layout.cells(self, line: Int) -> List<Cell> {
 // wide.
 pub fn Layout.padded_line(self, line: Int) -> Text {
   require 0 <= line < @line_count()
+  claim result.bytes == @padded_lines()[line]
   claim without_blanks(result.bytes) == without_blanks(@source(line).bytes)
 
   var output = ""
@@ -286,8 +306,14 @@ pub fn Layout.padded_line(self, line: Int) -> Text {
 
 // Returns every padded line, with line feeds between them.
 pub fn Layout.padded_text(self) -> Text {
+  claim result.bytes == @padded_lines().join("\n")
+  claim without_blanks(result.bytes) == without_blanks(@sources().join("\n"))
+
   var output = ""
   for at in 0..@line_count() {
+    invariant output.bytes == @padded_lines()[..at].join("\n")
+    invariant without_blanks(output.bytes) == without_blanks(@sources()[..at].join("\n"))
+
     if at > 0 { output.push('\n') }
     add_padded(edit output, @lines.at(at), @grid.rows.at(at), @grid.spacing)
   }
@@ -299,10 +325,14 @@ fn add_padded(edit output: Text, line: Line, row: [Slot], spacing: Spacing) {
   spec source = line.source.bytes
   spec before = without_blanks((old output).bytes)
 
+  proved require row.size == line.cuts.size
+  claim output.bytes == (old output).bytes + line.padded(row, spacing)
   claim without_blanks(output.bytes) == before + without_blanks(source)
 
   var offset: Size = 0
   for column, cut in line.cuts {
+    invariant offset == line.cell_start(column)
+      and output.bytes == (old output).bytes + line.padded_before(column, row, spacing)
     invariant offset <= source.size
       and without_blanks(output.bytes) == before + without_blanks(source[..offset])
 
@@ -316,13 +346,8 @@ fn add_padded(edit output: Text, line: Line, row: [Slot], spacing: Spacing) {
 }
 
 fn add_spaces(edit output: Text, count: Int) {
+  claim output.bytes == (old output).bytes + repeated_byte(' ', count)
   claim without_blanks(output.bytes) == without_blanks((old output).bytes)
 
   for _ in 0..count { output.push(' ') }
-}
-
-proof fn padding_is_blank(line: [u8], cell_start: Int, start: Int, end: Int) {
-  require 0 <= cell_start <= start and split.is_padding(line, start, end)
-  claim without_blanks(line[..end])
-    == without_blanks(line[..cell_start]) + without_blanks(line[cell_start..start])
 }

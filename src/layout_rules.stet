@@ -9,9 +9,10 @@ spec fn Layout.lays_out(self, sources: [[u8]], options: Options) -> Bool {
     and @syntax.quotes == options.quotes
     and @grid.spacing.gap == options.gap
     and @grid.spacing.min_width == options.min_width
-    and @lines.items().size == sources.size
-    and every at, line in @lines.items() { line.source.bytes == sources[at] }
+    and @sources() == sources
 }
+
+spec fn Layout.sources(self) -> [[u8]] { @lines.items().map(line => line.source.bytes) }
 
 spec fn Layout.has_range(self, start: Int, end: Int) -> Bool {
   0 <= start <= end <= @lines.items().size
@@ -114,3 +115,28 @@ spec fn Line.cell(self, column: Int) -> [u8] {
     content_of(@source.bytes[start..])
   }
 }
+
+spec fn Layout.padded_lines(self) -> [[u8]] {
+  range_list(0, @lines.items().size)
+    .map(at => @lines.items()[at].padded(@grid.rows.items()[at], @grid.spacing))
+}
+
+// A padded line ends with its last cell, and any carriage return, just as they were given.
+spec fn Line.padded(self, row: [Slot], spacing: Spacing) -> [u8] {
+  require row.size == @cuts.size
+
+  @padded_before(row.size, row, spacing) + @source.bytes[@cell_start(row.size)..]
+}
+
+// The cells before `column`, each whole, and followed by the spaces that fill its column.
+spec fn Line.padded_before(self, column: Int, row: [Slot], spacing: Spacing) -> [u8] {
+  require 0 <= column <= row.size and row.size == @cuts.size
+
+  if column == 0 { return [] }
+  slot = row[column - 1]
+  @padded_before(column - 1, row, spacing)
+    + @cell(column - 1)
+    + repeated_byte(' ', slot.column_width(spacing) - slot.width)
+}
+
+spec fn without_blanks(text: [u8]) -> [u8] { text.filter(byte => byte != ' ' and byte != '\t') }
