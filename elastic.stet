@@ -72,6 +72,9 @@ pub fn align(text: Str, options: Options = Options {}) -> Text fails Problem {
   }
 
   claim if succeeds { without_blanks(result.bytes) == without_blanks(text.bytes) }
+  claim if every source in text.bytes.parts('\n') { is_valid_line(source, unicode.display_width) } {
+    succeeds
+  }
 
   layout = Layout.new(text, options, unicode.display_width)
   proof parts_rejoin(text.bytes, layout.sources(), "\n")
@@ -96,7 +99,7 @@ pub fn Layout.new<E>(text: Str, options: Options, measure: fn(Str) -> Int fails 
     result.lays_out(text.bytes.parts('\n'), options) and result.is_measured_by(measure)
   }
 
-  claim if gives_widths(measure) { succeeds }
+  claim if every source in text.bytes.parts('\n') { is_valid_line(source, measure) } { succeeds }
 
   Layout.from_lines(text.split('\n').list(), options, measure)
 }
@@ -112,7 +115,7 @@ pub fn Layout.from_lines<E>(
     result.lays_out(lines, options) and result.is_measured_by(measure)
   }
 
-  claim if gives_widths(measure) and are_single_lines(lines) { succeeds }
+  claim if every source in lines { is_valid_line(source.bytes, measure) } { succeeds }
 
   syntax = Syntax { markers: options.markers, quotes: options.quotes }
   grid = Grid(Spacing { gap: options.gap, min_width: options.min_width })
@@ -139,7 +142,8 @@ pub fn Layout.replace<E>(
     identical(self, old self)
   }
 
-  claim if (old self).has_range(start, end) and are_single_lines(lines) and gives_widths(measure) {
+  claim if (old self).has_range(start, end)
+      and every source in lines { is_valid_line(source.bytes, measure) } {
     succeeds
   }
 
@@ -164,7 +168,8 @@ pub fn Layout.insert<E>(
     identical(self, old self)
   }
 
-  claim if (old self).has_range(at, at) and are_single_lines(lines) and gives_widths(measure) {
+  claim if (old self).has_range(at, at)
+      and every source in lines { is_valid_line(source.bytes, measure) } {
     succeeds
   }
 
@@ -213,7 +218,7 @@ fn split_and_measure<E>(
     every at in 0..sources.size { result.0[at].has_widths(result.1[at], measure) }
   }
 
-  claim if gives_widths(measure) and are_single_lines(sources) { succeeds }
+  claim if every source in sources { is_valid_line(source.bytes, measure) } { succeeds }
 
   var lines = List<Line>(), rows = List<List<Slot>>()
   lines.reserve_exact(sources.size)
@@ -234,7 +239,7 @@ fn Line.measured<E>(self, index: Size, measure: fn(Str) -> Int fails E) -> List<
     fails Problem | E {
   claim if succeeds { row_matches(self, result) }
   claim if succeeds { @has_widths(result, measure) }
-  claim if gives_widths(measure) { succeeds }
+  claim if is_valid_line(@source.bytes, measure) { succeeds }
 
   var row = List<Slot>(), offset: Size = 0
   row.reserve_exact(@cuts.size)

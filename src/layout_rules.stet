@@ -69,15 +69,17 @@ spec fn is_width_of<E>(text: [u8], width: Int, measure: fn(Str) -> Int fails E) 
     and if measure(text) returns measured { measured == width }
 }
 
-// Whether a measure gives every text a Width.
-spec fn gives_widths<E>(measure: fn(Str) -> Int fails E) -> Bool {
-  every text: Text {
-    measure(text) returns _ and if measure(text) returns width { 0 <= width <= 0xffff_ffff }
+// Whether a line has no line feed, and the measure gives a Width for any piece of it.
+spec fn is_valid_line<E>(source: [u8], measure: fn(Str) -> Int fails E) -> Bool {
+  not source.has('\n') and every start in 0..=source.size {
+    every end in start..=source.size { is_measurable(source[start..end], measure) }
   }
 }
 
-spec fn are_single_lines(lines: [Str]) -> Bool {
-  every line in lines { not line.bytes.has('\n') }
+spec fn is_measurable<E>(text: [u8], measure: fn(Str) -> Int fails E) -> Bool {
+  if text.size <= 1 << 48 and is_utf8(text) {
+    measure(text) returns _ and if measure(text) returns width { 0 <= width <= 0xffff_ffff }
+  }
 }
 
 // Whether each line has a row, with a slot of the same kind for each cut.
