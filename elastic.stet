@@ -279,11 +279,16 @@ pub fn Layout.cells(self, line: Int) -> List<Cell> {
     result[c + 1].x == result[c].x + row[c].column_width(@grid.spacing)
   }
 
+  claim every c, cell in result {
+    cell.x == row[..c].sum(slot => slot.column_width(@grid.spacing))
+  }
+
   source = @source(line)
   var cells = List<Cell>(), offset: Size = 0, x = 0
   for column, cut in @lines.at(line).cuts {
     invariant cells.size == column and (if column == 0 { x == 0 } else { cells[0].x == 0 })
     invariant offset == stored.cell_start(column)
+    invariant x == row[..column].sum(slot => slot.column_width(@grid.spacing))
     invariant every c, cell in cells {
       cell.text.bytes == stored.cell(c) and cell.offset == stored.cell_start(c)
     }

@@ -4,7 +4,7 @@
 part of elastic
 
 // Whether a layout has these lines and these options.
-spec fn Layout.lays_out(self, sources: [[u8]], options: Options) -> Bool {
+pub spec fn Layout.lays_out(self, sources: [[u8]], options: Options) -> Bool {
   @syntax.markers == options.markers
     and @syntax.quotes == options.quotes
     and @grid.spacing.gap == options.gap
@@ -53,7 +53,7 @@ spec fn Layout.keeps_line(self, at: Int, before: Layout, was_at: Int, redraw: Sp
 }
 
 // Whether each cell that's in a column has the width that `measure` gives its text.
-spec fn Layout.is_measured_by<E>(self, measure: fn(Str) -> Int fails E) -> Bool {
+pub spec fn Layout.is_measured_by<E>(self, measure: fn(Str) -> Int fails E) -> Bool {
   every at, line in @lines.items() { line.has_widths(@grid.rows.items()[at], measure) }
 }
 
@@ -63,7 +63,7 @@ spec fn Line.has_widths<E>(self, row: [Slot], measure: fn(Str) -> Int fails E) -
 }
 
 spec fn is_width_of<E>(text: [u8], width: Int, measure: fn(Str) -> Int fails E) -> Bool {
-  text.size <= 1 << 48
+  text.size <= Size.max_items()
     and is_utf8(text)
     and measure(text) returns _
     and if measure(text) returns measured { measured == width }
@@ -77,7 +77,7 @@ spec fn is_valid_line<E>(source: [u8], measure: fn(Str) -> Int fails E) -> Bool 
 }
 
 spec fn is_measurable<E>(text: [u8], measure: fn(Str) -> Int fails E) -> Bool {
-  if text.size <= 1 << 48 and is_utf8(text) {
+  if text.size <= Size.max_items() and is_utf8(text) {
     measure(text) returns _ and if measure(text) returns width { 0 <= width <= 0xffff_ffff }
   }
 }

@@ -36,6 +36,14 @@ pub spec fn follows_rules(line: [u8], syntax: Syntax, cuts: [Cut]) -> Bool {
   as_specs(cuts) == cuts_from(line, syntax, 0, 0, 0)
 }
 
+// The rules leave no choice.
+pub proof fn cuts_are_determined(line: [u8], syntax: Syntax, a: [Cut], b: [Cut]) {
+  require follows_rules(line, syntax, a) and follows_rules(line, syntax, b)
+  claim a == b
+
+  prove every i in 0..a.size { as_specs(a)[i] == as_specs(b)[i] and a[i] == b[i] }
+}
+
 // A Cut whose numbers have no limit, since a line in a proof can be of any length.
 spec data SpecCut { start: Int, end: Int, kind: Int }
 

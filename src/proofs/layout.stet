@@ -2,6 +2,32 @@
 
 part of elastic
 
+// Nothing that a caller can read depends on more than the lines, the options and the measure.
+pub proof fn history_is_ignored<E>(
+  a: Layout,
+  b: Layout,
+  sources: [[u8]],
+  options: Options,
+  measure: fn(Str) -> Int fails E,
+) {
+  require a.lays_out(sources, options) and a.is_measured_by(measure)
+  require b.lays_out(sources, options) and b.is_measured_by(measure)
+  claim a.lines.items() == b.lines.items() and a.grid.rows.items() == b.grid.rows.items()
+  claim a.padded_lines() == b.padded_lines()
+
+  prove every at in 0..sources.size { a.lines.items()[at] == b.lines.items()[at] } by {
+    prove a.sources()[at] == b.sources()[at]
+    split.cuts_are_determined(
+      content_of(sources[at]),
+      a.syntax,
+      a.lines.items()[at].cuts,
+      b.lines.items()[at].cuts,
+    )
+  }
+
+  columns.history_is_ignored(a.grid, b.grid)
+}
+
 // If a text's width is the sum of its bytes' widths, and a space is 1 wide, then a padded line has
 // each cell, whole, at its `x`.
 pub proof fn cell_is_padded_to_its_x(
