@@ -4,8 +4,9 @@
 // there down, so the run's widest is the larger of the two. Each of those depends only on the slot
 // itself and on the next row in that direction.
 
-part proofs/columns
+part edit_cost, proofs/columns
 
+import cost
 import ./gap_list { GapList }
 
 // A width in the caller's unit. With this limit, no line that fits in memory has a position that
@@ -148,6 +149,13 @@ pub fn Grid.replace(edit self, start: Size, end: Size, take rows: List<List<Slot
       and same_widths(@rows.items()[at], before[at - new_end + end], @spacing) == (at >= result.end)
   }
 
+  // Its work is limited to the rows that it changes, and those are in the runs that it touches.
+  claim changes_stay_in_runs(before, @rows.items(), start, end, new_end)
+  claim @rows.gap() == if new_end == end { (old @rows).gap() } else { new_end }
+  claim cost.steps()
+    <= 2 * visited(before, @rows.items(), start, end, new_end)
+      + (old @rows).splice_cost(start, end, new_end - start)
+
   new = Span { start, end: start + rows.size }
   @rows.replace_range(start, end, rows)
   spec spliced = @rows.items()
@@ -156,6 +164,8 @@ pub fn Grid.replace(edit self, start: Size, end: Size, take rows: List<List<Slot
   proof other_side_stays_settled(spliced, halfway, new.end, halfway.size, :above, :below)
   moved_start = update_upward(edit @rows, new, @spacing)
   proof other_side_stays_settled(halfway, @rows.items(), 0, halfway.size, :below, :above)
+  proof passes_stay_within_visited(before, spliced, halfway, @rows.items(), start, end, new_end)
+  proof changes_are_in_runs(before, @rows.items(), start, end, new_end)
   Span { start: moved_start, end: moved_end }
 }
 
@@ -179,6 +189,8 @@ fn update_downward(edit rows: GapList<List<Slot>>, new: Span, spacing: Spacing) 
     same_widths(rows.items()[i], before[i], spacing) == (i >= result)
   }
 
+  claim cost.steps() <= extent(before, new.start, end_of_changes(before, rows.items(), new.end) + 1)
+
   var moved_end = new.end
   for at in new.start..rows.count() {
     invariant rows.items().size == before.size and new.end <= moved_end <= max(at, new.end)
@@ -193,6 +205,9 @@ fn update_downward(edit rows: GapList<List<Slot>>, new: Span, spacing: Spacing) 
     invariant every i in new.end..at {
       same_widths(rows.items()[i], before[i], spacing) == (i >= moved_end)
     }
+
+    invariant every i in new.end..at { rows.items()[i] != before[i] }
+    invariant cost.steps() <= extent(before, new.start, at)
 
     effect = update_row(edit rows, at, :above, spacing)
     if at < new.end { continue }
@@ -230,6 +245,9 @@ fn update_upward(edit rows: GapList<List<Slot>>, new: Span, spacing: Spacing) ->
     same_widths(rows.items()[i], before[i], spacing) == (i < result)
   }
 
+  claim cost.steps()
+    <= extent(before, start_of_changes(before, rows.items(), new.start) - 1, new.end)
+
   var moved_start = new.start
   for at in reverse 0..new.end {
     // The prover can find this for itself, but only by a long search.
@@ -245,6 +263,9 @@ fn update_upward(edit rows: GapList<List<Slot>>, new: Span, spacing: Spacing) ->
     invariant every i in at..new.start {
       same_widths(rows.items()[i], before[i], spacing) == (i < moved_start)
     }
+
+    invariant every i in at..new.start { rows.items()[i] != before[i] }
+    invariant cost.steps() <= extent(before, at, new.end)
 
     effect = update_row(edit rows, at, :below, spacing)
     if at >= new.start { continue }
@@ -274,8 +295,9 @@ fn update_row(edit rows: GapList<List<Slot>>, at: Int, side: Side, spacing: Spac
   claim rows.items().size == before.size
   claim every i in 0..before.size { i == at or rows.items()[i] == before[i] }
   claim same_except(rows.items()[at], before[at], side) and is_current(rows.items(), at, side)
-  claim if result is :unchanged { rows.items()[at] == before[at] }
+  claim (result is :unchanged) == (rows.items()[at] == before[at])
   claim (result is not :moved) == same_widths(rows.items()[at], before[at], spacing)
+  claim cost.steps() <= before[at].size
 
   beside = if side is :above { at - 1 } else { at + 1 }
   var row = rows.exchange(at, [])
@@ -291,8 +313,9 @@ fn update_row(edit rows: GapList<List<Slot>>, at: Int, side: Side, spacing: Spac
 
 fn inherit(edit row: [Slot], neighbor: [Slot], side: Side, spacing: Spacing) -> Effect {
   claim same_except(row, old row, side) and follows(row, neighbor, side)
-  claim if result is :unchanged { row == old row }
+  claim (result is :unchanged) == (row == old row)
   claim (result is not :moved) == same_widths(row, old row, spacing)
+  claim cost.steps() <= row.size
 
   var is_shared = true, has_changed = false, has_moved = false
   for column in 0..row.size {
@@ -300,6 +323,7 @@ fn inherit(edit row: [Slot], neighbor: [Slot], side: Side, spacing: Spacing) -> 
       if c >= column or not has_changed { row[c] == (old row)[c] }
     }
 
+    invariant has_changed == any c in 0..column { row[c] != (old row)[c] }
     invariant is_shared == (column == 0 or share_column(old row, neighbor, column - 1))
 
     slot = row[column]
