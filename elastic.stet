@@ -6,6 +6,7 @@ pub module
 
 part src/layout_rules, src/proofs/layout
 
+import cost
 import unicode
 import ./src/columns { Grid, Slot, Spacing }
 import ./src/gap_list { GapList }
@@ -151,8 +152,7 @@ pub fn Layout.replace<E>(
 
   @check_range(start, end)
   (split_lines, rows) = split_and_measure(lines, @syntax, measure)
-  @lines.replace_range(start, end, split_lines)
-  @grid.replace(start, end, rows)
+  @splice(start, end, split_lines, rows)
 }
 
 // Inserts lines before line `at`, or after the last if `at` is the line count. See `replace`.
@@ -187,10 +187,26 @@ pub fn Layout.remove(edit self, start: Int, end: Int) -> ignorable Span fails Pr
   }
 
   claim succeeds == (old self).has_range(start, end)
+  claim if succeeds { cost.steps() <= @update_cost(old self, start, end, 0) }
 
   @check_range(start, end)
-  @lines.replace_range(start, end, [])
-  @grid.replace(start, end, [])
+  @splice(start, end, [], [])
+}
+
+// Stores lines that have been split and measured. No other step of an edit reads the old lines.
+fn Layout.splice(
+  edit self,
+  start: Size,
+  end: Size,
+  take lines: List<Line>,
+  take rows: List<List<Slot>>,
+) -> Span {
+  proved require @has_range(start, end) and rows_match(lines, rows)
+  proved require every line in lines { line.is_split_by(@syntax) }
+  claim cost.steps() <= @update_cost(old self, start, end, lines.size)
+
+  @lines.replace_range(start, end, lines)
+  @grid.replace(start, end, rows)
 }
 
 fn Layout.check_range(self, start: Int, end: Int) fails Problem {
