@@ -64,6 +64,7 @@ Problem is Shown {
 
 // Aligns text for a terminal or a fixed-width font, by padding it with spaces.
 pub fn align(text: Str, options: Options = Options {}) -> Text fails Problem {
+  claim never panics
   claim if succeeds {
     any layout: Layout {
       layout.lays_out(text.bytes.parts('\n'), options)
@@ -89,6 +90,9 @@ pub type Layout { syntax: Syntax, lines: GapList<Line>, grid: Grid }
 
 type Line { source: Text, cuts: List<Cut> }
   claim split.cut_only_padding(@source.bytes, @cuts)
+  claim every cut in @cuts {
+    @source.bytes.is_boundary(cut.start) and @source.bytes.is_boundary(cut.end)
+  }
 
 // Lays out a text. As in an editor, a final line feed is followed by an empty line.
 //
@@ -186,6 +190,7 @@ pub fn Layout.remove(edit self, start: Int, end: Int) -> ignorable Span fails Pr
     identical(self, old self)
   }
 
+  claim never panics
   claim succeeds == (old self).has_range(start, end)
   claim if succeeds { cost.steps() <= @update_cost(old self, start, end, 0) }
 
@@ -241,12 +246,28 @@ fn split_and_measure<E>(
   rows.reserve_exact(sources.size)
   for index, source in sources {
     if source.has('\n') { fail Problem.line_feed(index) }
-    line = Line { source, cuts: split.find_cuts(without_return(source), syntax) }
+    line = Line(source, syntax)
     rows.push(line.measured(index, measure))
     lines.push(line)
   }
 
   (lines, rows)
+}
+
+fn Line.new(source: Str, syntax: Syntax) -> Line {
+  proved require not source.bytes.has('\n')
+  claim result.source == source and result.is_split_by(syntax)
+  claim never panics
+
+  content = without_return(source)
+  cuts = split.find_cuts(content, syntax)
+  prove every cut in cuts {
+    content.bytes.is_boundary(cut.start) and content.bytes.is_boundary(cut.end)
+  } by {
+    split.cut_keeps_characters(content.bytes, cut, syntax.markers)
+  }
+
+  Line { source, cuts }
 }
 
 fn without_return(line: Str) -> Str { line.trim_suffix("\r") }
@@ -322,6 +343,7 @@ pub fn Layout.cells(self, line: Int) -> List<Cell> {
 // wide.
 pub fn Layout.padded_line(self, line: Int) -> Text {
   require 0 <= line < @line_count()
+  claim never panics
   claim result.bytes == @padded_lines()[line]
   claim without_blanks(result.bytes) == without_blanks(@source(line).bytes)
 
@@ -332,6 +354,7 @@ pub fn Layout.padded_line(self, line: Int) -> Text {
 
 // Returns every padded line, with line feeds between them.
 pub fn Layout.padded_text(self) -> Text {
+  claim never panics
   claim result.bytes == @padded_lines().join("\n")
   claim without_blanks(result.bytes) == without_blanks(@sources().join("\n"))
 

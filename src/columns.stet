@@ -9,8 +9,8 @@ part edit_cost, proofs/columns
 import cost
 import ./gap_list { GapList }
 
-// A width in the caller's unit. With this limit, no line that fits in memory has a position that
-// overflows.
+// A width in the caller's unit. With this limit, only a line of over 2^30 cells can have a position
+// that overflows.
 pub type Width = Int where 0 <= it <= 0xffff_ffff
 
 // One row's share of a column.

@@ -24,6 +24,19 @@ pub spec fn is_at_tab_or_marker(line: [u8], cut: Cut, markers: [Marker]) -> Bool
     and every at in cut.start..cut.end { line[at] == ' ' }
 }
 
+// Such a cut never falls inside a character.
+pub proof fn cut_keeps_characters(line: [u8], cut: Cut, markers: [Marker]) {
+  require is_utf8(line) and is_at_tab_or_marker(line, cut, markers)
+  claim line.is_boundary(cut.start) and line.is_boundary(cut.end)
+
+  if cut.start < cut.end { utf8_match(line, [line[cut.end - 1]], cut.end - 1) }
+  if cut.kind > 0 {
+    text = markers[cut.kind - 1].text.bytes
+    utf8_match(line, text, cut.end)
+    utf8_match(line, text, cut.start - text.size)
+  }
+}
+
 // Whether each tab before `end` has a cut.
 pub spec fn tabs_are_cut(line: [u8], end: Int, cuts: [Cut]) -> Bool {
   every at in 0..min(end, line.size) {
