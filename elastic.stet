@@ -325,10 +325,6 @@ pub fn Layout.cells(self, line: Int) -> List<Cell> {
   for column, cut in @lines.at(line).cuts {
     invariant cells.size == column and (if column == 0 { x == 0 } else { cells[0].x == 0 })
     invariant offset == stored.cell_start(column)
-    invariant x == row[..column].sum(slot => slot.column_width(@grid.spacing))
-    invariant every c, cell in cells {
-      cell.text.bytes == stored.cell(c) and cell.offset == stored.cell_start(c)
-    }
 
     cells.push(Cell { text: source[offset..cut.start], offset, x })
     offset = cut.end

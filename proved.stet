@@ -24,6 +24,7 @@ pub fn edited_equals_fresh(
   var layout = Layout.from_lines(first_lines, options, text => look_up(widths, text))
   var lines = copy first_lines
   for change in edits {
+    // This is all that a fresh layout is known to satisfy, and it leaves no choice.
     invariant layout.lays_out(lines, options)
       and layout.is_measured_by<NoGlyph>(text => look_up(widths, text))
 

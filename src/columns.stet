@@ -323,7 +323,6 @@ fn inherit(edit row: [Slot], neighbor: [Slot], side: Side, spacing: Spacing) -> 
       if c >= column or not has_changed { row[c] == (old row)[c] }
     }
 
-    invariant has_changed == any c in 0..column { row[c] != (old row)[c] }
     invariant is_shared == (column == 0 or share_column(old row, neighbor, column - 1))
 
     slot = row[column]

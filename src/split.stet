@@ -121,8 +121,6 @@ fn string_end(line: [u8], start: Size) -> Size {
 
   var at = start + 1
   while at < line.size {
-    invariant end_of_string(line, line[start], at) == end_of_string(line, line[start], start + 1)
-
     if line[at] == line[start] { return at + 1 }
     at += if line[at] == '\\' { 2 } else { 1 }
   }

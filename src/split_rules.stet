@@ -30,11 +30,6 @@ pub proof fn cut_keeps_characters(line: [u8], cut: Cut, markers: [Marker]) {
   claim line.is_boundary(cut.start) and line.is_boundary(cut.end)
 
   if cut.start < cut.end { utf8_match(line, [line[cut.end - 1]], cut.end - 1) }
-  if cut.kind > 0 {
-    text = markers[cut.kind - 1].text.bytes
-    utf8_match(line, text, cut.end)
-    utf8_match(line, text, cut.start - text.size)
-  }
 }
 
 // Whether each tab before `end` has a cut.
@@ -47,14 +42,6 @@ pub spec fn tabs_are_cut(line: [u8], end: Int, cuts: [Cut]) -> Bool {
 // Whether these are exactly the cuts that the rules below give.
 pub spec fn follows_rules(line: [u8], syntax: Syntax, cuts: [Cut]) -> Bool {
   as_specs(cuts) == cuts_from(line, syntax, 0, 0, 0)
-}
-
-// The rules leave no choice.
-pub proof fn cuts_are_determined(line: [u8], syntax: Syntax, a: [Cut], b: [Cut]) {
-  require follows_rules(line, syntax, a) and follows_rules(line, syntax, b)
-  claim a == b
-
-  prove every i in 0..a.size { as_specs(a)[i] == as_specs(b)[i] and a[i] == b[i] }
 }
 
 // A Cut whose numbers have no limit, since a line in a proof can be of any length.

@@ -145,8 +145,6 @@ proof fn passes_stay_within_visited(
   joined = before[..start] + after[start..new_end] + before[end..]
   first = start_of_changes(joined, after, start)
   last = end_of_changes(joined, after, new_end)
-  prove start_of_changes(halfway, after, start) == first
-  prove end_of_changes(spliced, halfway, new_end) == last
   extent_grows(spliced, start, last + 1, after, first - 1, last + 1)
   extent_grows(halfway, first - 1, new_end, after, first - 1, last + 1)
 }
@@ -164,8 +162,6 @@ proof fn extent_grows(
   claim extent(a, start, end) <= extent(b, wider_start, wider_end)
 
   prove extent(a, start, end) == extent(b, start, end)
-  prove extent(b, wider_start, wider_end)
-    == extent(b, wider_start, start) + extent(b, start, end) + extent(b, end, wider_end)
 }
 
 proof fn changes_are_in_runs(
@@ -212,7 +208,6 @@ proof fn change_above_is_in_run(before: [List<Slot>], after: [List<Slot>], start
     or in_one_run(after, at, start, 0)
 
   if at + 1 < start { change_above_is_in_run(before, after, start, at + 1) }
-  prove is_current(before, at, :below) and is_current(after, at, :below)
 }
 
 proof fn change_below_is_in_run(
@@ -234,5 +229,4 @@ proof fn change_below_is_in_run(
     or in_one_run(after, new_end - 1, at, 0)
 
   if at > new_end { change_below_is_in_run(before, after, end, new_end, at - 1) }
-  prove is_current(before, at - new_end + end, :above) and is_current(after, at, :above)
 }

@@ -15,15 +15,7 @@ pub proof fn history_is_ignored<E>(
   claim a.lines.items() == b.lines.items() and a.grid.rows.items() == b.grid.rows.items()
   claim a.padded_lines() == b.padded_lines()
 
-  prove every at in 0..sources.size { a.lines.items()[at] == b.lines.items()[at] } by {
-    prove a.sources()[at] == b.sources()[at]
-    split.cuts_are_determined(
-      content_of(sources[at]),
-      a.syntax,
-      a.lines.items()[at].cuts,
-      b.lines.items()[at].cuts,
-    )
-  }
+  prove every at in 0..sources.size { a.lines.items()[at] == b.lines.items()[at] }
 
   columns.history_is_ignored(a.grid, b.grid)
 }
