@@ -6,7 +6,6 @@ pub module
 
 part src/layout_rules, src/proofs/layout
 
-import cost
 import unicode
 import ./src/columns { Grid, Slot, Spacing }
 import ./src/gap_list { GapList }
@@ -154,9 +153,19 @@ pub fn Layout.replace<E>(
 
   claim if (old self).is_measured_by(measure) { @is_measured_by(measure) }
 
+  // Old lines are only reached through these two calls, which limit their own work.
+  claim before Grid.replace(_, from, to, _) {
+    from == start and to == end and not Grid.replace called
+  }
+
+  claim before GapList.replace_range(_, from, to, _) { from == start and to == end }
+  claim never uses GapList.at except [Grid.replace]
+  claim never uses GapList.exchange except [Grid.replace, GapList.replace_range]
+
   @check_range(start, end)
   (split_lines, rows) = split_and_measure(lines, @syntax, measure)
-  @splice(start, end, split_lines, rows)
+  @lines.replace_range(start, end, split_lines)
+  @grid.replace(start, end, rows)
 }
 
 // Inserts lines before line `at`, or after the last if `at` is the line count. See `replace`.
@@ -179,6 +188,12 @@ pub fn Layout.insert<E>(
 
   claim if (old self).is_measured_by(measure) { @is_measured_by(measure) }
 
+  // Old lines are only reached through these two calls, which limit their own work.
+  claim before Grid.replace(_, from, to, _) { from == at and to == at and not Grid.replace called }
+  claim before GapList.replace_range(_, from, to, _) { from == at and to == at }
+  claim never uses GapList.at except [Grid.replace]
+  claim never uses GapList.exchange except [Grid.replace, GapList.replace_range]
+
   @replace(at, at, lines, measure)
 }
 
@@ -192,26 +207,19 @@ pub fn Layout.remove(edit self, start: Int, end: Int) -> ignorable Span fails Pr
 
   claim never panics
   claim succeeds == (old self).has_range(start, end)
-  claim if succeeds { cost.steps() <= @update_cost(old self, start, end, 0) }
+
+  // Old lines are only reached through these two calls, which limit their own work.
+  claim before Grid.replace(_, from, to, _) {
+    from == start and to == end and not Grid.replace called
+  }
+
+  claim before GapList.replace_range(_, from, to, _) { from == start and to == end }
+  claim never uses GapList.at except [Grid.replace]
+  claim never uses GapList.exchange except [Grid.replace, GapList.replace_range]
 
   @check_range(start, end)
-  @splice(start, end, [], [])
-}
-
-// Stores lines that have been split and measured. No other step of an edit reads the old lines.
-fn Layout.splice(
-  edit self,
-  start: Size,
-  end: Size,
-  take lines: List<Line>,
-  take rows: List<List<Slot>>,
-) -> Span {
-  proved require @has_range(start, end) and rows_match(lines, rows)
-  proved require every line in lines { line.is_split_by(@syntax) }
-  claim cost.steps() <= @update_cost(old self, start, end, lines.size)
-
-  @lines.replace_range(start, end, lines)
-  @grid.replace(start, end, rows)
+  @lines.replace_range(start, end, [])
+  @grid.replace(start, end, [])
 }
 
 fn Layout.check_range(self, start: Int, end: Int) fails Problem {

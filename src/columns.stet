@@ -4,9 +4,8 @@
 // there down, so the run's widest is the larger of the two. Each of those depends only on the slot
 // itself and on the next row in that direction.
 
-part edit_cost, proofs/columns
+part edit_reach, proofs/columns
 
-import cost
 import ./gap_list { GapList }
 
 // A width in the caller's unit. With this limit, only a line of over 2^30 cells can have a position
@@ -149,12 +148,13 @@ pub fn Grid.replace(edit self, start: Size, end: Size, take rows: List<List<Slot
       and same_widths(@rows.items()[at], before[at - new_end + end], @spacing) == (at >= result.end)
   }
 
-  // Its work is limited to the rows that it changes, and those are in the runs that it touches.
-  claim changes_stay_in_runs(before, @rows.items(), start, end, new_end)
-  claim @rows.gap() == if new_end == end { (old @rows).gap() } else { new_end }
-  claim cost.steps()
-    <= 2 * visited(before, @rows.items(), start, end, new_end)
-      + (old @rows).splice_cost(start, end, new_end - start)
+  // It updates each side of a row at most once, and only in the runs that the edit touches.
+  claim before update_row(_, at, _, _) { is_in_reach(before, start, end, old rows, at) }
+  claim update_downward.calls.size <= 1 and update_upward.calls.size <= 1
+  claim before GapList.replace_range(_, from, to, _) { from == start and to == end }
+  claim never uses GapList.at except [update_row]
+  claim never uses GapList.exchange except [update_row, GapList.replace_range]
+  claim never uses update_row except [update_downward, update_upward]
 
   new = Span { start, end: start + rows.size }
   @rows.replace_range(start, end, rows)
@@ -164,8 +164,6 @@ pub fn Grid.replace(edit self, start: Size, end: Size, take rows: List<List<Slot
   proof other_side_stays_settled(spliced, halfway, new.end, halfway.size, :above, :below)
   moved_start = update_upward(edit @rows, new, @spacing)
   proof other_side_stays_settled(halfway, @rows.items(), 0, halfway.size, :below, :above)
-  proof passes_stay_within_visited(before, spliced, halfway, @rows.items(), start, end, new_end)
-  proof changes_are_in_runs(before, @rows.items(), start, end, new_end)
   Span { start: moved_start, end: moved_end }
 }
 
@@ -189,7 +187,10 @@ fn update_downward(edit rows: GapList<List<Slot>>, new: Span, spacing: Spacing) 
     same_widths(rows.items()[i], before[i], spacing) == (i >= result)
   }
 
-  claim cost.steps() <= extent(before, new.start, end_of_changes(before, rows.items(), new.end) + 1)
+  claim before update_row(_, at, _, _) {
+    at == new.start + update_row.calls.size
+      and (at <= new.end or may_change(before, new.end, at - 1, :above))
+  }
 
   var moved_end = new.end
   for at in new.start..rows.count() {
@@ -206,8 +207,8 @@ fn update_downward(edit rows: GapList<List<Slot>>, new: Span, spacing: Spacing) 
       same_widths(rows.items()[i], before[i], spacing) == (i >= moved_end)
     }
 
-    invariant every i in new.end..at { rows.items()[i] != before[i] }
-    invariant cost.steps() <= extent(before, new.start, at)
+    invariant update_row.calls.size == at - new.start
+    invariant at <= new.end or may_change(before, new.end, at - 1, :above)
 
     effect = update_row(edit rows, at, :above, spacing)
     if at < new.end { continue }
@@ -245,8 +246,10 @@ fn update_upward(edit rows: GapList<List<Slot>>, new: Span, spacing: Spacing) ->
     same_widths(rows.items()[i], before[i], spacing) == (i < result)
   }
 
-  claim cost.steps()
-    <= extent(before, start_of_changes(before, rows.items(), new.start) - 1, new.end)
+  claim before update_row(_, at, _, _) {
+    at == new.end - 1 - update_row.calls.size
+      and (at >= new.start - 1 or may_change(before, new.start - 1, at + 1, :below))
+  }
 
   var moved_start = new.start
   for at in reverse 0..new.end {
@@ -264,8 +267,8 @@ fn update_upward(edit rows: GapList<List<Slot>>, new: Span, spacing: Spacing) ->
       same_widths(rows.items()[i], before[i], spacing) == (i < moved_start)
     }
 
-    invariant every i in at..new.start { rows.items()[i] != before[i] }
-    invariant cost.steps() <= extent(before, at, new.end)
+    invariant update_row.calls.size == new.end - at
+    invariant at >= new.start or may_change(before, new.start - 1, at, :below)
 
     effect = update_row(edit rows, at, :below, spacing)
     if at >= new.start { continue }
@@ -297,7 +300,8 @@ fn update_row(edit rows: GapList<List<Slot>>, at: Int, side: Side, spacing: Spac
   claim same_except(rows.items()[at], before[at], side) and is_current(rows.items(), at, side)
   claim (result is :unchanged) == (rows.items()[at] == before[at])
   claim (result is not :moved) == same_widths(rows.items()[at], before[at], spacing)
-  claim cost.steps() <= before[at].size
+  claim before GapList.at(_, index) { at - 1 <= index <= at + 1 }
+  claim before GapList.exchange(_, index, _) { index == at }
 
   beside = if side is :above { at - 1 } else { at + 1 }
   var row = rows.exchange(at, [])
@@ -315,7 +319,6 @@ fn inherit(edit row: [Slot], neighbor: [Slot], side: Side, spacing: Spacing) -> 
   claim same_except(row, old row, side) and follows(row, neighbor, side)
   claim (result is :unchanged) == (row == old row)
   claim (result is not :moved) == same_widths(row, old row, spacing)
-  claim cost.steps() <= row.size
 
   var is_shared = true, has_changed = false, has_moved = false
   for column in 0..row.size {

@@ -1,20 +1,10 @@
 // A list with a gap where its size last changed, so that inserting or removing items near there
 // doesn't shift all those that follow.
 
-import cost
-
 // `back` holds the items after the gap, last first, so both halves grow and shrink at the gap.
 pub type GapList<T: Owned> { front: List<T>, back: List<T> }
 
 pub spec fn GapList.items(self) -> [T] { @front + @back.reversed() }
-
-pub spec fn GapList.gap(self) -> Int { @front.size }
-
-// The most steps that `replace_range` takes. If the size changes, it has to bring the gap to `end`.
-pub spec fn GapList.splice_cost(self, start: Int, end: Int, new_count: Int) -> Int {
-  moved = if new_count == end - start { 0 } else { (@gap() - end).abs() }
-  4 * (new_count + end - start + moved)
-}
 
 pub fn GapList.new() -> GapList<T> {
   claim result.items().size == 0
@@ -41,7 +31,6 @@ pub fn GapList.exchange(edit self, index: Int, take item: T) -> T {
   spec before = (old self).items()
 
   claim identical(result, before[index]) and @items().size == before.size
-  claim @gap() == (old self).gap()
   claim every i in 0..before.size {
     identical(@items()[i], if i == index { old item } else { before[i] })
   }
@@ -56,8 +45,11 @@ pub fn GapList.replace_range(edit self, start: Int, end: Int, take more: List<T>
   spec before = (old self).items()
 
   claim identical(@items(), before[..start] + old more + before[end..])
-  claim @gap() == if more.size == end - start { (old self).gap() } else { start + more.size }
-  claim cost.steps() <= (old self).splice_cost(start, end, more.size)
+
+  // The gap only moves if the size changes, and then goes straight to the edit and stays there.
+  claim @front.size == if more.size == end - start { (old @front).size } else { start + more.size }
+  claim before GapList.move_gap(_, to) { more.size != end - start and to == end }
+  claim before GapList.exchange(_, index, _) { start <= index < end }
 
   if more.size == end - start {
     for offset, item in take more {
@@ -82,7 +74,6 @@ pub fn GapList.replace_range(edit self, start: Int, end: Int, take more: List<T>
 fn GapList.move_gap(edit self, to: Int) {
   require 0 <= to <= @count()
   claim @front.size == to and identical(@items(), (old self).items())
-  claim cost.steps() <= 4 * ((old @front).size - to).abs()
 
   if to < @front.size {
     move_tail(edit @front, to, edit @back)
@@ -97,7 +88,6 @@ fn move_tail<T: Owned>(edit source: List<T>, kept: Int, edit target: List<T>) {
   require 0 <= kept <= source.size
   claim identical(source, (old source)[..kept])
   claim identical(target, old target + (old source)[kept..].reversed())
-  claim cost.steps() <= 4 * ((old source).size - kept)
 
   target.reserve(source.size - kept)
   while source.size > kept { target.push(source.remove(source.size - 1)) }

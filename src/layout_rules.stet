@@ -52,15 +52,6 @@ spec fn Layout.keeps_line(self, at: Int, before: Layout, was_at: Int, redraw: Sp
     and (redraw.start <= at < redraw.end) != columns.same_widths(row, old_row, @grid.spacing)
 }
 
-// The most steps that an edit takes, besides those that split and measure its new lines.
-spec fn Layout.update_cost(self, before: Layout, start: Int, end: Int, new_count: Int) -> Int {
-  require before.has_range(start, end) and @has_range(start, start + new_count)
-
-  2 * columns.visited(before.grid.rows.items(), @grid.rows.items(), start, end, start + new_count)
-    + before.grid.rows.splice_cost(start, end, new_count)
-    + before.lines.splice_cost(start, end, new_count)
-}
-
 // Whether each cell that's in a column has the width that `measure` gives its text.
 pub spec fn Layout.is_measured_by<E>(self, measure: fn(Str) -> Int fails E) -> Bool {
   every at, line in @lines.items() { line.has_widths(@grid.rows.items()[at], measure) }

@@ -1,5 +1,5 @@
-// Fails if a local edit takes much longer in a long text than in a short one. The proved limit on
-// steps leaves out the bodies of `replace` and `insert`, and isn't a limit on time.
+// Fails if a local edit takes much longer in a long text than in a short one. The claims only limit
+// which lines an edit looks up, and would allow a pass over a whole run or a copy of the text.
 import elastic { Layout, Marker, Options, Span }
 import unicode { display_width }
 

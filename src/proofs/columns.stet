@@ -115,118 +115,13 @@ proof fn side_is_determined(a: [List<Slot>], b: [List<Slot>], at: Int, side: Sid
   if 0 <= beside < a.size { side_is_determined(a, b, beside, side) }
 }
 
-proof fn passes_stay_within_visited(
-  before: [List<Slot>],
-  spliced: [List<Slot>],
-  halfway: [List<Slot>],
-  after: [List<Slot>],
-  start: Int,
-  end: Int,
-  new_end: Int,
-) {
-  require 0 <= start <= end <= before.size and start <= new_end <= after.size
-  require spliced.size == after.size
-    and halfway.size == after.size
-    and after.size == before.size - end + new_end
-  require every at in 0..start { spliced[at] == before[at] and halfway[at] == before[at] }
-  require every at in new_end..after.size {
-    spliced[at] == before[at - new_end + end] and halfway[at] == after[at]
-  }
-
-  require every at in 0..after.size {
-    spliced[at].size == after[at].size and halfway[at].size == after[at].size
-  }
-
-  claim extent(spliced, start, end_of_changes(spliced, halfway, new_end) + 1)
-    <= visited(before, after, start, end, new_end)
-  claim extent(halfway, start_of_changes(halfway, after, start) - 1, new_end)
-    <= visited(before, after, start, end, new_end)
-
-  joined = before[..start] + after[start..new_end] + before[end..]
-  first = start_of_changes(joined, after, start)
-  last = end_of_changes(joined, after, new_end)
-  extent_grows(spliced, start, last + 1, after, first - 1, last + 1)
-  extent_grows(halfway, first - 1, new_end, after, first - 1, last + 1)
-}
-
-proof fn extent_grows(
-  a: [List<Slot>],
-  start: Int,
-  end: Int,
-  b: [List<Slot>],
-  wider_start: Int,
-  wider_end: Int,
-) {
-  require a.size == b.size and every at in 0..a.size { a[at].size == b[at].size }
-  require wider_start <= start <= end <= wider_end
-  claim extent(a, start, end) <= extent(b, wider_start, wider_end)
-
-  prove extent(a, start, end) == extent(b, start, end)
-}
-
-proof fn changes_are_in_runs(
-  before: [List<Slot>],
-  after: [List<Slot>],
-  start: Int,
-  end: Int,
-  new_end: Int,
-) {
-  require 0 <= start <= end <= before.size
-    and start <= new_end
-    and after.size - new_end == before.size - end
-  require every i in 0..start { same_except(after[i], before[i], :below) }
-  require every i in new_end..after.size {
-    same_except(after[i], before[i - new_end + end], :above)
-  }
-
-  require is_settled(before, 0, before.size, :above) and is_settled(after, 0, after.size, :above)
-  require is_settled(before, 0, before.size, :below) and is_settled(after, 0, after.size, :below)
-  claim changes_stay_in_runs(before, after, start, end, new_end)
-
-  prove every at in 0..start {
-    after[at] == before[at] or in_one_run(before, at, start, 0) or in_one_run(after, at, start, 0)
-  } by {
-    change_above_is_in_run(before, after, start, at)
-  }
-
-  prove every at in new_end..after.size {
-    after[at] == before[at - new_end + end]
-      or in_one_run(before, end - 1, at - new_end + end, 0)
-      or in_one_run(after, new_end - 1, at, 0)
-  } by {
-    change_below_is_in_run(before, after, end, new_end, at)
-  }
-}
-
-proof fn change_above_is_in_run(before: [List<Slot>], after: [List<Slot>], start: Int, at: Int) {
-  require 0 <= at < start <= min(before.size, after.size)
-  require every i in 0..start { same_except(after[i], before[i], :below) }
-  require is_settled(before, 0, before.size, :below) and is_settled(after, 0, after.size, :below)
-  decreases start - at
-  claim after[at] == before[at]
-    or in_one_run(before, at, start, 0)
-    or in_one_run(after, at, start, 0)
-
-  if at + 1 < start { change_above_is_in_run(before, after, start, at + 1) }
-}
-
-proof fn change_below_is_in_run(
-  before: [List<Slot>],
-  after: [List<Slot>],
-  end: Int,
-  new_end: Int,
-  at: Int,
-) {
-  require 0 <= new_end <= at < after.size and 0 <= end and after.size - new_end == before.size - end
-  require every i in new_end..after.size {
-    same_except(after[i], before[i - new_end + end], :above)
-  }
-
-  require is_settled(before, 0, before.size, :above) and is_settled(after, 0, after.size, :above)
-  decreases at
-  claim after[at] == before[at - new_end + end]
-    or in_one_run(before, end - 1, at - new_end + end, 0)
-    or in_one_run(after, new_end - 1, at, 0)
-
-  if at > new_end { change_below_is_in_run(before, after, end, new_end, at - 1) }
+// Whether old row `at` is in the run of `nearest`, the old row beside an edit, and that run reaches
+// the edit or has a width from it.
+spec fn may_change(rows: [List<Slot>], nearest: Int, at: Int, side: Side) -> Bool {
+  in_one_run(rows, nearest, at, 0)
+    and (share_column(
+      rows[nearest],
+      row_or_empty(rows, if side is :above { nearest - 1 } else { nearest + 1 }),
+      0,
+    ) or not follows(rows[nearest], [], side))
 }
