@@ -207,6 +207,7 @@ fn update_downward(edit rows: GapList<List<Slot>>, new: Span, spacing: Spacing) 
       same_widths(rows.items()[i], before[i], spacing) == (i >= moved_end)
     }
 
+    // Each row is updated once, and the pass only goes on while it's in a touched run.
     invariant update_row.calls.size == at - new.start
     invariant at <= new.end or may_change(before, new.end, at - 1, :above)
 
@@ -267,6 +268,7 @@ fn update_upward(edit rows: GapList<List<Slot>>, new: Span, spacing: Spacing) ->
       same_widths(rows.items()[i], before[i], spacing) == (i < moved_start)
     }
 
+    // Each row is updated once, and the pass only goes on while it's in a touched run.
     invariant update_row.calls.size == new.end - at
     invariant at >= new.start or may_change(before, new.start - 1, at, :below)
 
