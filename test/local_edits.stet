@@ -19,6 +19,7 @@ table Edit         | run_size: Int | title: Str {
   insert           | long_size     | "insert a line in it"
   widen            | 9             | "widen a short run"
   split            | 9             | "split a short run"
+  scroll           | 9             | "add a last line and remove the first"
 }
 
 fn check(is_right: Bool) {
@@ -49,6 +50,12 @@ fn edit_and_undo(edit layout: Layout, kind: Edit) {
     :widen =>
       check(retype(edit layout, at, "a longer name\t") == Span { start: at - 4, end: at + 5 })
     :split => check(insert(edit layout, at, "") == just_it)
+    :scroll => {
+      layout.insert(layout.line_count(), [usual], display_width)
+      check(layout.remove(0, 1) == Span { start: 0, end: 0 })
+      layout.insert(0, [usual], display_width)
+      layout.remove(layout.line_count() - 1, layout.line_count())
+    }
   }
 }
 
