@@ -1,6 +1,7 @@
 // Fails if a local edit takes much longer in a long text than in a short one. The claims only limit
 // which lines an edit looks up, and would allow a pass over a whole run or a copy of the text.
 import elastic { Layout, Marker, Options, Span }
+import random
 import unicode { display_width }
 
 const short_size = 100
@@ -59,36 +60,87 @@ fn edit_and_undo(edit layout: Layout, kind: Edit) {
   }
 }
 
-// Takes the best of many tries, since a busy machine can slow any of them, and the first has to
-// move the gap.
-fn best_time(kind: Edit, size: Int) -> Duration {
-  lines = List<Str>.filled_by(size, at => if at % (kind.run_size + 1) == kind.run_size {
-    ""
-  } else {
-    usual
-  })
+fn lines_in_runs(size: Int, run_size: Int) -> List<Str> {
+  List<Str>.filled_by(size, at => if at % (run_size + 1) == run_size { "" } else { usual })
+}
 
-  var layout = Layout.from_lines(lines, options, display_width)
+// Takes the best of many tries, since a busy machine can slow any of them.
+fn best_time(work: fn() fails elastic.Problem) -> Duration {
   var best = 1h
   for _ in 0..20 {
     start = Clock.monotonic()
-    for _ in 0..200 { edit_and_undo(edit layout, kind) }
+    work()
     best = min(best, Clock.monotonic() - start)
   }
 
   best
 }
 
+fn time_edit(kind: Edit, size: Int) -> Duration {
+  var layout = Layout.from_lines(lines_in_runs(size, kind.run_size), options, display_width)
+  best_time(() => for _ in 0..200 { edit_and_undo(edit layout, kind) })
+}
+
+// How a layout came by its lines, which mustn't matter to later edits.
+table Origin | title: Str {
+  at_once    | "made at once"
+  downward   | "typed from the top down"
+  upward     | "typed from the bottom up"
+}
+
+fn layout_of(lines: [Str], origin: Origin) -> Layout {
+  var layout = Layout.from_lines([], options, display_width)
+  match origin {
+    :at_once => layout.insert(0, lines, display_width)
+    :downward => for at, line in lines { layout.insert(at, [line], display_width) }
+    :upward => for line in reverse lines { layout.insert(0, [line], display_width) }
+  }
+
+  layout
+}
+
+const typed_lines: List<Text> = [usual, "", "a longer name\t", "a // b"]
+
+// Replaces up to three lines with up to three others, anywhere, and then puts them back.
+fn edit_at_random(edit layout: Layout, edit rng: random.Rng) {
+  removed = rng.below(4)
+  start = rng.below(layout.line_count() - removed + 1)
+  old_lines = List<Text>.filled_by(removed, offset => layout.source(start + offset))
+  new_lines = List.filled_by(rng.below(4), _ => typed_lines[rng.below(typed_lines.size)])
+  layout.replace(start, start + removed, new_lines, display_width)
+  layout.replace(start, start + new_lines.size, old_lines, display_width)
+}
+
+// Every try makes the same edits, so that the best one doesn't wait for memory.
+fn time_random_edits(origin: Origin, size: Int) -> Duration {
+  var layout = layout_of(lines_in_runs(size, 9), origin)
+  best_time(() => {
+    var rng = random.new(1)
+    for _ in 0..200 { edit_at_random(edit layout, edit rng) }
+  })
+}
+
+fn is_local(title: Str, time_in: fn(Int) -> Duration fails elastic.Problem) -> Bool {
+  short = time_in(short_size)
+  long = time_in(long_size)
+  Console.print("{title}: {short} in {short_size} lines, and {long} in {long_size}")
+  if long > short * allowed_ratio {
+    Log.line("too slow: the time to {title} grows with the text")
+    return false
+  }
+
+  true
+}
+
 fn main() -> u8 {
   var status: u8 = 0
   for kind in Edit.all {
-    short = best_time(kind, short_size)
-    long = best_time(kind, long_size)
-    Console.print("{kind.title}: {short} in {short_size} lines, and {long} in {long_size}")
-    if long > short * allowed_ratio {
-      Log.line("too slow: the time to {kind.title} grows with the text")
-      status = 1
-    }
+    if not is_local(kind.title, size => time_edit(kind, size)) { status = 1 }
+  }
+
+  for origin in Origin.all {
+    title = "edit anywhere in a text that was {origin.title}"
+    if not is_local(title, size => time_random_edits(origin, size)) { status = 1 }
   }
 
   status
