@@ -6,9 +6,6 @@
   same marker (or at a tab) in both. Otherwise one line's `=` would line up with the next one's `//`.
 - SPEC.md doesn't say whether whitespace that's already in the text is padding. Here a tab is, and
   so are the spaces on a marker's padded side. Otherwise aligned text could never get narrower.
-- SPEC.md says that an update "revisits the column runs it touches", but not whether shifting stored
-  lines counts. An edit that changes the number of lines shifts those between it and the last such
-  edit, whatever their runs, though it works nothing out for them. Avoiding that would take a tree.
 
 ## Rules that must always hold
 1. Only padding changes. My cells and markers come through intact and in order.

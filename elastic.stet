@@ -8,8 +8,8 @@ part src/layout_rules, src/proofs/layout
 
 import unicode
 import ./src/columns { Grid, Slot, Spacing }
-import ./src/gap_list { GapList }
 import ./src/split { Cut, Syntax }
+import ./src/tree_list { TreeList }
 
 // A width from 0 to 2^32 - 1, in whatever unit the caller measures text.
 pub type Width = columns.Width
@@ -63,7 +63,7 @@ Problem is Shown {
 
 // Aligns text for a terminal or a fixed-width font, by padding it with spaces.
 pub fn align(text: Str, options: Options = Options {}) -> Text fails Problem {
-  claim never panics
+  claim never panics except ["deep recursion"]
   claim if succeeds {
     any layout: Layout {
       layout.lays_out(text.bytes.parts('\n'), options)
@@ -83,7 +83,7 @@ pub fn align(text: Str, options: Options = Options {}) -> Text fails Problem {
 }
 
 // Some lines of text, and the positions of their cells. Lines are numbered from 0.
-pub type Layout { syntax: Syntax, lines: GapList<Line>, grid: Grid }
+pub type Layout { syntax: Syntax, lines: TreeList<Line>, grid: Grid }
   claim rows_match(@lines.items(), @grid.rows.items())
   claim every line in @lines.items() { line.is_split_by(@syntax) }
 
@@ -123,7 +123,7 @@ pub fn Layout.from_lines<E>(
 
   syntax = Syntax { markers: options.markers, quotes: options.quotes }
   grid = Grid(Spacing { gap: options.gap, min_width: options.min_width })
-  var layout = Layout { syntax, lines: GapList(), grid }
+  var layout = Layout { syntax, lines: TreeList(), grid }
   layout.insert(0, lines, measure)
   layout
 }
@@ -158,9 +158,9 @@ pub fn Layout.replace<E>(
     from == start and to == end and not Grid.replace called
   }
 
-  claim before GapList.replace_range(_, from, to, _) { from == start and to == end }
-  claim never uses GapList.at except [Grid.replace]
-  claim never uses GapList.exchange except [Grid.replace, GapList.replace_range]
+  claim before TreeList.replace_range(_, from, to, _) { from == start and to == end }
+  claim never uses TreeList.at except [Grid.replace]
+  claim never uses TreeList.exchange except [Grid.replace, TreeList.replace_range]
 
   @check_range(start, end)
   (split_lines, rows) = split_and_measure(lines, @syntax, measure)
@@ -190,9 +190,9 @@ pub fn Layout.insert<E>(
 
   // Old lines are only reached through these two calls, which limit their own work.
   claim before Grid.replace(_, from, to, _) { from == at and to == at and not Grid.replace called }
-  claim before GapList.replace_range(_, from, to, _) { from == at and to == at }
-  claim never uses GapList.at except [Grid.replace]
-  claim never uses GapList.exchange except [Grid.replace, GapList.replace_range]
+  claim before TreeList.replace_range(_, from, to, _) { from == at and to == at }
+  claim never uses TreeList.at except [Grid.replace]
+  claim never uses TreeList.exchange except [Grid.replace, TreeList.replace_range]
 
   @replace(at, at, lines, measure)
 }
@@ -205,7 +205,7 @@ pub fn Layout.remove(edit self, start: Int, end: Int) -> ignorable Span fails Pr
     identical(self, old self)
   }
 
-  claim never panics
+  claim never panics except ["deep recursion"]
   claim succeeds == (old self).has_range(start, end)
 
   // Old lines are only reached through these two calls, which limit their own work.
@@ -213,9 +213,9 @@ pub fn Layout.remove(edit self, start: Int, end: Int) -> ignorable Span fails Pr
     from == start and to == end and not Grid.replace called
   }
 
-  claim before GapList.replace_range(_, from, to, _) { from == start and to == end }
-  claim never uses GapList.at except [Grid.replace]
-  claim never uses GapList.exchange except [Grid.replace, GapList.replace_range]
+  claim before TreeList.replace_range(_, from, to, _) { from == start and to == end }
+  claim never uses TreeList.at except [Grid.replace]
+  claim never uses TreeList.exchange except [Grid.replace, TreeList.replace_range]
 
   @check_range(start, end)
   @lines.replace_range(start, end, [])

@@ -6,7 +6,7 @@
 
 part edit_reach, proofs/columns
 
-import ./gap_list { GapList }
+import ./tree_list { TreeList }
 
 // A width in the caller's unit. With this limit, only a line of over 2^30 cells can have a position
 // that overflows.
@@ -51,7 +51,7 @@ fn Slot.with_widest(self, side: Side, widest: Width) -> Slot {
   }
 }
 
-pub type Grid { pub readonly rows: GapList<List<Slot>>, pub readonly spacing: Spacing }
+pub type Grid { pub readonly rows: TreeList<List<Slot>>, pub readonly spacing: Spacing }
   claim is_settled(@rows.items(), 0, @rows.items().size, :above)
   claim is_settled(@rows.items(), 0, @rows.items().size, :below)
 
@@ -124,7 +124,7 @@ pub proof fn history_is_ignored(a: Grid, b: Grid) {
 // The lines from `start` up to, but not including, `end`.
 pub data Span { start: Size, end: Size }
 
-pub fn Grid.new(spacing: Spacing) -> Grid { Grid { rows: GapList(), spacing } }
+pub fn Grid.new(spacing: Spacing) -> Grid { Grid { rows: TreeList(), spacing } }
 
 // Replaces the rows from `start` up to `end`. Returns the new rows, along with the old ones that
 // have a column whose width changed. Those adjoin the new ones, as their runs reach the edit.
@@ -151,9 +151,9 @@ pub fn Grid.replace(edit self, start: Size, end: Size, take rows: List<List<Slot
   // It updates each side of a row at most once, and only in the runs that the edit touches.
   claim before update_row(_, at, _, _) { is_in_reach(before, start, end, old rows, at) }
   claim update_downward.calls.size <= 1 and update_upward.calls.size <= 1
-  claim before GapList.replace_range(_, from, to, _) { from == start and to == end }
-  claim never uses GapList.at except [update_row]
-  claim never uses GapList.exchange except [update_row, GapList.replace_range]
+  claim before TreeList.replace_range(_, from, to, _) { from == start and to == end }
+  claim never uses TreeList.at except [update_row]
+  claim never uses TreeList.exchange except [update_row, TreeList.replace_range]
   claim never uses update_row except [update_downward, update_upward]
 
   new = Span { start, end: start + rows.size }
@@ -172,7 +172,7 @@ type Effect = unchanged | changed | moved
 
 // Updates the new rows from above, and then the old rows below them until one is unchanged. Returns
 // the end of the rows that are new or moved.
-fn update_downward(edit rows: GapList<List<Slot>>, new: Span, spacing: Spacing) -> Size {
+fn update_downward(edit rows: TreeList<List<Slot>>, new: Span, spacing: Spacing) -> Size {
   spec before = (old rows).items()
   proved require new.start <= new.end <= rows.items().size
   proved require is_settled(rows.items(), 0, new.start, :above)
@@ -232,7 +232,7 @@ fn update_downward(edit rows: GapList<List<Slot>>, new: Span, spacing: Spacing) 
 }
 
 // The mirror image of update_downward. Returns the start of the rows that are new or moved.
-fn update_upward(edit rows: GapList<List<Slot>>, new: Span, spacing: Spacing) -> Size {
+fn update_upward(edit rows: TreeList<List<Slot>>, new: Span, spacing: Spacing) -> Size {
   spec before = (old rows).items()
   proved require new.start <= new.end <= rows.items().size
   proved require is_settled(rows.items(), new.end, rows.items().size, :below)
@@ -293,7 +293,7 @@ fn update_upward(edit rows: GapList<List<Slot>>, new: Span, spacing: Spacing) ->
 }
 
 // Brings one side of a row up to date with the row on that side of it.
-fn update_row(edit rows: GapList<List<Slot>>, at: Int, side: Side, spacing: Spacing) -> Effect {
+fn update_row(edit rows: TreeList<List<Slot>>, at: Int, side: Side, spacing: Spacing) -> Effect {
   require 0 <= at < rows.count()
   spec before = (old rows).items()
 
@@ -302,8 +302,8 @@ fn update_row(edit rows: GapList<List<Slot>>, at: Int, side: Side, spacing: Spac
   claim same_except(rows.items()[at], before[at], side) and is_current(rows.items(), at, side)
   claim (result is :unchanged) == (rows.items()[at] == before[at])
   claim (result is not :moved) == same_widths(rows.items()[at], before[at], spacing)
-  claim before GapList.at(_, index) { at - 1 <= index <= at + 1 }
-  claim before GapList.exchange(_, index, _) { index == at }
+  claim before TreeList.at(_, index) { at - 1 <= index <= at + 1 }
+  claim before TreeList.exchange(_, index, _) { index == at }
 
   beside = if side is :above { at - 1 } else { at + 1 }
   var row = rows.exchange(at, [])

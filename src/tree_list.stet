@@ -46,19 +46,40 @@ pub fn TreeList.at(self, index: Int) -> read T {
   require 0 <= index < @count()
   claim identical(result, @items()[index])
 
-  match @node {
-    :leaf(items) => items[index]
-    :branch(left, right) => if index < left.size {
-      left.at(index)
-    } else {
-      right.at(index - left.size)
+  var tree: read TreeList<T> = self, offset = index
+  loop {
+    invariant 0 <= offset < tree.size and identical(tree.items()[offset], @items()[index])
+
+    match tree.node {
+      :leaf(items) => return items[offset]
+      :branch(left, right) => if offset < left.size {
+        tree = left.value
+      } else {
+        offset -= left.size
+        tree = right.value
+      }
     }
   }
 }
 
 // Stores an item, and returns the one that was there.
+//
+// This and `replace_range` leave the recursion to helpers, so that a caller's claim about the
+// indexes that it passes isn't also about those within each branch.
 pub fn TreeList.exchange(edit self, index: Int, take item: T) -> T {
   require 0 <= index < @count()
+
+  @exchange_within(index, item)
+}
+
+pub fn TreeList.replace_range(edit self, start: Int, end: Int, take more: List<T>) {
+  require 0 <= start <= end <= @count() and @count() + more.size <= Size.largest()
+
+  @replace_within(start, end, more)
+}
+
+fn TreeList.exchange_within(edit self, index: Int, take item: T) -> T {
+  proved require 0 <= index < @size
   spec before = (old self).items()
 
   claim identical(result, before[index]) and @size == old @size and @height == old @height
@@ -69,15 +90,15 @@ pub fn TreeList.exchange(edit self, index: Int, take item: T) -> T {
   match edit @node {
     :leaf(items) => replace(edit items[index], item)
     :branch(left, right) => if index < left.size {
-      left.exchange(index, item)
+      left.exchange_within(index, item)
     } else {
-      right.exchange(index - left.size, item)
+      right.exchange_within(index - left.size, item)
     }
   }
 }
 
-pub fn TreeList.replace_range(edit self, start: Int, end: Int, take more: List<T>) {
-  require 0 <= start <= end <= @count() and @count() + more.size <= Size.largest()
+fn TreeList.replace_within(edit self, start: Int, end: Int, take more: List<T>) {
+  proved require 0 <= start <= end <= @size and @size + more.size <= Size.largest()
   spec before = (old self).items()
 
   claim identical(@items(), before[..start] + old more + before[end..])
@@ -91,10 +112,10 @@ pub fn TreeList.replace_range(edit self, start: Int, end: Int, take more: List<T
     :branch(left, right) => {
       middle = left.size
       if start >= middle {
-        right.replace_range(start - middle, end - middle, more)
+        right.replace_within(start - middle, end - middle, more)
       } else {
-        if end > middle { right.replace_range(0, end - middle, []) }
-        left.replace_range(start, min(end, middle), more)
+        if end > middle { right.replace_within(0, end - middle, []) }
+        left.replace_within(start, min(end, middle), more)
       }
 
       if can_be_halves(left, right) {

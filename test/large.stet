@@ -46,12 +46,7 @@ fn long_run() {
     for at in [0, line_count] { insert_and_remove(edit layout, at) }
   })
 
-  insert_and_remove(edit layout, middle)
-  timed(
-    "insert a line near the last edit, and undo",
-    1000,
-    () => insert_and_remove(edit layout, middle),
-  )
+  timed("insert a line in the middle, and undo", 1000, () => insert_and_remove(edit layout, middle))
 
   check(layout.padded_text() == padded)
 }

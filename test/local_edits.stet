@@ -7,7 +7,7 @@ import unicode { display_width }
 const short_size = 100
 const long_size = 200_000
 
-// The two times should be equal, and a pass over every line makes one hundreds of times the other.
+// The deeper tree makes an edit up to five times as slow, and a pass over every line hundreds.
 const allowed_ratio = 10
 
 const options = Options { markers: [Marker { text: "//", is_final: true }], quotes: ['"'] }
