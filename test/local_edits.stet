@@ -64,23 +64,6 @@ fn lines_in_runs(size: Int, run_size: Int) -> List<Str> {
   List<Str>.filled_by(size, at => if at % (run_size + 1) == run_size { "" } else { usual })
 }
 
-// Takes the best of many tries, since a busy machine can slow any of them.
-fn best_time(work: fn() fails elastic.Problem) -> Duration {
-  var best = 1h
-  for _ in 0..20 {
-    start = Clock.monotonic()
-    work()
-    best = min(best, Clock.monotonic() - start)
-  }
-
-  best
-}
-
-fn time_edit(kind: Edit, size: Int) -> Duration {
-  var layout = Layout.from_lines(lines_in_runs(size, kind.run_size), options, display_width)
-  best_time(() => for _ in 0..200 { edit_and_undo(edit layout, kind) })
-}
-
 // How a layout came by its lines, which mustn't matter to later edits.
 table Origin | title: Str {
   at_once    | "made at once"
@@ -111,18 +94,32 @@ fn edit_at_random(edit layout: Layout, edit rng: random.Rng) {
   layout.replace(start, start + new_lines.size, old_lines, display_width)
 }
 
-// Every try makes the same edits, so that the best one doesn't wait for memory.
-fn time_random_edits(origin: Origin, size: Int) -> Duration {
-  var layout = layout_of(lines_in_runs(size, 9), origin)
-  best_time(() => {
-    var rng = random.new(1)
-    for _ in 0..200 { edit_at_random(edit layout, edit rng) }
-  })
+// Makes 200 edits. They're the same in every try, so that the best one doesn't wait for memory.
+fn time_edits(
+  edit layout: Layout,
+  make_edit: fn(edit Layout, edit random.Rng) fails elastic.Problem,
+) -> Duration {
+  var rng = random.new(1)
+  start = Clock.monotonic()
+  for _ in 0..200 { make_edit(edit layout, edit rng) }
+  Clock.monotonic() - start
 }
 
-fn is_local(title: Str, time_in: fn(Int) -> Duration fails elastic.Problem) -> Bool {
-  short = time_in(short_size)
-  long = time_in(long_size)
+// Takes the best of many tries, since a busy machine can slow any of them. The two layouts take
+// turns, so that a busy spell slows both.
+fn is_local(
+  title: Str,
+  run_size: Int,
+  origin: Origin,
+  make_edit: fn(edit Layout, edit random.Rng) fails elastic.Problem,
+) -> Bool {
+  var short_layout = layout_of(lines_in_runs(short_size, run_size), origin), short = 1h
+  var long_layout = layout_of(lines_in_runs(long_size, run_size), origin), long = 1h
+  for _ in 0..50 {
+    short = min(short, time_edits(edit short_layout, make_edit))
+    long = min(long, time_edits(edit long_layout, make_edit))
+  }
+
   Console.print("{title}: {short} in {short_size} lines, and {long} in {long_size}")
   if long > short * allowed_ratio {
     Log.line("too slow: the time to {title} grows with the text")
@@ -135,12 +132,19 @@ fn is_local(title: Str, time_in: fn(Int) -> Duration fails elastic.Problem) -> B
 fn main() -> u8 {
   var status: u8 = 0
   for kind in Edit.all {
-    if not is_local(kind.title, size => time_edit(kind, size)) { status = 1 }
+    if not is_local(
+      kind.title,
+      kind.run_size,
+      :at_once,
+      (edit layout, edit _) => edit_and_undo(edit layout, kind),
+    ) {
+      status = 1
+    }
   }
 
   for origin in Origin.all {
     title = "edit anywhere in a text that was {origin.title}"
-    if not is_local(title, size => time_random_edits(origin, size)) { status = 1 }
+    if not is_local(title, 9, origin, edit_at_random) { status = 1 }
   }
 
   status
