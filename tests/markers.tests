@@ -55,6 +55,17 @@ test "a marker needn't be ASCII" {
   expect split("é←a→b", Options { markers: [Marker { text: "→" }] }) == ["é←a", "→b"]
 }
 
+test "a marker isn't padded away from the rest of its character" {
+  (character, marker) = each(
+    ("=\u{338}", Marker { text: "=", padding: :after }),  // This is ≠, as NFD spells it.
+    ("➡\u{fe0f}", Marker { text: "➡", padding: :after }),
+    ("🚶\u{200d}➡\u{fe0f}", Marker { text: "➡" }),
+  )
+
+  text = "a {character} b"
+  expect align(text, Options { markers: [marker] }) == text
+}
+
 test "a marker that could be taken for padding is refused" {
   expect MarkerText.of(each("", " ", " #", "# ", "a\tb", "\n", "\r")) is none
   expect MarkerText.of("not in") is not none
