@@ -19,6 +19,8 @@
 ## Other rules
 - A marker with no text on its padded side, within its cell, doesn't split the line. So a comment on
   a line of its own keeps its indentation, and `label:` gains no trailing spaces.
+- A marker doesn't count if its padded side is inside a character as a person sees it. So `➡` that's
+  padded after doesn't match the emoji `➡️`, which you can list as a marker of its own.
 - A tab splits a line even in a string or a comment, and a tab at the end of a line is padded too.
 - In a string, a backslash escapes the next character. A string that isn't closed takes the rest of
   its line, and no string spans lines.

@@ -2,6 +2,8 @@
 
 part split_rules
 
+import unicode
+
 // Spaces at a marker's edge couldn't be told from padding, and the rest already end cells or lines.
 pub type MarkerText = Text
   where not it.is_empty(), "can't be empty",
@@ -35,13 +37,16 @@ pub data Syntax { markers: List<Marker>, quotes: List<Quote> }
 // `kind` is 0 for a tab, and otherwise one more than the marker's index.
 pub data Cut { start: Size, end: Size, kind: Size }
 
-pub fn find_cuts(line: [u8], syntax: Syntax) -> List<Cut> {
+pub fn find_cuts(line: Str, syntax: Syntax) -> List<Cut> {
   claim follows_rules(line, syntax, result)
 
   // Whatever the rules say, no text is lost, no space inside a cell is taken out, and no tab stays.
   claim cut_only_padding(line, result)
   claim every cut in result { is_at_tab_or_marker(line, cut, syntax.markers) }
   claim tabs_are_cut(line, line.size, result)
+
+  // Padding is never put where there was none inside a character that a person sees.
+  claim every cut in result { cut.start < cut.end or starts_character(line, cut.start) }
 
   var cuts = List<Cut>(), cell_start: Size = 0, at: Size = 0
   var markers_from: Size = 0  // This is past the current string, or the rest of a comment.
@@ -84,7 +89,7 @@ pub fn find_cuts(line: [u8], syntax: Syntax) -> List<Cut> {
 }
 
 // Returns the index of the longest marker that starts at `at`, or of the first if some are equal.
-fn find_marker(line: [u8], at: Size, markers: [Marker]) -> Size? {
+fn find_marker(line: Str, at: Size, markers: [Marker]) -> Size? {
   require at < line.size
   claim result == chosen_marker(line, at, markers)
 
@@ -95,7 +100,8 @@ fn find_marker(line: [u8], at: Size, markers: [Marker]) -> Size? {
 
     if marker.text[0] != line[at] or marker.text.size <= longest_size { continue }
     if line[at..].starts_with(marker.text)
-        and (not marker.needs_space or has_space(line, at, marker)) {
+        and (not marker.needs_space or has_space(line, at, marker))
+        and can_pad(line, at, marker) {
       longest = index
       longest_size = marker.text.size
     }
@@ -111,6 +117,12 @@ fn has_space(line: [u8], at: Size, marker: Marker) -> Bool {
   }
 
   line.get(beside) is none | some(' ' | '\t')
+}
+
+// Padding would break up a character such as an emoji, if the marker is only a part of it.
+fn can_pad(line: Str, at: Size, marker: Marker) -> Bool {
+  edge = if marker.padding is :before { at } else { at + marker.text.size }
+  unicode.grapheme_start(line, edge) == edge
 }
 
 // Returns the end of the string that opens at `start`. One that's still being typed has no closing

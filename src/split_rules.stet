@@ -136,11 +136,21 @@ spec fn end_of_string(line: [u8], quote: u8, at: Int) -> Int {
   end_of_string(line, quote, if line[at] == '\\' { at + 2 } else { at + 1 })
 }
 
-// Whether a marker's text is at `at`, with a space on its padded side if it needs one.
+// Whether a marker's text is at `at`. Its padded side can't be inside a character, and has to have
+// a space if it needs one.
 spec fn applies(marker: Marker, line: [u8], at: Int) -> Bool {
   beside = if marker.padding is :before { at - 1 } else { at + marker.text.size }
   appears_at(line, marker.text.bytes, at)
+    and starts_character(line, if marker.padding is :before { at } else { beside })
     and (not marker.needs_space or is_blank_or_edge(line, beside))
+}
+
+// Whether `at` is the end of the line, or the start of a character as a person sees it.
+spec fn starts_character(line: [u8], at: Int) -> Bool {
+  0 <= at <= line.size <= Size.max_items()
+    and is_utf8(line)
+    and unicode.grapheme_start(line, at) returns _
+    and if unicode.grapheme_start(line, at) returns start { start == at }
 }
 
 spec fn is_blank_or_edge(line: [u8], at: Int) -> Bool {

@@ -2,22 +2,36 @@
 // tabs and markers that count, and only then makes the cells.
 import elastic { Marker, Options }
 import random
+import unicode
 
 pub type Stop = tab | marker(Marker)
 
 // `stops[i]` is what ends `cells[i]`, so there's one more cell than there are stops.
 pub data Line { source: Text, cells: List<Text>, offsets: List<Int>, stops: List<Stop> }
 
-fn applies(marker: Marker, before: [u8], rest: [u8]) -> Bool {
-  after = rest.strip_prefix(marker.text) else return false
+fn applies(marker: Marker, text: Str, at: Int) -> Bool {
+  before = text.bytes[..at]
+  after = text.bytes[at..].strip_prefix(marker.text) else return false
+  padded_side = if marker.padding is :before { at } else { text.size - after.size }
+  if not is_between_characters(text, padded_side) { return false }
+
   beside = if marker.padding is :before { before.last() } else { after.first() }
   not marker.needs_space or beside is none or beside == ' ' or beside == '\t'
 }
 
-fn find_stops(text: [u8], options: Options) -> List<(Int, Stop)> {
+fn is_between_characters(text: Str, at: Int) -> Bool {
+  var offset = 0
+  for character in unicode.graphemes(text) {
+    if offset < at { offset += character.size }
+  }
+
+  offset == at
+}
+
+fn find_stops(text: Str, options: Options) -> List<(Int, Stop)> {
   var stops = List<(Int, Stop)>(), marker_end = 0, is_past_final = false
   var open_quote: u8? = none, is_escaped = false
-  for at, byte in text {
+  for at, byte in text.bytes {
     if byte == '\t' { stops.push((at, :tab)) }
     if at < marker_end or is_past_final { continue }
 
@@ -29,8 +43,7 @@ fn find_stops(text: [u8], options: Options) -> List<(Int, Stop)> {
     } else {
       // The sort is stable, so markers of one size stay in the order that they were listed.
       longest_first = options.markers.sorted_by(marker => -marker.text.size)
-      if longest_first.first_where(marker => applies(marker, text[..at], text[at..]))
-          is some(found) {
+      if longest_first.first_where(marker => applies(marker, text, at)) is some(found) {
         stops.push((at, :marker(found)))
         marker_end = at + found.text.size
         is_past_final = found.is_final
@@ -77,9 +90,8 @@ const marker_texts: List<elastic.MarkerText> = [
   "=", "=", "==", "=:", ":", ":", "= :", "→", "'", "='",
 ]
 
-const pieces: List<Text> = [
-  "a", "é", " ", " ", "\t", "\t", "\r", "=", "=", ":", "→", "\"", "'", "\\",
-]
+// The last two join the character before them and the one after.
+const pieces: List<Char> = "aé  \t\t\r==:→\"'\\\u{338}\u{600}".char_list()
 
 pub fn random_options(edit rng: random.Rng) -> Options {
   markers = List.filled_by(rng.below(6), _ => Marker {
@@ -94,5 +106,5 @@ pub fn random_options(edit rng: random.Rng) -> Options {
 }
 
 pub fn random_source(edit rng: random.Rng) -> Text {
-  List.filled_by(rng.below(14), _ => pieces[rng.below(pieces.size)]).join("")
+  List.filled_by(rng.below(14), _ => "{pieces[rng.below(pieces.size)]}").join("")
 }
