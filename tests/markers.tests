@@ -31,6 +31,11 @@ test "a marker with no text on its padded side is left alone" {
   expect align(text, Options { markers: [comment, colon] }) == text
 }
 
+test "a byte-order mark doesn't make a file's first comment a trailing one" {
+  text = "\u{feff}// Copyright\nusing System; // for Console"
+  expect align(text, Options { markers: [comment] }) == text
+}
+
 test "a marker beside a tab makes no second column" {
   expect split("a:\t// b", Options { markers: [comment, colon] }) == ["a:", "// b"]
 }
