@@ -214,3 +214,12 @@ test "aligning at markers a second time changes nothing" (tokens: List<Token>) {
   once = align(text_of(tokens.filter(token => token is not :tab)), options)
   expect align(once, options) == once
 }
+
+test "a text is aligned the same with a byte-order mark as without" (seed: u32) {
+  var rng = random.new(seed)
+  for _ in 0..20 {
+    options = random_options(edit rng)
+    text = List.filled_by(3, _ => random_source(edit rng)).join("\n")
+    expect align("\u{feff}" + text, options) == "\u{feff}" + align(text, options)
+  }
+}
