@@ -27,5 +27,6 @@
 - A quote opens a string even if a marker begins with it. One that's further into a marker doesn't.
 - If two markers have the same text and both apply, the first one listed is used.
 - A text is split into lines at line feeds, so one that ends with a line feed has an empty last line.
+- A byte-order mark at the start of a line stays in its first cell, but doesn't count as text there.
 - A carriage return at the end of a line is kept in padded text, but isn't part of any cell.
 - A line's last cell is never measured.

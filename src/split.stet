@@ -33,6 +33,8 @@ pub type Quote = u8 where '!' <= it <= '~', it != '\\'
 // What decides where lines are split, besides their tabs.
 pub data Syntax { markers: List<Marker>, quotes: List<Quote> }
 
+const byte_order_mark = "\u{feff}"
+
 // The bytes between two cells, which are the padding that the line came with. There may be none.
 // `kind` is 0 for a tab, and otherwise one more than the marker's index.
 pub data Cut { start: Size, end: Size, kind: Size }
@@ -48,14 +50,14 @@ pub fn find_cuts(line: Str, syntax: Syntax) -> List<Cut> {
   // Padding is never put where there was none inside a character that a person sees.
   claim every cut in result { cut.start < cut.end or starts_character(line, cut.start) }
 
-  var cuts = List<Cut>(), cell_start: Size = 0, at: Size = 0
+  var cuts = List<Cut>(), cell_start = text_start(line), at = cell_start
   var markers_from: Size = 0  // This is past the current string, or the rest of a comment.
   while at < line.size {
     invariant cut_only_padding(line, cuts) and cell_start <= at
     invariant cuts.is_empty() or cuts[cuts.size - 1].end == cell_start
     invariant at <= line.size and tabs_are_cut(line, at, cuts)
     invariant as_specs(cuts) + cuts_from(line, syntax, at, cell_start, markers_from)
-      == cuts_from(line, syntax, 0, 0, 0)
+      == all_cuts(line, syntax)
 
     var cut: Cut? = none
     if line[at] == '\t' {
@@ -88,6 +90,13 @@ pub fn find_cuts(line: Str, syntax: Syntax) -> List<Cut> {
   cuts
 }
 
+// A file's byte-order mark stays in its first cell, but isn't text that a marker could follow.
+fn text_start(line: [u8]) -> Size {
+  claim result == start_of_text(line)
+
+  if line.starts_with(byte_order_mark) { byte_order_mark.size } else { 0 }
+}
+
 // Returns the index of the longest marker that starts at `at`, or of the first if some are equal.
 fn find_marker(line: Str, at: Size, markers: [Marker]) -> Size? {
   require at < line.size
@@ -116,7 +125,7 @@ fn has_space(line: [u8], at: Size, marker: Marker) -> Bool {
     :after => at + marker.text.size
   }
 
-  line.get(beside) is none | some(' ' | '\t')
+  beside < text_start(line) or line.get(beside) is none | some(' ' | '\t')
 }
 
 // Padding would break up a character such as an emoji, if the marker is only a part of it.

@@ -41,7 +41,16 @@ pub spec fn tabs_are_cut(line: [u8], end: Int, cuts: [Cut]) -> Bool {
 
 // Whether these are exactly the cuts that the rules below give.
 pub spec fn follows_rules(line: [u8], syntax: Syntax, cuts: [Cut]) -> Bool {
-  as_specs(cuts) == cuts_from(line, syntax, 0, 0, 0)
+  as_specs(cuts) == all_cuts(line, syntax)
+}
+
+spec fn all_cuts(line: [u8], syntax: Syntax) -> [SpecCut] {
+  cuts_from(line, syntax, start_of_text(line), start_of_text(line), 0)
+}
+
+// A line's text starts after any byte-order mark.
+spec fn start_of_text(line: [u8]) -> Int {
+  if line.size >= 3 and line[0] == 0xef and line[1] == 0xbb and line[2] == 0xbf { 3 } else { 0 }
 }
 
 // A Cut whose numbers have no limit, since a line in a proof can be of any length.
@@ -154,7 +163,7 @@ spec fn starts_character(line: [u8], at: Int) -> Bool {
 }
 
 spec fn is_blank_or_edge(line: [u8], at: Int) -> Bool {
-  at < 0 or at >= line.size or line[at] == ' ' or line[at] == '\t'
+  at < start_of_text(line) or at >= line.size or line[at] == ' ' or line[at] == '\t'
 }
 
 spec fn spaces_start(line: [u8], end: Int) -> Int {
