@@ -126,3 +126,37 @@ test "an edit that fails changes nothing" {
   expect layout.remove(start, end) fails Problem.out_of_range(start, end, 5)
   expect layout == sample_table()
 }
+
+port Font {
+  width(text: Str) within 1s -> wide(Int)
+}
+
+type FakeFont {}
+
+FakeFont is Font {
+  fn width(self, text: Str) -> Font.width { :wide(font_width(text)) }
+}
+
+fn cached_width(edit cache: Map<Text, Int>, text: Str) -> Int {
+  if cache.get(text) is some(known) { return known }
+  :wide(width) = Font.width(text) else fail NoGlyph {}
+  cache[text] = width
+  width
+}
+
+test "a measure can use a port and keep a cache" with Font = FakeFont {} {
+  var cache = Map<Text, Int>()
+  var layout = Layout("iii\tx\niii\ty", Options {}, text => cached_width(edit cache, text))
+  expect Font.width.calls.size == 1 and layout.positions(0) == [0, 13]
+
+  Font.width.answer_next(each(:timed_out, :canceled))
+  expect layout.insert(
+    1,
+    ["iii\t", "mm\t"],
+    text => cached_width(edit cache, text),
+  ) fails NoGlyph {}
+  expect layout.line_count() == 2 and layout.positions(0) == [0, 13]
+
+  layout.insert(1, ["iii\t", "mm\t"], text => cached_width(edit cache, text))
+  expect layout.line_count() == 4 and layout.positions(0) == [0, 31]
+}
