@@ -3,14 +3,16 @@
 ## Open questions
 - SPEC.md doesn't say whether lines that are split at different markers "share that column". Here
   they don't: two adjacent lines share a column only if it, and each column to its left, ends at the
-  same marker (or at a tab) in both. Otherwise one line's `=` would line up with the next one's `//`.
-  But it means that the comments of `a = 1 // x` and `f() // y` don't line up if `=` is a marker too,
-  and nor do a comment after a tab and one after spaces.
+  same marker (or at a tab) in both. Otherwise one line's `=` would line up with the next one's
+  `//`. But it means that the comments of `a = 1 // x` and `f() // y` don't line up if `=` is a
+  marker too, and nor do a comment after a tab and one after spaces.
 - SPEC.md doesn't say whether whitespace that's already in the text is padding. Here a tab is, and
-  so are the spaces on a marker's padded side. Otherwise aligned text could never get narrower. Other
-  whitespace is text, so a comment that's indented with no-break spaces is taken for a trailing one.
+  so are the spaces on a marker's padded side. Otherwise aligned text could never get narrower.
+  Other whitespace is text, so a comment that's indented with no-break spaces is taken for a
+  trailing one.
 - Should padded text keep a tab that's in a string? SPEC.md splits lines at tabs, so here it becomes
-  spaces, which changes what the string holds. So does padding a marker in a string of several lines.
+  spaces, which changes what the string holds. So does padding a marker in a string of several
+  lines.
 - Should `align` skip a terminal's color codes? Here their letters and digits count toward a cell's
   width, so colored cells don't line up. A Layout can be given a measure that skips them.
 - Should a Layout keep its measure? Here each edit is passed one, so that it can use ports, and a
@@ -35,7 +37,8 @@
   its line, and no string spans lines.
 - A quote opens a string even if a marker begins with it. One that's further into a marker doesn't.
 - If two markers have the same text and both apply, the first one listed is used.
-- A text is split into lines at line feeds, so one that ends with a line feed has an empty last line.
+- A text is split into lines at line feeds, so one that ends with a line feed has an empty last
+  line.
 - A byte-order mark at the start of a line stays in its first cell, but doesn't count as text there.
 - A carriage return at the end of a line is kept in padded text, but isn't part of any cell.
 - A line's last cell is never measured.

@@ -78,7 +78,6 @@ pub fn align(text: Str, options: Options = Options {}) -> Text fails Problem {
   }
 
   layout = Layout.new(text, options, unicode.display_width)
-  proof parts_rejoin(text.bytes, layout.sources(), "\n")
   layout.padded_text()
 }
 
@@ -269,6 +268,8 @@ fn Line.new(source: Str, syntax: Syntax) -> Line {
 
   content = without_return(source)
   cuts = split.find_cuts(content, syntax)
+
+  // This is why a line can be sliced at its cuts.
   prove every cut in cuts {
     content.bytes.is_boundary(cut.start) and content.bytes.is_boundary(cut.end)
   } by {

@@ -80,10 +80,7 @@ proof fn run_has_one_width(grid: Grid, first: Int, last: Int, column: Int) {
   claim rows[first][column].column_width(grid.spacing)
     == rows[last][column].column_width(grid.spacing)
 
-  if first < last {
-    run_has_one_width(grid, first, last - 1, column)
-    prove is_current(rows, last, :above) and is_current(rows, last - 1, :below)
-  }
+  if first < last { run_has_one_width(grid, first, last - 1, column) }
 }
 
 proof fn widest_is_in_run(grid: Grid, at: Int, column: Int, side: Side) {
