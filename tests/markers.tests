@@ -134,6 +134,12 @@ test "a string that isn't closed takes the rest of its line, and no more" {
   expect align("\"a  // b\\\nc  // d", code) == "\"a  // b\\\nc // d"
 }
 
+test "a tab in a string comes through, and is 0 wide" {
+  options = Options { markers: [Marker { ..comment, is_final: true }], quotes: ['"'] }
+  expect align("sep = \"\t\" // a tab\nname = \"xy\" // who", options)
+    == "sep = \"\t\"    // a tab\nname = \"xy\" // who"
+}
+
 test "a tab in a string still splits it" {
   expect split("'a\tb = c' = d", code) == ["'a", "b = c'", "= d"]
 }
