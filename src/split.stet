@@ -47,6 +47,9 @@ pub fn find_cuts(line: Str, syntax: Syntax) -> List<Cut> {
   claim every cut in result { is_at_tab_or_marker(line, cut, syntax.markers) }
   claim tabs_are_cut(line, line.size, result)
 
+  // A string that opens and closes on the line is in one cell, byte for byte.
+  claim keeps_strings(line, syntax, result)
+
   // Padding is never put where there was none inside a character that a person sees.
   claim every cut in result { cut.start < cut.end or starts_character(line, cut.start) }
 
@@ -138,7 +141,7 @@ fn can_pad(line: Str, at: Size, marker: Marker) -> Bool {
 // quote, and takes the rest of the line.
 fn string_end(line: [u8], start: Size) -> Size {
   require start < line.size
-  claim result == end_of_string(line, line[start], start + 1)
+  claim result == (end_of_string(line, line[start], start + 1) else line.size)
 
   var at = start + 1
   while at < line.size {

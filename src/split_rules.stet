@@ -39,6 +39,31 @@ pub spec fn tabs_are_cut(line: [u8], end: Int, cuts: [Cut]) -> Bool {
   }
 }
 
+// Whether every closed string is whole, with nothing taken out of it and no padding put in.
+pub spec fn keeps_strings(line: [u8], syntax: Syntax, cuts: [Cut]) -> Bool {
+  every cut in cuts {
+    every at in cut.start..=cut.end { not is_in_string(line, syntax, start_of_text(line), at) }
+  }
+}
+
+// Whether `position` is between two bytes of a closed string, counting its quotes, that opens at
+// `at` or later. No string opens inside a marker, after a final one or in another string.
+spec fn is_in_string(line: [u8], syntax: Syntax, at: Int, position: Int) -> Bool {
+  require 0 <= at
+  decreases line.size - at
+
+  if at >= line.size or position <= at { return false }
+  if any quote in syntax.quotes { quote == line[at] } {
+    end = end_of_string(line, line[at], at + 1) else return false
+    return position < end or is_in_string(line, syntax, end, position)
+  }
+
+  index =
+    chosen_marker(line, at, syntax.markers) else return is_in_string(line, syntax, at + 1, position)
+  marker = syntax.markers[index]
+  not marker.is_final and is_in_string(line, syntax, at + marker.text.size, position)
+}
+
 // Whether these are exactly the cuts that the rules below give.
 pub spec fn follows_rules(line: [u8], syntax: Syntax, cuts: [Cut]) -> Bool {
   as_specs(cuts) == all_cuts(line, syntax)
@@ -83,7 +108,8 @@ spec fn cuts_from(
   }
 
   if any quote in syntax.quotes { quote == line[at] } {
-    return cuts_from(line, syntax, at + 1, cell_start, end_of_string(line, line[at], at + 1))
+    end = end_of_string(line, line[at], at + 1) else line.size
+    return cuts_from(line, syntax, at + 1, cell_start, end)
   }
 
   index = chosen_marker(line, at, syntax.markers)
@@ -135,12 +161,13 @@ spec fn chosen_marker(line: [u8], at: Int, markers: [Marker]) -> Int? {
   }
 }
 
-// Where a string that's open at `at` ends: after its closing quote, or else with the line.
-spec fn end_of_string(line: [u8], quote: u8, at: Int) -> Int {
+// Where a string that's open at `at` ends, which is after its closing quote if it has one.
+spec fn end_of_string(line: [u8], quote: u8, at: Int) -> Int? {
   require 0 <= at
   decreases line.size + 1 - at
+  claim if result is some(end) { at < end <= line.size }
 
-  if at >= line.size { return line.size }
+  if at >= line.size { return none }
   if line[at] == quote { return at + 1 }
   end_of_string(line, quote, if line[at] == '\\' { at + 2 } else { at + 1 })
 }
