@@ -6,13 +6,10 @@
   same marker (or at a tab) in both. Otherwise one line's `=` would line up with the next one's
   `//`. But it means that the comments of `a = 1 // x` and `f() // y` don't line up if `=` is a
   marker too, and nor do a comment after a tab and one after spaces.
-- SPEC.md doesn't say whether whitespace that's already in the text is padding. Here a tab is, and
-  so are the spaces on a marker's padded side. Otherwise aligned text could never get narrower.
-  Other whitespace is text, so a comment that's indented with no-break spaces is taken for a
-  trailing one.
-- Should padded text keep a tab that's in a string? SPEC.md splits lines at tabs, so here it becomes
-  spaces, which changes what the string holds. So does padding a marker in a string of several
-  lines.
+- SPEC.md doesn't say whether whitespace that's already in the text is padding. Here a tab outside
+  a closed string is, and so are the spaces on a marker's padded side. Otherwise aligned text could
+  never get narrower. Other whitespace is text, so a comment that's indented with no-break spaces is
+  taken for a trailing one.
 - Should `align` skip a terminal's color codes? Here their letters and digits count toward a cell's
   width, so colored cells don't line up. A Layout can be given a measure that skips them.
 - Should a Layout keep its measure? Here each edit is passed one, so that it can use ports, and a
@@ -26,15 +23,16 @@
 4. An edit measures only the new text, and revisits only the runs that it touches.
 5. I'm told of every line that an edit moved, and of no other old line.
 6. An edit that fails changes nothing.
+7. A string that opens and closes on one line comes through byte for byte, in one cell.
 
 ## Other rules
 - A marker with no text on its padded side, within its cell, doesn't split the line. So a comment on
   a line of its own keeps its indentation, and `label:` gains no trailing spaces.
 - A marker doesn't count if its padded side is inside a character as a person sees it. So `➡` that's
   padded after doesn't match the emoji `➡️`, which you can list as a marker of its own.
-- A tab splits a line even in a string or a comment, and a tab at the end of a line is padded too.
-- In a string, a backslash escapes the next character. A string that isn't closed takes the rest of
-  its line, and no string spans lines.
+- A tab splits a line even in a comment, where a quote opens no string. A tab at the end of a line
+  is padded too.
+- In a string, a backslash escapes the next character.
 - A quote opens a string even if a marker begins with it. One that's further into a marker doesn't.
 - If two markers have the same text and both apply, the first one listed is used.
 - A text is split into lines at line feeds, so one that ends with a line feed has an empty last

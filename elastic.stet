@@ -26,13 +26,14 @@ pub type PaddingSide = split.PaddingSide
 pub type Quote = split.Quote
 
 pub data Options {
-  // Lines are split at these, and always at tabs. Where several match, the longest wins.
+  // Lines are split at these, and at tabs outside strings. Where several match, the longest wins.
   markers: List<Marker> = [],
   // The least padding after a cell.
   gap: Width = 1,
   // The least width of a column, including its padding. It's also the width of an indenting tab.
   min_width: Width = 0,
-  // There are no markers between a pair of one of these, where a backslash escapes what follows.
+  // Between a pair of one of these on a line, tabs and markers are text, and a backslash escapes
+  // what follows.
   quotes: List<Quote> = [],
 }
 

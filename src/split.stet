@@ -1,6 +1,6 @@
 // Finds where a line splits into cells.
 
-part split_rules
+part split_rules, proofs/split
 
 import unicode
 
@@ -42,10 +42,11 @@ pub data Cut { start: Size, end: Size, kind: Size }
 pub fn find_cuts(line: Str, syntax: Syntax) -> List<Cut> {
   claim follows_rules(line, syntax, result)
 
-  // Whatever the rules say, no text is lost, no space inside a cell is taken out, and no tab stays.
+  // Whatever the rules say, no text is lost, no space inside a cell is taken out, and a tab only
+  // stays if it's in a string.
   claim cut_only_padding(line, result)
   claim every cut in result { is_at_tab_or_marker(line, cut, syntax.markers) }
-  claim tabs_are_cut(line, line.size, result)
+  claim tabs_are_cut(line, syntax, line.size, result)
 
   // A string that opens and closes on the line is in one cell, byte for byte.
   claim keeps_strings(line, syntax, result)
@@ -54,22 +55,34 @@ pub fn find_cuts(line: Str, syntax: Syntax) -> List<Cut> {
   claim every cut in result { cut.start < cut.end or starts_character(line, cut.start) }
 
   var cuts = List<Cut>(), cell_start = text_start(line), at = cell_start
-  var markers_from: Size = 0  // This is past the current string, or the rest of a comment.
+  var only_tabs = false  // Nothing else counts after a final marker, or in an unclosed string.
   while at < line.size {
     invariant cut_only_padding(line, cuts) and cell_start <= at
     invariant cuts.is_empty() or cuts[cuts.size - 1].end == cell_start
-    invariant at <= line.size and tabs_are_cut(line, at, cuts)
-    invariant as_specs(cuts) + cuts_from(line, syntax, at, cell_start, markers_from)
+    invariant at <= line.size and tabs_are_cut(line, syntax, at, cuts)
+    invariant as_specs(cuts) + cuts_from(line, syntax, at, cell_start, only_tabs)
       == all_cuts(line, syntax)
+
+    // The scan never stops inside a closed string, and has passed over none that's still to come.
+    invariant keeps_strings(line, syntax, cuts)
+    invariant every position in at..=line.size {
+      is_in_string(line, syntax, start_of_text(line), position)
+        == (not only_tabs and is_in_string(line, syntax, at, position))
+    }
 
     var cut: Cut? = none
     if line[at] == '\t' {
       cut = Cut { start: at, end: at + 1, kind: 0 }
-    } else if at < markers_from {
+    } else if only_tabs {
       at += 1
     } else if syntax.quotes.any(quote => quote == line[at]) {
-      markers_from = string_end(line, at)
-      at += 1
+      match string_end(line, at) {
+        some(end) => at = end
+        none => {
+          only_tabs = true
+          at += 1
+        }
+      }
     } else if find_marker(line, at, syntax.markers) is some(index) {
       marker = syntax.markers[index]
       cut = match marker.padding {
@@ -77,7 +90,17 @@ pub fn find_cuts(line: Str, syntax: Syntax) -> List<Cut> {
         :after => cut_after(line, at + marker.text.size, index + 1)
       }
 
-      if marker.is_final { markers_from = line.size }
+      proof if cut is some(found) {
+        spaces_open_nothing(line, syntax, found.start, found.end)
+        prove not is_in_string(line, syntax, start_of_text(line), found.end)
+        prove every position in found.start..=found.end {
+          not is_in_string(line, syntax, start_of_text(line), position)
+        } by {
+          spaces_are_on_one_side(line, syntax, start_of_text(line), position, found.end)
+        }
+      }
+
+      only_tabs = marker.is_final
       at += marker.text.size
     } else {
       at += 1
@@ -137,11 +160,10 @@ fn can_pad(line: Str, at: Size, marker: Marker) -> Bool {
   unicode.grapheme_start(line, edge) == edge
 }
 
-// Returns the end of the string that opens at `start`. One that's still being typed has no closing
-// quote, and takes the rest of the line.
-fn string_end(line: [u8], start: Size) -> Size {
+// Returns the end of the string that opens at `start`, or none if it isn't closed on this line.
+fn string_end(line: [u8], start: Size) -> Size? {
   require start < line.size
-  claim result == (end_of_string(line, line[start], start + 1) else line.size)
+  claim result == end_of_string(line, line[start], start + 1)
 
   var at = start + 1
   while at < line.size {
@@ -149,7 +171,7 @@ fn string_end(line: [u8], start: Size) -> Size {
     at += if line[at] == '\\' { 2 } else { 1 }
   }
 
-  line.size
+  none
 }
 
 // A marker with no text before it in its cell makes no cut, so a comment keeps its indentation.

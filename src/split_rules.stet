@@ -32,10 +32,12 @@ pub proof fn cut_keeps_characters(line: [u8], cut: Cut, markers: [Marker]) {
   if cut.start < cut.end { utf8_match(line, [line[cut.end - 1]], cut.end - 1) }
 }
 
-// Whether each tab before `end` has a cut.
-pub spec fn tabs_are_cut(line: [u8], end: Int, cuts: [Cut]) -> Bool {
+// Whether each tab before `end` has a cut, or else is in a closed string.
+pub spec fn tabs_are_cut(line: [u8], syntax: Syntax, end: Int, cuts: [Cut]) -> Bool {
   every at in 0..min(end, line.size) {
-    line[at] != '\t' or any cut in cuts { cut.start == at and cut.kind == 0 }
+    line[at] != '\t'
+      or is_in_string(line, syntax, start_of_text(line), at)
+      or any cut in cuts { cut.start == at and cut.kind == 0 }
   }
 }
 
@@ -70,7 +72,7 @@ pub spec fn follows_rules(line: [u8], syntax: Syntax, cuts: [Cut]) -> Bool {
 }
 
 spec fn all_cuts(line: [u8], syntax: Syntax) -> [SpecCut] {
-  cuts_from(line, syntax, start_of_text(line), start_of_text(line), 0)
+  cuts_from(line, syntax, start_of_text(line), start_of_text(line), false)
 }
 
 // A line's text starts after any byte-order mark.
@@ -85,14 +87,14 @@ spec fn as_specs(cuts: [Cut]) -> [SpecCut] {
   cuts.map(cut => SpecCut { start: cut.start, end: cut.end, kind: cut.kind })
 }
 
-// The cuts from `at` on, in a cell that began at `cell_start`. Only tabs count before
-// `markers_from`.
+// The cuts from `at` on, in a cell that began at `cell_start`. If `only_tabs` is set, markers and
+// quotes don't count.
 spec fn cuts_from(
   line: [u8],
   syntax: Syntax,
   at: Int,
   cell_start: Int,
-  markers_from: Int,
+  only_tabs: Bool,
 ) -> [SpecCut] {
   require 0 <= cell_start <= at
   decreases line.size - at
@@ -100,41 +102,39 @@ spec fn cuts_from(
   if at >= line.size { return [] }
   if line[at] == '\t' {
     return [SpecCut { start: at, end: at + 1, kind: 0 }]
-      + cuts_from(line, syntax, at + 1, at + 1, markers_from)
+      + cuts_from(line, syntax, at + 1, at + 1, only_tabs)
   }
 
-  if at < markers_from {
-    return cuts_from(line, syntax, at + 1, cell_start, markers_from)
-  }
+  if only_tabs { return cuts_from(line, syntax, at + 1, cell_start, true) }
 
   if any quote in syntax.quotes { quote == line[at] } {
-    end = end_of_string(line, line[at], at + 1) else line.size
-    return cuts_from(line, syntax, at + 1, cell_start, end)
+    end = end_of_string(line, line[at], at + 1)
+      else return cuts_from(line, syntax, at + 1, cell_start, true)
+    return cuts_from(line, syntax, end, cell_start, false)
   }
 
   index = chosen_marker(line, at, syntax.markers)
-    else return cuts_from(line, syntax, at + 1, cell_start, markers_from)
+    else return cuts_from(line, syntax, at + 1, cell_start, false)
   marker = syntax.markers[index]
   marker_end = at + marker.text.size
-  next_from = if marker.is_final { line.size } else { markers_from }
   match marker.padding {
     :before => {
       start = spaces_start(line, at)
       if start > cell_start {
         return [SpecCut { start, end: at, kind: index + 1 }]
-          + cuts_from(line, syntax, marker_end, at, next_from)
+          + cuts_from(line, syntax, marker_end, at, marker.is_final)
       }
     }
     :after => {
       end = spaces_end(line, marker_end)
       if not is_blank_or_edge(line, end) {
         return [SpecCut { start: marker_end, end, kind: index + 1 }]
-          + cuts_from(line, syntax, end, end, next_from)
+          + cuts_from(line, syntax, end, end, marker.is_final)
       }
     }
   }
 
-  cuts_from(line, syntax, marker_end, cell_start, next_from)
+  cuts_from(line, syntax, marker_end, cell_start, marker.is_final)
 }
 
 // Of the markers that apply, the longest is chosen, and of those the first that's listed.
@@ -165,7 +165,7 @@ spec fn chosen_marker(line: [u8], at: Int, markers: [Marker]) -> Int? {
 spec fn end_of_string(line: [u8], quote: u8, at: Int) -> Int? {
   require 0 <= at
   decreases line.size + 1 - at
-  claim if result is some(end) { at < end <= line.size }
+  claim if result is some(end) { at < end <= line.size and line[end - 1] == quote }
 
   if at >= line.size { return none }
   if line[at] == quote { return at + 1 }

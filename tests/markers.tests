@@ -1,4 +1,4 @@
-import elastic { Layout, Marker, MarkerText, Options, Quote, align }
+import elastic { Cell, Layout, Marker, MarkerText, Options, Quote, Span, align }
 import random
 import ./plain_split { random_options, random_source, split_plainly }
 
@@ -140,8 +140,62 @@ test "a tab in a string comes through, and is 0 wide" {
     == "sep = \"\t\"    // a tab\nname = \"xy\" // who"
 }
 
-test "a tab in a string still splits it" {
-  expect split("'a\tb = c' = d", code) == ["'a", "b = c'", "= d"]
+test "a tab in a closed string doesn't split it" {
+  expect split("'a\tb = c' = d", code) == ["'a\tb = c'", "= d"]
+}
+
+test "a tab in a string is measured with its cell" {
+  lines = ["\"a\tb\"\tc", "longer one\td"]
+  var measured = List<Text>()
+  layout = Layout.from_lines(lines, Options { quotes: ['"'] }, text => {
+    measured.push(text)
+    text.size
+  })
+
+  expect measured == ["\"a\tb\"", "longer one"]
+  expect layout.cells(0)
+    == [Cell { text: "\"a\tb\"", offset: 0, x: 0 }, Cell { text: "c", offset: 6, x: 11 }]
+}
+
+test "with no quotes set, every tab splits" {
+  layout = Layout("\"a\tb\"\tc\nlonger one\td", Options {}, text => text.size)
+  expect layout.cells(0).map(cell => (cell.text, cell.x)) == [("\"a", 0), ("b\"", 11), ("c", 14)]
+}
+
+test "a lone apostrophe doesn't cost a line its tabs" {
+  expect align("Baker's dozen\t3.00\nTea\t2.50", Options { quotes: ['\''] })
+    == "Baker's dozen 3.00\nTea           2.50"
+}
+
+test "in a string that isn't closed, only tabs count" {
+  expect split("'a\tb = \"c\td\" // e", code) == ["'a", "b = \"c", "d\" // e"]
+}
+
+test "a backslash can keep a string open, but makes no difference to a tab" {
+  options = Options { quotes: ['"'] }
+  expect split(`"a\"` + "\tb\"\tc", options) == [`"a\"` + "\tb\"", "c"]
+  expect split(`"a\` + "\tb\"\tc", options) == [`"a\` + "\tb\"", "c"]
+  expect split(`"a\\"` + "\tb\"\tc", options) == [`"a\\"`, `b"`, "c"]
+  expect split("\"a\tb" + `\"`, options) == [`"a`, `b\"`]
+}
+
+test "a quote in a comment opens no string" {
+  options = Options { markers: [Marker { ..comment, is_final: true }], quotes: ['"'] }
+  expect split("f(\"\t\") // \"a\tb\"", options) == ["f(\"\t\")", "// \"a", "b\""]
+}
+
+test "closing a string takes its tab out of the run" {
+  var layout = Layout("\"abcdef\tg\nx\ty", Options { quotes: ['"'] }, text => text.size)
+  expect layout.cells(1)[1].x == 8
+
+  var measured = List<Text>()
+  redraw = layout.replace(0, 1, ["\"abcdef\tg\""], text => {
+    measured.push(text)
+    text.size
+  })
+
+  expect redraw == Span { start: 0, end: 2 } and measured.is_empty()
+  expect layout.cells(0).size == 1 and layout.cells(1)[1].x == 2
 }
 
 test "a quote opens a string even if a marker begins with it, but not inside a marker" {
@@ -152,6 +206,7 @@ test "a quote opens a string even if a marker begins with it, but not inside a m
 
   expect split("a ' b = c", options) == ["a ' b = c"]
   expect split("a #' b = c", options) == ["a", "#' b", "= c"]
+  expect split("a #'\tb'", options) == ["a", "#'", "b'"]
 }
 
 fn check_split(source: Str, options: Options) {

@@ -30,16 +30,22 @@ fn is_between_characters(text: Str, at: Int) -> Bool {
 
 fn find_stops(text: Str, options: Options) -> List<(Int, Stop)> {
   var stops = List<(Int, Stop)>(), marker_end = 0, is_past_final = false
-  var open_quote: u8? = none, is_escaped = false
+  var open_quote: u8? = none, is_escaped = false, stops_before_string = 0
   for at, byte in text.bytes {
     if byte == '\t' { stops.push((at, :tab)) }
     if at < marker_end or is_past_final { continue }
 
     if open_quote is not none {
-      if open_quote == byte and not is_escaped { open_quote = none }
+      if open_quote == byte and not is_escaped {
+        // The string is closed, so its tabs were text after all.
+        stops.truncate(stops_before_string)
+        open_quote = none
+      }
+
       is_escaped = byte == '\\' and not is_escaped
     } else if options.quotes.any(quote => quote == byte) {
       open_quote = byte
+      stops_before_string = stops.size
     } else {
       // The sort is stable, so markers of one size stay in the order that they were listed.
       longest_first = options.markers.sorted_by(marker => -marker.text.size)
