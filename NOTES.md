@@ -1,19 +1,7 @@
 # Notes
 
 ## Open questions
-- SPEC.md doesn't say whether lines that are split at different markers "share that column". Here
-  they don't: two adjacent lines share a column only if it, and each column to its left, ends at the
-  same marker (or at a tab) in both. Otherwise one line's `=` would line up with the next one's
-  `//`. But it means that the comments of `a = 1 // x` and `f() // y` don't line up if `=` is a
-  marker too, and nor do a comment after a tab and one after spaces.
-- SPEC.md doesn't say whether whitespace that's already in the text is padding. Here a tab outside
-  a closed string is, and so are the spaces on a marker's padded side. Otherwise aligned text could
-  never get narrower. Other whitespace is text, so a comment that's indented with no-break spaces is
-  taken for a trailing one.
-- Should `align` skip a terminal's color codes? Here their letters and digits count toward a cell's
-  width, so colored cells don't line up. A Layout can be given a measure that skips them.
-- Should a Layout keep its measure? Here each edit is passed one, so that it can use ports, and a
-  different one gives wrong positions with no warning.
+None.
 
 ## Rules that must always hold
 1. Only padding changes. My cells and markers come through intact and in order.
@@ -26,6 +14,15 @@
 7. A string that opens and closes on one line comes through byte for byte, in one cell.
 
 ## Other rules
+- Lines that are split at different markers share no column. So the comments of `a = 1 // x` and
+  `f() // y` don't line up if `=` is a marker too, and nor do a comment after a tab and one after
+  spaces.
+- Tabs outside closed strings are padding, and so are the spaces on a marker's padded side. Other
+  whitespace is text, so a comment that's indented with no-break spaces is taken for a trailing one.
+- `align` doesn't skip a terminal's color codes, whose letters and digits count toward a cell's
+  width. A Layout can be given a measure that skips them.
+- Each edit is passed its measure, so that it can use ports. A different one gives wrong positions
+  with no warning.
 - A marker with no text on its padded side, within its cell, doesn't split the line. So a comment on
   a line of its own keeps its indentation, and `label:` gains no trailing spaces.
 - A marker doesn't count if its padded side is inside a character as a person sees it. So `➡` that's
