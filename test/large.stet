@@ -1,5 +1,5 @@
-// Lays out and edits a million lines that are all in one run, and a line of a million cells. It
-// checks the answers, and prints the times.
+// Lays out and edits a million lines that are all in one run, aligns a line of ten million cells,
+// and scrolls a long log. It checks the answers, and prints the times.
 import elastic { Layout, Marker, Options, Span }
 import unicode { display_width }
 
@@ -7,10 +7,12 @@ const line_count = 1_000_000
 const middle = line_count / 2
 const options = Options { markers: [Marker { text: "//", is_final: true }], quotes: ['"'] }
 
-fn timed(what: Str, times: Int, work: fn() fails elastic.Problem) {
+fn timed(what: Str, times: Int, work: fn() fails elastic.Problem) -> ignorable Duration {
   start = Clock.monotonic()
   for _ in 0..times { work() }
-  Console.print("{what}, {times.with_noun("time", "times")}: {Clock.monotonic() - start}")
+  took = Clock.monotonic() - start
+  Console.print("{what}, {times.with_noun("time", "times")}: {took}")
+  took
 }
 
 fn check(is_right: Bool) {
@@ -52,8 +54,9 @@ fn long_run() {
 }
 
 fn long_lines() {
-  timed("align a million cells in a line", 1, () => {
-    check(elastic.align("a\t".repeat(1_000_000)) == "a ".repeat(1_000_000))
+  // This is enough to run out of stack in anything that calls itself for each cell.
+  timed("align ten million cells in a line", 1, () => {
+    check(elastic.align("a\t".repeat(10_000_000) + "x") == "a ".repeat(10_000_000) + "x")
   })
 
   for piece in [" ", "/ ", `\"`] {
@@ -64,7 +67,29 @@ fn long_lines() {
   }
 }
 
+fn log_line(number: Int) -> Text {
+  if number % 10 == 9 { "" } else { "entry {number}\tdone" }
+}
+
+// Every line is replaced in turn, by edits at opposite ends.
+fn scroll_log() -> Duration {
+  size = 80_000
+  lines = List.filled_by(2 * size, log_line)
+  var layout = Layout.from_lines(lines[..size], options, display_width), next = size
+  took = timed("add a last line and remove the first of {size.with_commas()}", size, () => {
+    layout.insert(size, [lines[next]], display_width)
+    layout.remove(0, 1)
+    next += 1
+  })
+
+  check(layout.padded_text() == elastic.align(lines[size..].join("\n"), options))
+  took
+}
+
 fn main() {
   long_run()
   long_lines()
+
+  // It gets a second try, since a busy machine can slow the first.
+  if scroll_log() > 1s and scroll_log() > 1s { panic("scrolling is too slow") }
 }
