@@ -64,7 +64,7 @@ Problem is Shown {
 
 // Aligns text for a terminal or a fixed-width font, by padding it with spaces.
 pub fn align(text: Str, options: Options = Options {}) -> Text fails Problem {
-  claim never panics except ["deep recursion"]
+  claim never panics
   claim if succeeds {
     any layout: Layout {
       layout.lays_out(text.bytes.parts('\n'), options)
@@ -205,7 +205,7 @@ pub fn Layout.remove(edit self, start: Int, end: Int) -> ignorable Span fails Pr
     identical(self, old self)
   }
 
-  claim never panics except ["deep recursion"]
+  claim never panics
   claim succeeds == (old self).has_range(start, end)
 
   // Old lines are only reached through these two calls, which limit their own work.

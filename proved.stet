@@ -58,7 +58,7 @@ fn apply(
 ) {
   proved require layout.lays_out(lines, options)
     and layout.is_measured_by<NoGlyph>(text => look_up(widths, text))
-  claim never panics except ["deep recursion"]
+  claim never panics
   claim layout.lays_out(lines, options)
     and layout.is_measured_by<NoGlyph>(text => look_up(widths, text))
 
