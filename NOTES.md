@@ -12,6 +12,7 @@ None.
 5. I'm told of every line that an edit moved, and of no other old line.
 6. An edit that fails changes nothing.
 7. A string that opens and closes on one line comes through byte for byte, in one cell.
+8. Aligning a text or removing lines never panics, short of running out of memory.
 
 ## Other rules
 - Lines that are split at different markers share no column. So the comments of `a = 1 // x` and
