@@ -167,6 +167,11 @@ test "a lone apostrophe doesn't cost a line its tabs" {
     == "Baker's dozen 3.00\nTea           2.50"
 }
 
+test "each line is read by itself, so its quotes are taken at face value" {
+  expect split("Baker's\tCook's\t3.00", code) == ["Baker's\tCook's", "3.00"]
+  expect align("\"first\na\tb\nlast\"", code) == "\"first\na b\nlast\""
+}
+
 test "in a string that isn't closed, only tabs count" {
   expect split("'a\tb = \"c\td\" // e", code) == ["'a", "b = \"c", "d\" // e"]
 }
