@@ -239,6 +239,8 @@ fn descend<T: Owned>(take path: List<Fork<T>>, take tree: Tree<T>, index: Int) -
     decreases tree.height
     invariant identical(items_before(path) + tree.items() + items_after(path), (old tree).items())
     invariant has_room_for(path, tree.height) and (tree.size > 0 or path.is_empty())
+
+    // `start` is the index of the first item of what's left, which has the one that's sought.
     invariant start == items_before(path).size
     invariant start <= index < start + tree.size or index == start + tree.size == size
 
