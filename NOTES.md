@@ -28,8 +28,7 @@ None.
   a line of its own keeps its indentation, and `label:` gains no trailing spaces.
 - A marker doesn't count if its padded side is inside a character as a person sees it. So `➡` that's
   padded after doesn't match the emoji `➡️`, which you can list as a marker of its own.
-- A tab splits a line even in a comment, where a quote opens no string. A tab at the end of a line
-  is padded too.
+- A tab splits a line even after a final marker, and a tab at the end of a line is padded too.
 - In a string, a backslash escapes the next character.
 - A quote opens a string even if a marker begins with it. One that's further into a marker doesn't.
 - If two markers have the same text and both apply, the first one listed is used.

@@ -26,7 +26,7 @@ pub type PaddingSide = split.PaddingSide
 pub type Quote = split.Quote
 
 pub data Options {
-  // Lines are split at these, and at tabs outside strings. Where several match, the longest wins.
+  // Lines are split at these, and at tabs. Where several match, the longest wins.
   markers: List<Marker> = [],
   // The least padding after a cell.
   gap: Width = 1,
