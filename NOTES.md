@@ -4,15 +4,18 @@
 None.
 
 ## Rules that must always hold
-1. Only padding changes. My cells and markers come through intact and in order.
+1. Whatever the alignments, only padding changes. My cells and markers come through intact and in
+   order.
 2. A column is as wide as the widest cell in its run of adjacent lines, plus the gap, or else the
-   minimum width. So cells line up, and never overlap.
+   minimum width. A decimal one also fits its run's greatest lead, its greatest tail and the gap.
 3. After any edits, my layout is the one that I'd get by aligning the whole text afresh.
 4. An edit measures only the new text, and revisits only the runs that it touches.
-5. I'm told of every line that an edit moved, and of no other old line.
+5. An edit's range holds every line that it moved, and reaches no further than that needs.
 6. An edit that fails changes nothing.
 7. A string that opens and closes on one line comes through byte for byte, in one cell.
 8. Aligning a text or removing lines never panics, short of running out of memory.
+9. Throughout a run, right cells end at one x, and decimal cells have their anchors at one x.
+10. No cell starts before its column, or comes within the gap of the next.
 
 ## Other rules
 - Lines that are split at different markers share no column. So the comments of `a = 1 // x` and
@@ -35,5 +38,12 @@ None.
 - A text is split into lines at line feeds, so one that ends with a line feed has an empty last
   line.
 - A byte-order mark at the start of a line stays in its first cell, but doesn't count as text there.
+  It's measured with that cell, and in padded text it comes before any spaces.
 - A carriage return at the end of a line is kept in padded text, but isn't part of any cell.
-- A line's last cell is never measured.
+- A line's last cell is measured and in a column, unless that column is left or the line isn't
+  split.
+- The end of a line matches the lines on both sides of it. So a last cell joins a column that ends
+  at a tab above it, and at a marker below it, into one run.
+- An empty last cell is padded to its x, so its line ends in spaces.
+- A decimal cell with an anchor is measured twice: whole, and then up to its anchor. A bad width for
+  its lead fails the call, even one that's more than the whole width.
