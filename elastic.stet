@@ -7,6 +7,7 @@ pub module
 part src/layout_rules, src/proofs/layout
 
 import unicode
+import ./src/alignment { alignment_of }
 import ./src/columns { Grid, Slot, Spacing }
 import ./src/split { Cut, Syntax }
 import ./src/tree_list { TreeList }
@@ -25,6 +26,9 @@ pub type PaddingSide = split.PaddingSide
 // A visible ASCII character other than a backslash.
 pub type Quote = split.Quote
 
+// How a column's cells are placed, such as `:right`.
+pub type Alignment = alignment.Alignment
+
 pub data Options {
   // Lines are split at these, and at tabs. Where several match, the longest wins.
   markers: List<Marker> = [],
@@ -35,6 +39,8 @@ pub data Options {
   // Between a pair of one of these on a line, tabs and markers are text, and a backslash escapes
   // what follows.
   quotes: List<Quote> = [],
+  // One for each column, from the first. Columns beyond the list are left.
+  alignments: List<Alignment> = [],
 }
 
 // A piece of a line, and where to draw it. `offset` is where its text starts in the line, in bytes.
@@ -83,7 +89,7 @@ pub fn align(text: Str, options: Options = Options {}) -> Text fails Problem {
 }
 
 // Some lines of text, and the positions of their cells. Lines are numbered from 0.
-pub type Layout { syntax: Syntax, lines: TreeList<Line>, grid: Grid }
+pub type Layout { syntax: Syntax, alignments: List<Alignment>, lines: TreeList<Line>, grid: Grid }
   claim rows_match(@lines.items(), @grid.rows.items())
   claim every line in @lines.items() { line.is_split_by(@syntax) }
 
@@ -123,13 +129,14 @@ pub fn Layout.from_lines<E>(
 
   syntax = Syntax { markers: options.markers, quotes: options.quotes }
   grid = Grid(Spacing { gap: options.gap, min_width: options.min_width })
-  var layout = Layout { syntax, lines: TreeList(), grid }
+  var layout = Layout { syntax, alignments: options.alignments, lines: TreeList(), grid }
   layout.insert(0, lines, measure)
   layout
 }
 
 // Replaces the lines from `start` up to `end`, and returns the lines to redraw, by their new
-// numbers. Those are the new lines, and exactly the old ones in which a cell's x has changed.
+// numbers. They reach from the new lines to the furthest old one, each way, in which a cell's x has
+// changed.
 //
 // Only the new lines are measured, so `measure` has to give the same widths as the one that the
 // layout was made with. If the call fails, nothing changes.
@@ -163,7 +170,7 @@ pub fn Layout.replace<E>(
   claim never uses TreeList.exchange except [Grid.replace, TreeList.replace_range]
 
   @check_range(start, end)
-  (split_lines, rows) = split_and_measure(lines, @syntax, measure)
+  (split_lines, rows) = split_and_measure(lines, @syntax, @alignments, measure)
   @lines.replace_range(start, end, split_lines)
   @grid.replace(start, end, rows)
 }
@@ -231,6 +238,7 @@ fn Layout.check_range(self, start: Int, end: Int) fails Problem {
 fn split_and_measure<E>(
   sources: [Str],
   syntax: Syntax,
+  alignments: [Alignment],
   measure: fn(Str) -> Int fails E,
 ) -> (List<Line>, List<List<Slot>>) fails Problem | E {
   claim if succeeds {
@@ -244,7 +252,9 @@ fn split_and_measure<E>(
   }
 
   claim if succeeds {
-    every at in 0..sources.size { result.0[at].has_widths(result.1[at], measure) }
+    every at in 0..sources.size {
+      result.0[at].is_measured_as(result.1[at], alignments, measure)
+    }
   }
 
   claim if every source in sources { is_valid_line(source.bytes, measure) } { succeeds }
@@ -255,7 +265,7 @@ fn split_and_measure<E>(
   for index, source in sources {
     if source.has('\n') { fail Problem.line_feed(index) }
     line = Line(source, syntax)
-    rows.push(line.measured(index, measure))
+    rows.push(line.measured(index, alignments, measure))
     lines.push(line)
   }
 
@@ -282,10 +292,14 @@ fn Line.new(source: Str, syntax: Syntax) -> Line {
 
 fn without_return(line: Str) -> Str { line.trim_suffix("\r") }
 
-fn Line.measured<E>(self, index: Size, measure: fn(Str) -> Int fails E) -> List<Slot>
-    fails Problem | E {
+fn Line.measured<E>(
+  self,
+  index: Size,
+  alignments: [Alignment],
+  measure: fn(Str) -> Int fails E,
+) -> List<Slot> fails Problem | E {
   claim if succeeds { row_matches(self, result) }
-  claim if succeeds { @has_widths(result, measure) }
+  claim if succeeds { @is_measured_as(result, alignments, measure) }
   claim if is_valid_line(@source.bytes, measure) { succeeds }
 
   var row = List<Slot>(), offset: Size = 0
@@ -293,13 +307,28 @@ fn Line.measured<E>(self, index: Size, measure: fn(Str) -> Int fails E) -> List<
   for column, cut in @cuts {
     invariant row.size == column and offset == @cell_start(column)
 
-    measured = measure(@source[offset..cut.start])
-    width = Width.of(measured) else fail Problem.bad_width(index, measured)
-    row.push(Slot(cut.kind, width))
+    text = @source[offset..cut.start]
+    row.push(measured_cell(text, cut.kind, alignment_of(alignments, column), index, measure))
     offset = cut.end
   }
 
   row
+}
+
+fn measured_cell<E>(
+  text: Str,
+  kind: Size,
+  aligned: Alignment,
+  line: Size,
+  measure: fn(Str) -> Int fails E,
+) -> Slot fails Problem | E {
+  measured = measure(text)
+  width = Width.of(measured) else fail Problem.bad_width(line, measured)
+  match aligned {
+    :left => Slot(kind, width, :left)
+    :right => Slot(kind, width, :right)
+    :center => Slot(kind, width, :center)
+  }
 }
 
 pub fn Layout.line_count(self) -> Int { @lines.count() }
@@ -311,37 +340,34 @@ pub fn Layout.source(self, line: Int) -> Str {
   @lines.at(line).source
 }
 
-// Returns a line's cells from left to right. There's always at least one, and it's at x = 0.
+// Returns a line's cells from left to right. There's always at least one.
 pub fn Layout.cells(self, line: Int) -> List<Cell> {
   require 0 <= line < @line_count()
-  spec row = @grid.rows.items()[line]
   spec stored = @lines.items()[line]
 
-  claim result.size == row.size + 1 and result[0].x == 0
+  claim result.size == stored.cuts.size + 1
   claim every c, cell in result {
     cell.text.bytes == stored.cell(c) and cell.offset == stored.cell_start(c)
   }
 
-  claim every c in 0..row.size {
-    result[c + 1].x == result[c].x + row[c].column_width(@grid.spacing)
-  }
-
   claim every c, cell in result {
-    cell.x == row[..c].sum(slot => slot.column_width(@grid.spacing))
+    cell.x == columns.position(@grid.rows.items()[line], c, @grid.spacing)
   }
 
   source = @source(line)
-  var cells = List<Cell>(), offset: Size = 0, x = 0
+  row = @grid.rows.at(line)
+  var cells = List<Cell>(), offset: Size = 0, start = 0
   for column, cut in @lines.at(line).cuts {
-    invariant cells.size == column and (if column == 0 { x == 0 } else { cells[0].x == 0 })
+    invariant cells.size == column and start == columns.column_start(row, column, @grid.spacing)
     invariant offset == stored.cell_start(column)
 
+    x = start + row[column].indent(@grid.spacing)
     cells.push(Cell { text: source[offset..cut.start], offset, x })
     offset = cut.end
-    x += @grid.rows.at(line)[column].column_width(@grid.spacing)
+    start += row[column].column_width(@grid.spacing)
   }
 
-  cells.push(Cell { text: without_return(source[offset..]), offset, x })
+  cells.push(Cell { text: without_return(source[offset..]), offset, x: start })
   cells
 }
 
@@ -384,15 +410,20 @@ fn add_padded(edit output: Text, line: Line, row: [Slot], spacing: Spacing) {
   claim output.bytes == (old output).bytes + line.padded(row, spacing)
   claim without_blanks(output.bytes) == before + without_blanks(source)
 
-  var offset: Size = 0
+  // A byte-order mark stays first on its line, before any spaces.
+  var offset = split.text_start(line.source)
+  output.add(line.source[..offset])
   for column, cut in line.cuts {
-    invariant offset == line.cell_start(column)
+    invariant offset == line.text_start(column)
       and output.bytes == (old output).bytes + line.padded_before(column, row, spacing)
     invariant offset <= source.size
       and without_blanks(output.bytes) == before + without_blanks(source[..offset])
 
+    slot = row[column]
+    indent = slot.indent(spacing)
+    add_spaces(edit output, indent)
     output.add(line.source[offset..cut.start])
-    add_spaces(edit output, row[column].column_width(spacing) - row[column].width)
+    add_spaces(edit output, slot.column_width(spacing) - indent - slot.width)
     proof padding_is_blank(source, offset, cut.start, cut.end)
     offset = cut.end
   }

@@ -1,4 +1,5 @@
-// Works out how wide each column is, from the widths of its cells. It knows nothing of text.
+// Works out how wide each column is, and where its cells go, from their widths. It knows nothing of
+// text.
 //
 // No run is stored. Instead each slot keeps the greatest width in its run from there up, and from
 // there down, so the run's widest is the larger of the two. Each of those depends only on the slot
@@ -12,25 +13,39 @@ import ./tree_list { TreeList }
 // that overflows.
 pub type Width = Int where 0 <= it <= 0xffff_ffff
 
+// Where a cell goes between its column's start and its edge, which is the gap before its end.
+pub type Placement = left | right | center
+
 // One row's share of a column.
 pub type Slot {
   // Says what ends the cell. Two rows share their columns up to the first whose kinds differ.
   pub readonly kind: Size,
   pub readonly width: Width,
+  pub readonly placement: Placement,
   widest_above: Width,
   widest_below: Width,
 }
   claim @width <= @widest_above and @width <= @widest_below
 
-pub fn Slot.new(kind: Size, width: Width) -> Slot {
-  Slot { kind, width, widest_above: width, widest_below: width }
+pub fn Slot.new(kind: Size, width: Width, placement: Placement = :left) -> Slot {
+  Slot { kind, width, placement, widest_above: width, widest_below: width }
 }
 
 pub data Spacing { gap: Width, min_width: Width }
 
-// Returns the distance from the start of the slot's cell to the start of the next one.
+// Returns the distance from the start of the slot's column to the start of the next one.
 pub fn Slot.column_width(self, spacing: Spacing) -> Size {
   max(max(@widest_above, @widest_below) + spacing.gap, spacing.min_width)
+}
+
+// Returns the distance from the start of the slot's column to the start of its cell.
+pub fn Slot.indent(self, spacing: Spacing) -> Size {
+  spare = @column_width(spacing) - spacing.gap - @width
+  match @placement {
+    :left => 0
+    :right => spare
+    :center => spare / 2
+  }
 }
 
 type Side = above | below
@@ -61,12 +76,27 @@ pub spec fn share_column(a: [Slot], b: [Slot], column: Int) -> Bool {
 
 // Whether two rows hold the same cells, whatever has been worked out about their runs.
 pub spec fn same_cells(a: [Slot], b: [Slot]) -> Bool {
-  a.size == b.size and every c in 0..a.size { a[c].kind == b[c].kind and a[c].width == b[c].width }
+  a.size == b.size and every c in 0..a.size {
+    a[c].kind == b[c].kind and a[c].width == b[c].width and a[c].placement == b[c].placement
+  }
 }
 
-pub spec fn same_widths(a: [Slot], b: [Slot], spacing: Spacing) -> Bool {
-  a.size == b.size
-    and every c in 0..a.size { a[c].column_width(spacing) == b[c].column_width(spacing) }
+pub spec fn column_start(row: [Slot], column: Int, spacing: Spacing) -> Int {
+  require 0 <= column <= row.size
+
+  row[..column].sum(slot => slot.column_width(spacing))
+}
+
+// A cell's x.
+pub spec fn position(row: [Slot], column: Int, spacing: Spacing) -> Int {
+  require 0 <= column <= row.size
+
+  column_start(row, column, spacing)
+    + if column < row.size { row[column].indent(spacing) } else { 0 }
+}
+
+pub spec fn same_positions(a: [Slot], b: [Slot], spacing: Spacing) -> Bool {
+  a.size == b.size and every c in 0..=a.size { position(a, c, spacing) == position(b, c, spacing) }
 }
 
 // Whether rows `a` and `b`, and all those between them, share a column.
@@ -126,8 +156,8 @@ pub data Span { start: Size, end: Size }
 
 pub fn Grid.new(spacing: Spacing) -> Grid { Grid { rows: TreeList(), spacing } }
 
-// Replaces the rows from `start` up to `end`. Returns the new rows, along with the old ones that
-// have a column whose width changed. Those adjoin the new ones, as their runs reach the edit.
+// Replaces the rows from `start` up to `end`. Returns the new rows, along with the old ones as
+// far as the furthest, each way, in which a cell moved.
 pub fn Grid.replace(edit self, start: Size, end: Size, take rows: List<List<Slot>>) -> Span {
   require start <= end <= @rows.count()
   spec before = (old @rows).items()
@@ -137,15 +167,20 @@ pub fn Grid.replace(edit self, start: Size, end: Size, take rows: List<List<Slot
   claim result.start <= start and new_end <= result.end <= @rows.items().size
   claim every at in start..new_end { same_cells(@rows.items()[at], (old rows)[at - start]) }
 
-  // The old rows keep their cells, and are in the result exactly if a column's width changed.
+  // The old rows keep their cells. None outside the result has moved, and one at its end has.
   claim every at in 0..start {
     same_cells(@rows.items()[at], before[at])
-      and same_widths(@rows.items()[at], before[at], @spacing) == (at < result.start)
+      and if at <= result.start {
+        same_positions(@rows.items()[at], before[at], @spacing) == (at < result.start)
+      }
   }
 
   claim every at in new_end..@rows.items().size {
     same_cells(@rows.items()[at], before[at - new_end + end])
-      and same_widths(@rows.items()[at], before[at - new_end + end], @spacing) == (at >= result.end)
+      and if at >= result.end - 1 {
+        same_positions(@rows.items()[at], before[at - new_end + end], @spacing)
+          == (at >= result.end)
+      }
   }
 
   // It updates each side of a row at most once, and only in the runs that the edit touches.
@@ -167,11 +202,12 @@ pub fn Grid.replace(edit self, start: Size, end: Size, take rows: List<List<Slot
   Span { start: moved_start, end: moved_end }
 }
 
-// What an update did to a row. A row can change without moving, if a wider slot lies further on.
+// What an update did to a row. A row can change without moving, if a wider slot lies further on, or
+// if one column's change makes up for another's. A row beyond it may still move.
 type Effect = unchanged | changed | moved
 
 // Updates the new rows from above, and then the old rows below them until one is unchanged. Returns
-// the end of the rows that are new or moved.
+// the end of the last row that's new or moved.
 fn update_downward(edit rows: TreeList<List<Slot>>, new: Span, spacing: Spacing) -> Size {
   spec before = (old rows).items()
   proved require new.start <= new.end <= rows.items().size
@@ -183,8 +219,8 @@ fn update_downward(edit rows: TreeList<List<Slot>>, new: Span, spacing: Spacing)
   claim every i in 0..new.start { rows.items()[i] == before[i] }
   claim every i in 0..before.size { same_except(rows.items()[i], before[i], :above) }
   claim is_settled(rows.items(), 0, before.size, :above)
-  claim every i in new.end..before.size {
-    same_widths(rows.items()[i], before[i], spacing) == (i >= result)
+  claim every i in max(new.end, result - 1)..before.size {
+    same_positions(rows.items()[i], before[i], spacing) == (i >= result)
   }
 
   claim before update_row(_, at, _, _) {
@@ -201,10 +237,10 @@ fn update_downward(edit rows: TreeList<List<Slot>>, new: Span, spacing: Spacing)
 
     invariant every i in 0..before.size { same_except(rows.items()[i], before[i], :above) }
 
-    // The rows passed so far are up to date, and those that moved adjoin the new ones.
+    // The rows passed so far are up to date, and `moved_end` follows the last that moved.
     invariant is_settled(rows.items(), 0, at, :above)
-    invariant every i in new.end..at {
-      same_widths(rows.items()[i], before[i], spacing) == (i >= moved_end)
+    invariant every i in max(new.end, moved_end - 1)..at {
+      same_positions(rows.items()[i], before[i], spacing) == (i >= moved_end)
     }
 
     // Each row is updated once, and the pass only goes on while it's in a touched run.
@@ -214,24 +250,13 @@ fn update_downward(edit rows: TreeList<List<Slot>>, new: Span, spacing: Spacing)
     effect = update_row(edit rows, at, :above, spacing)
     if at < new.end { continue }
     if effect is :unchanged { break }
-    proof if at > new.end {
-      moves_with_neighbor(
-        before[at],
-        before[at - 1],
-        rows.items()[at],
-        rows.items()[at - 1],
-        :above,
-        spacing,
-      )
-    }
-
     if effect is :moved { moved_end = at + 1 }
   }
 
   moved_end
 }
 
-// The mirror image of update_downward. Returns the start of the rows that are new or moved.
+// The mirror image of update_downward. Returns the first row that's new or moved.
 fn update_upward(edit rows: TreeList<List<Slot>>, new: Span, spacing: Spacing) -> Size {
   spec before = (old rows).items()
   proved require new.start <= new.end <= rows.items().size
@@ -243,8 +268,8 @@ fn update_upward(edit rows: TreeList<List<Slot>>, new: Span, spacing: Spacing) -
   claim every i in new.end..before.size { rows.items()[i] == before[i] }
   claim every i in 0..before.size { same_except(rows.items()[i], before[i], :below) }
   claim is_settled(rows.items(), 0, before.size, :below)
-  claim every i in 0..new.start {
-    same_widths(rows.items()[i], before[i], spacing) == (i < result)
+  claim every i in 0..min(new.start, result + 1) {
+    same_positions(rows.items()[i], before[i], spacing) == (i < result)
   }
 
   claim before update_row(_, at, _, _) {
@@ -262,10 +287,10 @@ fn update_upward(edit rows: TreeList<List<Slot>>, new: Span, spacing: Spacing) -
 
     invariant every i in 0..before.size { same_except(rows.items()[i], before[i], :below) }
 
-    // The rows passed so far are up to date, and those that moved adjoin the new ones.
+    // The rows passed so far are up to date, and `moved_start` is the first that moved.
     invariant is_settled(rows.items(), at, before.size, :below)
-    invariant every i in at..new.start {
-      same_widths(rows.items()[i], before[i], spacing) == (i < moved_start)
+    invariant every i in at..min(new.start, moved_start + 1) {
+      same_positions(rows.items()[i], before[i], spacing) == (i < moved_start)
     }
 
     // Each row is updated once, and the pass only goes on while it's in a touched run.
@@ -275,17 +300,6 @@ fn update_upward(edit rows: TreeList<List<Slot>>, new: Span, spacing: Spacing) -
     effect = update_row(edit rows, at, :below, spacing)
     if at >= new.start { continue }
     if effect is :unchanged { break }
-    proof if at + 1 < new.start {
-      moves_with_neighbor(
-        before[at],
-        before[at + 1],
-        rows.items()[at],
-        rows.items()[at + 1],
-        :below,
-        spacing,
-      )
-    }
-
     if effect is :moved { moved_start = at }
   }
 
@@ -301,7 +315,7 @@ fn update_row(edit rows: TreeList<List<Slot>>, at: Int, side: Side, spacing: Spa
   claim every i in 0..before.size { i == at or rows.items()[i] == before[i] }
   claim same_except(rows.items()[at], before[at], side) and is_current(rows.items(), at, side)
   claim (result is :unchanged) == (rows.items()[at] == before[at])
-  claim (result is not :moved) == same_widths(rows.items()[at], before[at], spacing)
+  claim (result is not :moved) == same_positions(rows.items()[at], before[at], spacing)
   claim before TreeList.at(_, index) { at - 1 <= index <= at + 1 }
   claim before TreeList.exchange(_, index, _) { index == at }
 
@@ -320,9 +334,10 @@ fn update_row(edit rows: TreeList<List<Slot>>, at: Int, side: Side, spacing: Spa
 fn inherit(edit row: [Slot], neighbor: [Slot], side: Side, spacing: Spacing) -> Effect {
   claim same_except(row, old row, side) and follows(row, neighbor, side)
   claim (result is :unchanged) == (row == old row)
-  claim (result is not :moved) == same_widths(row, old row, spacing)
+  claim (result is not :moved) == same_positions(row, old row, spacing)
 
   var is_shared = true, has_changed = false, has_moved = false
+  var shift = 0  // How far the column's start has moved, so long as no cell before it has.
   for column in 0..row.size {
     invariant every c in 0..row.size {
       if c >= column or not has_changed { row[c] == (old row)[c] }
@@ -335,9 +350,12 @@ fn inherit(edit row: [Slot], neighbor: [Slot], side: Side, spacing: Spacing) -> 
     widest = if is_shared { max(slot.width, neighbor[column].widest(side)) } else { slot.width }
     updated = slot.with_widest(side, widest)
     if updated != slot { has_changed = true }
-    if updated.column_width(spacing) != slot.column_width(spacing) { has_moved = true }
+    indent_change = updated.indent(spacing) - slot.indent(spacing)
+    if shift + indent_change != 0 { has_moved = true }
+    shift = updated.column_width(spacing) - slot.column_width(spacing) - indent_change
     row[column] = updated
   }
 
+  if shift != 0 { has_moved = true }
   if has_moved { :moved } else if has_changed { :changed } else { :unchanged }
 }

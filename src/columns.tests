@@ -36,7 +36,7 @@ expect widths([]) == []
 
 test "an update goes no further than the row after the run" {
   // An update that reached one of these rows would correct it.
-  stale: List<Slot> = [Slot { kind: 0, width: 1, widest_above: 99, widest_below: 99 }]
+  stale: List<Slot> = [Slot { ..Slot(0, 1), widest_above: 99, widest_below: 99 }]
   var rows = TreeList<List<Slot>>.new()
   rows.replace_range(0, 0, [stale] + rows_of([[], [1], [5], [1], []]) + [stale])
   edited = Span { start: 3, end: 4 }

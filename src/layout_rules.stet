@@ -7,6 +7,7 @@ part of elastic
 pub spec fn Layout.lays_out(self, sources: [[u8]], options: Options) -> Bool {
   @syntax.markers == options.markers
     and @syntax.quotes == options.quotes
+    and @alignments == options.alignments
     and @grid.spacing.gap == options.gap
     and @grid.spacing.min_width == options.min_width
     and @sources() == sources
@@ -19,7 +20,7 @@ spec fn Layout.has_range(self, start: Int, end: Int) -> Bool {
 }
 
 // Whether a layout is `before` with its lines from `start` up to `end` replaced by `sources`, and
-// `redraw` has those and exactly the old lines in which a column's width changed.
+// `redraw` reaches from those to the furthest old line, each way, in which a cell moved.
 spec fn Layout.is_edit_of(
   self,
   before: Layout,
@@ -32,34 +33,74 @@ spec fn Layout.is_edit_of(
   new_end = start + sources.size
   before.has_range(start, end)
     and @syntax == before.syntax
+    and @alignments == before.alignments
     and @grid.spacing == before.grid.spacing
     and lines.size == before.lines.items().size - end + new_end
     and redraw.start <= start
     and new_end <= redraw.end <= lines.size
     and (every at in start..new_end { lines[at].source == sources[at - start] })
-    and (every at in 0..start { @keeps_line(at, before, at, redraw) })
-    and every at in new_end..lines.size { @keeps_line(at, before, at - new_end + end, redraw) }
+    and (every at in 0..start { @keeps_line(at, before, at) })
+    and (every at in new_end..lines.size { @keeps_line(at, before, at - new_end + end) })
+    and (every at in 0..redraw.start { not @has_moved(at, before, at) })
+    and (every at in redraw.end..lines.size { not @has_moved(at, before, at - new_end + end) })
+    and (redraw.start == start or @has_moved(redraw.start, before, redraw.start))
+    and (redraw.end == new_end
+      or @has_moved(redraw.end - 1, before, redraw.end - 1 - new_end + end))
 }
 
-// Whether line `at` is the one that was at `was_at`, and is to be redrawn just if it moved.
-spec fn Layout.keeps_line(self, at: Int, before: Layout, was_at: Int, redraw: Span) -> Bool {
+// Whether line `at` is the one that was at `was_at`.
+spec fn Layout.keeps_line(self, at: Int, before: Layout, was_at: Int) -> Bool {
   require 0 <= at < @lines.items().size and 0 <= was_at < before.lines.items().size
 
-  row = @grid.rows.items()[at]
-  old_row = before.grid.rows.items()[was_at]
   @lines.items()[at] == before.lines.items()[was_at]
-    and columns.same_cells(row, old_row)
-    and (redraw.start <= at < redraw.end) != columns.same_widths(row, old_row, @grid.spacing)
+    and columns.same_cells(@grid.rows.items()[at], before.grid.rows.items()[was_at])
 }
 
-// Whether each cell that's in a column has the width that `measure` gives its text.
+// Whether some cell of line `at` has another x than it had when the line was at `was_at`.
+spec fn Layout.has_moved(self, at: Int, before: Layout, was_at: Int) -> Bool {
+  require 0 <= at < @lines.items().size and 0 <= was_at < before.lines.items().size
+
+  not columns.same_positions(
+    @grid.rows.items()[at],
+    before.grid.rows.items()[was_at],
+    @grid.spacing,
+  )
+}
+
+// Whether each cell that's in a column has the width that `measure` gives its text, and is placed
+// as its column's alignment says.
 pub spec fn Layout.is_measured_by<E>(self, measure: fn(Str) -> Int fails E) -> Bool {
-  every at, line in @lines.items() { line.has_widths(@grid.rows.items()[at], measure) }
+  every at, line in @lines.items() {
+    line.is_measured_as(@grid.rows.items()[at], @alignments, measure)
+  }
 }
 
-spec fn Line.has_widths<E>(self, row: [Slot], measure: fn(Str) -> Int fails E) -> Bool {
-  row.size == @cuts.size
-    and every column, slot in row { is_width_of(@cell(column), slot.width, measure) }
+spec fn Line.is_measured_as<E>(
+  self,
+  row: [Slot],
+  alignments: [Alignment],
+  measure: fn(Str) -> Int fails E,
+) -> Bool {
+  row.size == @cuts.size and every column, slot in row {
+    is_slot_of(@cell(column), slot, column_alignment(alignments, column), measure)
+  }
+}
+
+spec fn column_alignment(alignments: [Alignment], column: Int) -> Alignment {
+  if 0 <= column < alignments.size { alignments[column] } else { :left }
+}
+
+spec fn is_slot_of<E>(
+  text: [u8],
+  slot: Slot,
+  aligned: Alignment,
+  measure: fn(Str) -> Int fails E,
+) -> Bool {
+  is_width_of(text, slot.width, measure) and match aligned {
+    :left => slot.placement is :left
+    :right => slot.placement is :right
+    :center => slot.placement is :center
+  }
 }
 
 spec fn is_width_of<E>(text: [u8], width: Int, measure: fn(Str) -> Int fails E) -> Bool {
@@ -106,6 +147,13 @@ spec fn Line.cell_start(self, column: Int) -> Int {
   if column == 0 { 0 } else { @cuts[column - 1].end }
 }
 
+// Where a cell's indent goes, which is after a line's byte-order mark.
+spec fn Line.text_start(self, column: Int) -> Int {
+  require 0 <= column <= @cuts.size
+
+  if column == 0 { split.start_of_text(@source.bytes) } else { @cuts[column - 1].end }
+}
+
 // A cell is all that lies between two cuts.
 spec fn Line.cell(self, column: Int) -> [u8] {
   require 0 <= column <= @cuts.size
@@ -127,18 +175,20 @@ spec fn Layout.padded_lines(self) -> [[u8]] {
 spec fn Line.padded(self, row: [Slot], spacing: Spacing) -> [u8] {
   require row.size == @cuts.size
 
-  @padded_before(row.size, row, spacing) + @source.bytes[@cell_start(row.size)..]
+  @padded_before(row.size, row, spacing) + @source.bytes[@text_start(row.size)..]
 }
 
-// The cells before `column`, each whole, and followed by the spaces that fill its column.
+// Any byte-order mark, and the cells before `column`, each whole and between the spaces that fill
+// its column.
 spec fn Line.padded_before(self, column: Int, row: [Slot], spacing: Spacing) -> [u8] {
   require 0 <= column <= row.size and row.size == @cuts.size
 
-  if column == 0 { return [] }
+  if column == 0 { return @source.bytes[..@text_start(0)] }
   slot = row[column - 1]
   @padded_before(column - 1, row, spacing)
-    + @cell(column - 1)
-    + repeated_byte(' ', slot.column_width(spacing) - slot.width)
+    + repeated_byte(' ', slot.indent(spacing))
+    + @source.bytes[@text_start(column - 1)..@cuts[column - 1].start]
+    + repeated_byte(' ', slot.column_width(spacing) - slot.indent(spacing) - slot.width)
 }
 
 spec fn without_blanks(text: [u8]) -> [u8] { text.filter(byte => byte != ' ' and byte != '\t') }

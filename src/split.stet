@@ -117,7 +117,7 @@ pub fn find_cuts(line: Str, syntax: Syntax) -> List<Cut> {
 }
 
 // A file's byte-order mark stays in its first cell, but isn't text that a marker could follow.
-fn text_start(line: [u8]) -> Size {
+pub fn text_start(line: [u8]) -> Size {
   claim result == start_of_text(line)
 
   if line.starts_with(byte_order_mark) { byte_order_mark.size } else { 0 }

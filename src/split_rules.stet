@@ -76,7 +76,7 @@ spec fn all_cuts(line: [u8], syntax: Syntax) -> [SpecCut] {
 }
 
 // A line's text starts after any byte-order mark.
-spec fn start_of_text(line: [u8]) -> Int {
+pub spec fn start_of_text(line: [u8]) -> Int {
   if line.size >= 3 and line[0] == 0xef and line[1] == 0xbb and line[2] == 0xbf { 3 } else { 0 }
 }
 

@@ -1,7 +1,7 @@
-// Compares the package with a slow, plain version that's written from SPEC.md's words.
-import elastic { Layout, Marker, Options, Span }
+// Compares the package with a slow, plain version that's written from the owner's words.
+import elastic { Alignment, Layout, Marker, Options, Span }
 import random
-import ./plain_split { Line, Stop, random_options, random_source, split_plainly }
+import ./plain_split { Line, Stop, random_alignments, random_options, random_source, split_plainly }
 
 // Its widths are neither in proportion to a text's size, nor in the same order.
 fn measure(text: Str) -> Int { text.size * 7 % 11 }
@@ -12,17 +12,37 @@ fn share_column(a: Line, b: Line, column: Int) -> Bool {
   column < min(a.stops.size, b.stops.size) and a.stops[..column + 1] == b.stops[..column + 1]
 }
 
+fn alignment_of(options: Options, column: Int) -> Alignment {
+  options.alignments.get(column) else :left
+}
+
+// Returns a column's cells in the run that line `at` is in.
+fn run_of(lines: [Line], at: Int, column: Int) -> List<Text> {
+  var first = at, last = at
+  while first > 0 and share_column(lines[first - 1], lines[first], column) { first -= 1 }
+  while last + 1 < lines.size and share_column(lines[last], lines[last + 1], column) { last += 1 }
+  lines[first..last + 1].map(line => line.cells[column])
+}
+
 fn plain_positions(lines: [Line], at: Int, options: Options) -> List<Int> {
-  var positions: List<Int> = [0]
-  for column in 0..lines[at].stops.size {
-    var first = at, last = at, width = Int(options.min_width)
-    while first > 0 and share_column(lines[first - 1], lines[at], column) { first -= 1 }
-    while last + 1 < lines.size and share_column(lines[last + 1], lines[at], column) { last += 1 }
-    for line in lines[first..last + 1] {
-      width = max(width, measure(line.cells[column]) + options.gap)
+  var positions = List<Int>(), start = 0
+  for column, cell in lines[at].cells {
+    if column == lines[at].stops.size {
+      positions.push(start)
+      break
     }
 
-    positions.push(positions[column] + width)
+    var width = Int(options.min_width)
+    for other in run_of(lines, at, column) { width = max(width, measure(other) + options.gap) }
+
+    edge = start + width - options.gap
+    positions.push(match alignment_of(options, column) {
+      :left => start
+      :right => edge - measure(cell)
+      :center => (start + edge - measure(cell)) / 2
+    })
+
+    start += width
   }
 
   positions
@@ -33,7 +53,7 @@ fn plain_layout(lines: [Line], options: Options) -> List<List<Int>> {
 }
 
 fn plain_padded(line: Line, positions: [Int]) -> Text {
-  var padded = line.cells[0]
+  var padded = " ".repeat(positions[0]) + line.cells[0]
   for column in 1..line.cells.size {
     cell_end = positions[column - 1] + measure(line.cells[column - 1])
     padded.add(" ".repeat(positions[column] - cell_end) + line.cells[column])
@@ -64,7 +84,7 @@ fn check_edit(
   expect measured == new_lines.flat_map(line => copy line.cells[..line.stops.size])
   expect layout.line_count() == lines.size
   new_end = start + new_lines.size
-  expect redraw.start <= start and new_end <= redraw.end <= lines.size
+  var needed = Span { start, end: new_end }
 
   fresh = Layout.from_lines(sources(lines), options, measure)
   expect layout.padded_text() == fresh.padded_text()
@@ -78,8 +98,12 @@ fn check_edit(
 
     if start <= at < new_end { continue }
     has_moved = after[at] != before[if at < start { at } else { at - new_end + end }]
-    expect has_moved == (redraw.start <= at < redraw.end)
+    if has_moved {
+      needed = Span { start: min(needed.start, at), end: max(needed.end, at + 1) }
+    }
   }
+
+  expect redraw == needed
 }
 
 const colon = Marker { text: ":", padding: :after }
@@ -144,6 +168,18 @@ test "random edits match the model" (seed: u32) {
   check_random_edits(edit rng, options, random_line)
 }
 
+test "random edits match the model, with any alignments" (seed: u32) {
+  var rng = random.new(seed)
+  options = Options {
+    markers: [colon, equals],
+    gap: rng.below(3),
+    min_width: rng.below(10),
+    alignments: random_alignments(edit rng),
+  }
+
+  check_random_edits(edit rng, options, random_line)
+}
+
 test "random edits match the model, with any options and any text" (seed: u32) {
   var rng = random.new(seed)
   options = random_options(edit rng)
@@ -156,13 +192,15 @@ test "every small edit of three short lines matches the model" {
   shapes: List<List<Piece>> = [[], [narrow], [wide], [narrow, wide], [wide, narrow]]
   choices = shapes.map(pieces => line_of(pieces))
   original: List<Line> = [choices[each(0..5)], choices[each(0..5)], choices[each(0..5)]]
+  alignments: [List<Alignment>; 3] = [[], [:left, :right], [:right, :center]]
+  options = Options { alignments: each(alignments) }
   for start in 0..=3 {
     for end in start..=3 {
       for choice in 0..=choices.size {
         var lines = copy original
-        var layout = Layout.from_lines(sources(lines), Options {}, measure)
+        var layout = Layout.from_lines(sources(lines), options, measure)
         new_lines = choices[choice..].first_items(1)
-        check_edit(edit layout, edit lines, Options {}, Span { start, end }, new_lines)
+        check_edit(edit layout, edit lines, options, Span { start, end }, new_lines)
       }
     }
   }

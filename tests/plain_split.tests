@@ -1,6 +1,6 @@
 // A slow, plain way to split a line, written from the words of README.md and NOTES.md. It finds the
 // tabs and markers that count, and only then makes the cells.
-import elastic { Marker, Options }
+import elastic { Alignment, Marker, Options }
 import random
 import unicode
 
@@ -99,6 +99,12 @@ const marker_texts: List<elastic.MarkerText> = [
 // The last two join the character before them and the one after.
 const pieces: List<Char> = "aé  \t\t\r==:→\"'\\\u{338}\u{600}".char_list()
 
+const alignments: List<Alignment> = [:left, :right, :center]
+
+pub fn random_alignments(edit rng: random.Rng) -> List<Alignment> {
+  List.filled_by(rng.below(6), _ => alignments[rng.below(alignments.size)])
+}
+
 pub fn random_options(edit rng: random.Rng) -> Options {
   markers = List.filled_by(rng.below(6), _ => Marker {
     text: marker_texts[rng.below(marker_texts.size)],
@@ -108,7 +114,13 @@ pub fn random_options(edit rng: random.Rng) -> Options {
   })
 
   quotes: List<elastic.Quote> = ['"', '\'']
-  Options { markers, quotes: quotes[..rng.below(3)], gap: rng.below(3), min_width: rng.below(10) }
+  Options {
+    markers,
+    quotes: quotes[..rng.below(3)],
+    gap: rng.below(3),
+    min_width: rng.below(10),
+    alignments: if rng.below(3) == 0 { [] } else { random_alignments(edit rng) },
+  }
 }
 
 pub fn random_source(edit rng: random.Rng) -> Text {

@@ -55,21 +55,6 @@ proof fn other_side_stays_settled(
   claim is_settled(after, start, end, other)
 }
 
-// An old row only moves if the one between it and the edit does, so the moved rows have no holes.
-proof fn moves_with_neighbor(
-  row: [Slot],
-  neighbor: [Slot],
-  new_row: [Slot],
-  new_neighbor: [Slot],
-  side: Side,
-  spacing: Spacing,
-) {
-  require follows(row, neighbor, side) and follows(new_row, new_neighbor, side)
-  require follows(neighbor, row, if side is :above { :below } else { :above })
-  require same_except(new_row, row, side) and same_except(new_neighbor, neighbor, side)
-  claim if same_widths(new_neighbor, neighbor, spacing) { same_widths(new_row, row, spacing) }
-}
-
 proof fn run_has_one_width(grid: Grid, first: Int, last: Int, column: Int) {
   spec rows = grid.rows.items()
 
