@@ -101,8 +101,8 @@ type Line { source: Text, cuts: List<Cut> }
 
 // Lays out a text. As in an editor, a final line feed is followed by an empty line.
 //
-// `measure` returns the width of some text. It's called once for each cell but the last of a line,
-// since nothing comes after that one.
+// `measure` returns the width of some text. It's called once for each cell that's in a column. A
+// line's last cell isn't in one if that column is left, or if the line isn't split.
 pub fn Layout.new<E>(text: Str, options: Options, measure: fn(Str) -> Int fails E) -> Layout
     fails Problem | E {
   claim if succeeds {
@@ -302,8 +302,10 @@ fn Line.measured<E>(
   claim if succeeds { @is_measured_as(result, alignments, measure) }
   claim if is_valid_line(@source.bytes, measure) { succeeds }
 
+  last_aligned = alignment_of(alignments, @cuts.size)
+  is_last_in_column = not @cuts.is_empty() and last_aligned is not :left
   var row = List<Slot>(), offset: Size = 0
-  row.reserve_exact(@cuts.size)
+  row.reserve_exact(@cuts.size + Int(is_last_in_column))
   for column, cut in @cuts {
     invariant row.size == column and offset == @cell_start(column)
 
@@ -312,12 +314,17 @@ fn Line.measured<E>(
     offset = cut.end
   }
 
+  if is_last_in_column {
+    text = without_return(@source[offset..])
+    row.push(measured_cell(text, columns.line_end, last_aligned, index, measure))
+  }
+
   row
 }
 
 fn measured_cell<E>(
   text: Str,
-  kind: Size,
+  kind: Int,
   aligned: Alignment,
   line: Size,
   measure: fn(Str) -> Int fails E,
@@ -367,8 +374,14 @@ pub fn Layout.cells(self, line: Int) -> List<Cell> {
     start += row[column].column_width(@grid.spacing)
   }
 
-  cells.push(Cell { text: without_return(source[offset..]), offset, x: start })
+  x = start + last_indent(row, cells.size, @grid.spacing)
+  cells.push(Cell { text: without_return(source[offset..]), offset, x })
   cells
+}
+
+// A last cell that has no slot starts where its column would.
+fn last_indent(row: [Slot], column: Size, spacing: Spacing) -> Size {
+  if column < row.size { row[column].indent(spacing) } else { 0 }
 }
 
 // Returns a line with a space for each unit of padding, so it suits a measure in which a space is 1
@@ -406,7 +419,7 @@ fn add_padded(edit output: Text, line: Line, row: [Slot], spacing: Spacing) {
   spec source = line.source.bytes
   spec before = without_blanks((old output).bytes)
 
-  proved require row.size == line.cuts.size
+  proved require row.size >= line.cuts.size
   claim output.bytes == (old output).bytes + line.padded(row, spacing)
   claim without_blanks(output.bytes) == before + without_blanks(source)
 
@@ -428,6 +441,7 @@ fn add_padded(edit output: Text, line: Line, row: [Slot], spacing: Spacing) {
     offset = cut.end
   }
 
+  add_spaces(edit output, last_indent(row, line.cuts.size, spacing))
   output.add(line.source[offset..])
 }
 

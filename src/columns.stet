@@ -16,10 +16,13 @@ pub type Width = Int where 0 <= it <= 0xffff_ffff
 // Where a cell goes between its column's start and its edge, which is the gap before its end.
 pub type Placement = left | right | center
 
+// The kind of a slot whose cell is the last of its line. It matches any other.
+pub const line_end = -1
+
 // One row's share of a column.
 pub type Slot {
-  // Says what ends the cell. Two rows share their columns up to the first whose kinds differ.
-  pub readonly kind: Size,
+  // Says what ends the cell. Two rows share their columns up to the first whose kinds don't match.
+  pub readonly kind: Int,
   pub readonly width: Width,
   pub readonly placement: Placement,
   widest_above: Width,
@@ -27,7 +30,7 @@ pub type Slot {
 }
   claim @width <= @widest_above and @width <= @widest_below
 
-pub fn Slot.new(kind: Size, width: Width, placement: Placement = :left) -> Slot {
+pub fn Slot.new(kind: Int, width: Width, placement: Placement = :left) -> Slot {
   Slot { kind, width, placement, widest_above: width, widest_below: width }
 }
 
@@ -46,6 +49,10 @@ pub fn Slot.indent(self, spacing: Spacing) -> Size {
     :right => spare
     :center => spare / 2
   }
+}
+
+fn Slot.matches(self, other: Slot) -> Bool {
+  @kind == other.kind or @kind == line_end or other.kind == line_end
 }
 
 type Side = above | below
@@ -71,7 +78,9 @@ pub type Grid { pub readonly rows: TreeList<List<Slot>>, pub readonly spacing: S
   claim is_settled(@rows.items(), 0, @rows.items().size, :below)
 
 pub spec fn share_column(a: [Slot], b: [Slot], column: Int) -> Bool {
-  0 <= column < min(a.size, b.size) and every c in 0..=column { a[c].kind == b[c].kind }
+  0 <= column < min(a.size, b.size) and every c in 0..=column {
+    a[c].kind == b[c].kind or a[c].kind == line_end or b[c].kind == line_end
+  }
 }
 
 // Whether two rows hold the same cells, whatever has been worked out about their runs.
@@ -87,7 +96,7 @@ pub spec fn column_start(row: [Slot], column: Int, spacing: Spacing) -> Int {
   row[..column].sum(slot => slot.column_width(spacing))
 }
 
-// A cell's x.
+// A cell's x. A last cell that has no slot starts where its column would.
 pub spec fn position(row: [Slot], column: Int, spacing: Spacing) -> Int {
   require 0 <= column <= row.size
 
@@ -95,8 +104,13 @@ pub spec fn position(row: [Slot], column: Int, spacing: Spacing) -> Int {
     + if column < row.size { row[column].indent(spacing) } else { 0 }
 }
 
+pub spec fn cell_count(row: [Slot]) -> Int {
+  if row.size > 0 and row[row.size - 1].kind == line_end { row.size } else { row.size + 1 }
+}
+
 pub spec fn same_positions(a: [Slot], b: [Slot], spacing: Spacing) -> Bool {
-  a.size == b.size and every c in 0..=a.size { position(a, c, spacing) == position(b, c, spacing) }
+  a.size == b.size
+    and every c in 0..cell_count(a) { position(a, c, spacing) == position(b, c, spacing) }
 }
 
 // Whether rows `a` and `b`, and all those between them, share a column.
@@ -346,7 +360,7 @@ fn inherit(edit row: [Slot], neighbor: [Slot], side: Side, spacing: Spacing) -> 
     invariant is_shared == (column == 0 or share_column(old row, neighbor, column - 1))
 
     slot = row[column]
-    is_shared = is_shared and column < neighbor.size and neighbor[column].kind == slot.kind
+    is_shared = is_shared and column < neighbor.size and slot.matches(neighbor[column])
     widest = if is_shared { max(slot.width, neighbor[column].widest(side)) } else { slot.width }
     updated = slot.with_widest(side, widest)
     if updated != slot { has_changed = true }
@@ -356,6 +370,7 @@ fn inherit(edit row: [Slot], neighbor: [Slot], side: Side, spacing: Spacing) -> 
     row[column] = updated
   }
 
-  if shift != 0 { has_moved = true }
+  // A last cell that has no slot moves with the end of the column before it.
+  if shift != 0 and row.last()?.kind != line_end { has_moved = true }
   if has_moved { :moved } else if has_changed { :changed } else { :unchanged }
 }

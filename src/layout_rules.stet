@@ -81,8 +81,17 @@ spec fn Line.is_measured_as<E>(
   alignments: [Alignment],
   measure: fn(Str) -> Int fails E,
 ) -> Bool {
-  row.size == @cuts.size and every column, slot in row {
+  row.size == @column_count(alignments) and every column, slot in row {
     is_slot_of(@cell(column), slot, column_alignment(alignments, column), measure)
+  }
+}
+
+// The last cell is in a column too, unless that's left or the line isn't split.
+spec fn Line.column_count(self, alignments: [Alignment]) -> Int {
+  if @cuts.size == 0 or column_alignment(alignments, @cuts.size) is :left {
+    @cuts.size
+  } else {
+    @cuts.size + 1
   }
 }
 
@@ -123,13 +132,16 @@ spec fn is_measurable<E>(text: [u8], measure: fn(Str) -> Int fails E) -> Bool {
   }
 }
 
-// Whether each line has a row, with a slot of the same kind for each cut.
+// Whether each line has a row, with a slot of the same kind for each cut, and perhaps one more for
+// the end of the line.
 spec fn rows_match(lines: [Line], rows: [List<Slot>]) -> Bool {
   lines.size == rows.size and every at in 0..lines.size { row_matches(lines[at], rows[at]) }
 }
 
 spec fn row_matches(line: Line, row: [Slot]) -> Bool {
-  line.cuts.size == row.size and every c in 0..row.size { line.cuts[c].kind == row[c].kind }
+  line.cuts.size <= row.size <= line.cuts.size + 1 and every c in 0..row.size {
+    row[c].kind == if c < line.cuts.size { line.cuts[c].kind } else { columns.line_end }
+  }
 }
 
 spec fn Line.is_split_by(self, syntax: Syntax) -> Bool {
@@ -173,15 +185,18 @@ spec fn Layout.padded_lines(self) -> [[u8]] {
 
 // A padded line ends with its last cell, and any carriage return, just as they were given.
 spec fn Line.padded(self, row: [Slot], spacing: Spacing) -> [u8] {
-  require row.size == @cuts.size
+  require row.size >= @cuts.size
 
-  @padded_before(row.size, row, spacing) + @source.bytes[@text_start(row.size)..]
+  last = @cuts.size
+  @padded_before(last, row, spacing)
+    + repeated_byte(' ', if last < row.size { row[last].indent(spacing) } else { 0 })
+    + @source.bytes[@text_start(last)..]
 }
 
 // Any byte-order mark, and the cells before `column`, each whole and between the spaces that fill
 // its column.
 spec fn Line.padded_before(self, column: Int, row: [Slot], spacing: Spacing) -> [u8] {
-  require 0 <= column <= row.size and row.size == @cuts.size
+  require 0 <= column <= @cuts.size <= row.size
 
   if column == 0 { return @source.bytes[..@text_start(0)] }
   slot = row[column - 1]

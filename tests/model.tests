@@ -8,32 +8,46 @@ fn measure(text: Str) -> Int { text.size * 7 % 11 }
 
 fn sources(lines: [Line]) -> List<Text> { lines.map(line => line.source) }
 
-fn share_column(a: Line, b: Line, column: Int) -> Bool {
-  column < min(a.stops.size, b.stops.size) and a.stops[..column + 1] == b.stops[..column + 1]
-}
-
 fn alignment_of(options: Options, column: Int) -> Alignment {
   options.alignments.get(column) else :left
 }
 
+// Returns the cells that are in a column.
+fn measured_cells(line: Line, options: Options) -> [Text] {
+  last = line.stops.size
+  if last == 0 or alignment_of(options, last) is :left { line.cells[..last] } else { line.cells }
+}
+
+fn share_column(a: Line, b: Line, column: Int, options: Options) -> Bool {
+  // The end of a line matches any stop, so only those that both lines have are compared.
+  compared = min(column + 1, min(a.stops.size, b.stops.size))
+  column < min(measured_cells(a, options).size, measured_cells(b, options).size)
+    and a.stops[..compared] == b.stops[..compared]
+}
+
 // Returns a column's cells in the run that line `at` is in.
-fn run_of(lines: [Line], at: Int, column: Int) -> List<Text> {
+fn run_of(lines: [Line], at: Int, column: Int, options: Options) -> List<Text> {
   var first = at, last = at
-  while first > 0 and share_column(lines[first - 1], lines[first], column) { first -= 1 }
-  while last + 1 < lines.size and share_column(lines[last], lines[last + 1], column) { last += 1 }
+  while first > 0 and share_column(lines[first - 1], lines[first], column, options) { first -= 1 }
+  while last + 1 < lines.size and share_column(lines[last], lines[last + 1], column, options) {
+    last += 1
+  }
+
   lines[first..last + 1].map(line => line.cells[column])
 }
 
 fn plain_positions(lines: [Line], at: Int, options: Options) -> List<Int> {
   var positions = List<Int>(), start = 0
   for column, cell in lines[at].cells {
-    if column == lines[at].stops.size {
+    if column == measured_cells(lines[at], options).size {
       positions.push(start)
       break
     }
 
     var width = Int(options.min_width)
-    for other in run_of(lines, at, column) { width = max(width, measure(other) + options.gap) }
+    for other in run_of(lines, at, column, options) {
+      width = max(width, measure(other) + options.gap)
+    }
 
     edge = start + width - options.gap
     positions.push(match alignment_of(options, column) {
@@ -81,7 +95,7 @@ fn check_edit(
     measure(text)
   })
 
-  expect measured == new_lines.flat_map(line => copy line.cells[..line.stops.size])
+  expect measured == new_lines.flat_map(line => copy measured_cells(line, options))
   expect layout.line_count() == lines.size
   new_end = start + new_lines.size
   var needed = Span { start, end: new_end }
@@ -118,7 +132,7 @@ table Ending | stop: Stop      | ends_cell: Str | padding: Str | begins_next: St
 
 data Piece { letters: Int, ending: Ending }
 
-fn line_of(pieces: [Piece]) -> Line {
+fn line_of(pieces: [Piece], last: Str = "end") -> Line {
   var source = "", cells = List<Text>(), offsets: List<Int> = [0], opening: Str = ""
   for piece in pieces {
     cell = opening + "x".repeat(piece.letters) + piece.ending.ends_cell
@@ -128,8 +142,8 @@ fn line_of(pieces: [Piece]) -> Line {
     opening = piece.ending.begins_next
   }
 
-  source.add(opening + "end")
-  cells.push(opening + "end")
+  source.add(opening + last)
+  cells.push(opening + last)
   Line { source, cells, offsets, stops: pieces.map(piece => piece.ending.stop) }
 }
 
@@ -145,7 +159,7 @@ fn random_line(edit rng: random.Rng) -> Line {
     pieces.push(Piece { letters: rng.below(9) + if may_be_empty { 0 } else { 1 }, ending })
   }
 
-  line_of(pieces)
+  line_of(pieces, "x".repeat(1 + rng.below(4)))
 }
 
 fn check_random_edits(
