@@ -7,7 +7,7 @@ pub module
 part src/layout_rules, src/proofs/layout
 
 import unicode
-import ./src/alignment { alignment_of }
+import ./src/alignment { alignment_of, find_anchor }
 import ./src/columns { Grid, Slot, Spacing }
 import ./src/split { Cut, Syntax }
 import ./src/tree_list { TreeList }
@@ -26,8 +26,11 @@ pub type PaddingSide = split.PaddingSide
 // A visible ASCII character other than a backslash.
 pub type Quote = split.Quote
 
-// How a column's cells are placed, such as `:right`.
+// How a column's cells are placed, such as `:right` or `:decimal('.')`.
 pub type Alignment = alignment.Alignment
+
+// `'.'` or `','`.
+pub type DecimalPoint = alignment.DecimalPoint
 
 pub data Options {
   // Lines are split at these, and at tabs. Where several match, the longest wins.
@@ -101,8 +104,9 @@ type Line { source: Text, cuts: List<Cut> }
 
 // Lays out a text. As in an editor, a final line feed is followed by an empty line.
 //
-// `measure` returns the width of some text. It's called once for each cell that's in a column. A
-// line's last cell isn't in one if that column is left, or if the line isn't split.
+// `measure` returns the width of some text. It's called once for each cell that's in a column, and
+// again for the text before a decimal cell's anchor. A line's last cell isn't in a column if that
+// column is left, or if the line isn't split.
 pub fn Layout.new<E>(text: Str, options: Options, measure: fn(Str) -> Int fails E) -> Layout
     fails Problem | E {
   claim if succeeds {
@@ -329,13 +333,21 @@ fn measured_cell<E>(
   line: Size,
   measure: fn(Str) -> Int fails E,
 ) -> Slot fails Problem | E {
-  measured = measure(text)
-  width = Width.of(measured) else fail Problem.bad_width(line, measured)
+  width = width_of(text, line, measure)
   match aligned {
     :left => Slot(kind, width, :left)
     :right => Slot(kind, width, :right)
     :center => Slot(kind, width, :center)
+    :decimal(point) => {
+      anchor = find_anchor(text, point) else return Slot(kind, width, :right)
+      Slot(kind, width, :anchored(min(width_of(text[..anchor], line, measure), width)))
+    }
   }
+}
+
+fn width_of<E>(text: Str, line: Size, measure: fn(Str) -> Int fails E) -> u32 fails Problem | E {
+  measured = measure(text)
+  u32.of(measured) else fail Problem.bad_width(line, measured)
 }
 
 pub fn Layout.line_count(self) -> Int { @lines.count() }

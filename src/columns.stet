@@ -1,53 +1,85 @@
 // Works out how wide each column is, and where its cells go, from their widths. It knows nothing of
 // text.
 //
-// No run is stored. Instead each slot keeps the greatest width in its run from there up, and from
-// there down, so the run's widest is the larger of the two. Each of those depends only on the slot
-// itself and on the next row in that direction.
+// No run is stored. Instead each slot keeps the greatest width, lead and tail in its run from there
+// up, and from there down, so the run's greatest is the larger of the two. Each side depends only
+// on the slot itself and on the next row in that direction.
 
 part edit_reach, proofs/columns
 
 import ./tree_list { TreeList }
 
-// A width in the caller's unit. With this limit, only a line of over 2^30 cells can have a position
+// A width in the caller's unit. With this limit, only a line of over 2^29 cells can have a position
 // that overflows.
 pub type Width = Int where 0 <= it <= 0xffff_ffff
 
 // Where a cell goes between its column's start and its edge, which is the gap before its end.
-pub type Placement = left | right | center
+pub type Placement =
+  | left
+  | right
+  | center
+  // The cell's anchor lines up with the others in its run. `lead` is its width before the anchor.
+  | anchored(lead: u32)
 
 // The kind of a slot whose cell is the last of its line. It matches any other.
 pub const line_end = -1
+
+// The greatest width, lead and tail of some cells. A cell with no anchor has no lead or tail.
+// These are u32s because a Width takes twice the memory, and there's a Slot for nearly every cell.
+data Extent { width: u32, lead: u32, tail: u32 }
+
+fn Extent.joined(self, other: Extent) -> Extent {
+  Extent {
+    width: max(@width, other.width),
+    lead: max(@lead, other.lead),
+    tail: max(@tail, other.tail),
+  }
+}
 
 // One row's share of a column.
 pub type Slot {
   // Says what ends the cell. Two rows share their columns up to the first whose kinds don't match.
   pub readonly kind: Int,
-  pub readonly width: Width,
+  pub readonly width: u32,
   pub readonly placement: Placement,
-  widest_above: Width,
-  widest_below: Width,
+  above: Extent,
+  below: Extent,
 }
-  claim @width <= @widest_above and @width <= @widest_below
+  claim if @placement is :anchored(lead) { lead <= @width }
+  claim covers(@above, @width, @placement) and covers(@below, @width, @placement)
 
-pub fn Slot.new(kind: Int, width: Width, placement: Placement = :left) -> Slot {
-  Slot { kind, width, placement, widest_above: width, widest_below: width }
+pub fn Slot.new(kind: Int, width: u32, placement: Placement = :left) -> Slot {
+  proved require if placement is :anchored(lead) { lead <= width }
+
+  own = extent_of(width, placement)
+  Slot { kind, width, placement, above: own, below: own }
+}
+
+fn extent_of(width: u32, placement: Placement) -> Extent {
+  proved require if placement is :anchored(lead) { lead <= width }
+
+  match placement {
+    :left | :right | :center => Extent { width, lead: 0, tail: 0 }
+    :anchored(lead) => Extent { width, lead, tail: width - lead }
+  }
 }
 
 pub data Spacing { gap: Width, min_width: Width }
 
 // Returns the distance from the start of the slot's column to the start of the next one.
 pub fn Slot.column_width(self, spacing: Spacing) -> Size {
-  max(max(@widest_above, @widest_below) + spacing.gap, spacing.min_width)
+  run = @above.joined(@below)
+  max(max(Int(run.width), Int(run.lead) + run.tail) + spacing.gap, spacing.min_width)
 }
 
 // Returns the distance from the start of the slot's column to the start of its cell.
 pub fn Slot.indent(self, spacing: Spacing) -> Size {
-  spare = @column_width(spacing) - spacing.gap - @width
+  edge = @column_width(spacing) - spacing.gap
   match @placement {
     :left => 0
-    :right => spare
-    :center => spare / 2
+    :right => edge - @width
+    :center => (edge - @width) / 2
+    :anchored(lead) => edge - max(@above.tail, @below.tail) - lead
   }
 }
 
@@ -57,19 +89,19 @@ fn Slot.matches(self, other: Slot) -> Bool {
 
 type Side = above | below
 
-fn Slot.widest(self, side: Side) -> Width {
+fn Slot.extent(self, side: Side) -> Extent {
   match side {
-    :above => @widest_above
-    :below => @widest_below
+    :above => @above
+    :below => @below
   }
 }
 
-fn Slot.with_widest(self, side: Side, widest: Width) -> Slot {
-  proved require @width <= widest
+fn Slot.with_extent(self, side: Side, extent: Extent) -> Slot {
+  proved require covers(extent, @width, @placement)
 
   match side {
-    :above => Slot { ..self, widest_above: widest }
-    :below => Slot { ..self, widest_below: widest }
+    :above => Slot { ..self, above: extent }
+    :below => Slot { ..self, below: extent }
   }
 }
 
@@ -113,6 +145,18 @@ pub spec fn same_positions(a: [Slot], b: [Slot], spacing: Spacing) -> Bool {
     and every c in 0..cell_count(a) { position(a, c, spacing) == position(b, c, spacing) }
 }
 
+pub type Part = width | lead | tail
+
+// A cell with no anchor has no lead or tail.
+pub spec fn Slot.own(self, part: Part) -> Int {
+  if part is :width { return @width }
+  :anchored(lead) = @placement else return 0
+  if part is :lead { lead } else { @width - lead }
+}
+
+// What a slot takes for the greatest in its run.
+pub spec fn Slot.greatest(self, part: Part) -> Int { max(@above.of(part), @below.of(part)) }
+
 // Whether rows `a` and `b`, and all those between them, share a column.
 pub spec fn in_one_run(rows: [List<Slot>], a: Int, b: Int, column: Int) -> Bool {
   0 <= a < rows.size
@@ -136,21 +180,19 @@ pub proof fn column_fits_its_run(grid: Grid, a: Int, b: Int, column: Int) {
   run_has_one_width(grid, min(a, b), max(a, b), column)
 }
 
-// A column is no wider than some cell of its run needs.
+// A column is no wider than the cells of its run need.
 pub proof fn column_is_tight(grid: Grid, at: Int, column: Int) {
   spec rows = grid.rows.items()
 
   require 0 <= at < rows.size and 0 <= column < rows[at].size
 
-  claim any widest in 0..rows.size {
-    in_one_run(rows, at, widest, column)
-      and column < rows[widest].size
-      and rows[at][column].column_width(grid.spacing)
-        == max(rows[widest][column].width + grid.spacing.gap, grid.spacing.min_width)
+  claim every part: Part {
+    any greatest in 0..rows.size {
+      in_one_run(rows, at, greatest, column)
+        and column < rows[greatest].size
+        and rows[at][column].greatest(part) == rows[greatest][column].own(part)
+    }
   }
-
-  widest_is_in_run(grid, at, column, :above)
-  widest_is_in_run(grid, at, column, :below)
 }
 
 // Two grids that hold the same cells are the same, whatever edits led to each.
@@ -361,8 +403,11 @@ fn inherit(edit row: [Slot], neighbor: [Slot], side: Side, spacing: Spacing) -> 
 
     slot = row[column]
     is_shared = is_shared and column < neighbor.size and slot.matches(neighbor[column])
-    widest = if is_shared { max(slot.width, neighbor[column].widest(side)) } else { slot.width }
-    updated = slot.with_widest(side, widest)
+    own = extent_of(slot.width, slot.placement)
+    updated = slot.with_extent(
+      side,
+      if is_shared { own.joined(neighbor[column].extent(side)) } else { own },
+    )
     if updated != slot { has_changed = true }
     indent_change = updated.indent(spacing) - slot.indent(spacing)
     if shift + indent_change != 0 { has_moved = true }

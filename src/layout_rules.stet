@@ -109,7 +109,20 @@ spec fn is_slot_of<E>(
     :left => slot.placement is :left
     :right => slot.placement is :right
     :center => slot.placement is :center
+    :decimal(point) => match alignment.anchor_of(text, point) {
+      none => slot.placement is :right
+      some(anchor) =>
+        slot.placement is :anchored(lead) and is_lead_of(text[..anchor], lead, slot.width, measure)
+    }
   }
+}
+
+// A lead is the measure of the text before the anchor, but at most the cell's whole width.
+spec fn is_lead_of<E>(text: [u8], lead: Int, width: Int, measure: fn(Str) -> Int fails E) -> Bool {
+  text.size <= Size.max_items()
+    and is_utf8(text)
+    and measure(text) returns _
+    and if measure(text) returns measured { min(measured, width) == lead }
 }
 
 spec fn is_width_of<E>(text: [u8], width: Int, measure: fn(Str) -> Int fails E) -> Bool {

@@ -1,5 +1,5 @@
 // Tests of right, centered and decimal columns.
-import elastic { Layout, Marker, Options, Problem, Span, align }
+import elastic { DecimalPoint, Layout, Marker, Options, Problem, Span, align }
 
 fn byte_count(text: Str) -> Int { text.size }
 
@@ -110,3 +110,97 @@ test "a bad width for a last cell fails an edit, unless its column is left" {
   layout = Layout(prices, Options { alignments: [:left, :left] }, without_question_mark)
   expect layout.insert(1, ["a\t?"], without_question_mark) == Span { start: 1, end: 2 }
 }
+
+test "decimal cells line up at their anchors, and a heading ends at the edge" {
+  text = "Item\tNet\na\t2.5\nb\t1,200\nc\t(0.125)\nd\t12 kg\ne\tRs.7.25"
+  layout = Layout(text, Options { alignments: [:left, :decimal('.')] }, byte_count)
+  expect layout.column(1) == [12, 9, 5, 8, 8, 6]
+  expect layout.padded_text() == """
+    Item        Net
+    a        2.5
+    b    1,200
+    c       (0.125)
+    d       12 kg
+    e     Rs.7.25
+    """
+}
+
+test "a comma can be the point, and anchors keep to the edge of a wider column" {
+  text = "Unit price\tx\n1.200,5\ty\n3,25\tz"
+  options = Options { alignments: [:decimal(',')] }
+  layout = Layout(text, options, byte_count)
+  expect layout.column(0) == [0, 2, 6] and layout.column(1) == [11, 11, 11]
+
+  wider = Layout(text, Options { ..options, min_width: 14 }, byte_count)
+  expect wider.column(0) == [3, 5, 9] and wider.column(1) == [14, 14, 14]
+}
+
+test "decimal and centered cells line up in proportional type" {
+  options = Options { alignments: [:decimal('.'), :center], gap: 10 }
+  layout = Layout(
+    "11.5\ta\n20.25\tbb\n7\t1",
+    options,
+    text => 8 * text.size - 5 * (text.count("1") + text.count(".")),
+  )
+  expect layout.column(0) == [10, 0, 8] and layout.column(1) == [49, 45, 51]
+}
+
+test "a range holds the unmoved lines on the way to a moved one" {
+  text = "a\t1.5\nb\t2.5\t*\nc\t3.5\nd\t4.5\ne\t5.5"
+  var layout = Layout(text, Options { alignments: [:left, :decimal('.')] }, byte_count)
+  expect layout.column(1) == [2, 2, 2, 2, 2] and layout.cells(1)[2].x == 6
+  expect layout.replace(3, 4, ["d\t4.125"], byte_count) == Span { start: 1, end: 4 }
+  expect layout.column(1) == [2, 2, 2, 2, 2] and layout.cells(1)[2].x == 8
+}
+
+test "the text before the anchor is measured too" {
+  (cell, lead) = each(
+    (".5", ""),
+    ("5.", "5"),
+    ("1.2.3", "1.2"),
+    ("1.5 x2.", "1"),
+    ("1. 5é", "1. 5"),
+    ("Q1", "Q1"),
+  )
+  expect measured_in("{cell}\t", Options { alignments: [:decimal('.')] }) == [cell, lead]
+}
+
+test "only 0 to 9 are digits" {
+  cell = each("", ".", "/.:", "٣.٥", "１２")
+  expect measured_in("{cell}\t", Options { alignments: [:decimal('.')] }) == [cell]
+}
+
+test "a heading with a digit is taken for a number" {
+  expect align("Q1\t|\n2.50\t|", Options { alignments: [:decimal('.')] }) == "Q1    |\n 2.50 |"
+}
+
+test "a lead is at most its cell's width" {
+  layout = Layout(
+    "7.5\t|\n1.25\t|",
+    Options { alignments: [:decimal('.')] },
+    text => if text == "7" { 50 } else { text.size },
+  )
+  expect layout.column(0) == [0, 2] and layout.column(1) == [7, 7]
+}
+
+test "a bad width for a lead fails an edit" {
+  var layout = Layout("a\t1.5", Options { alignments: [:left, :decimal('.')] }, byte_count)
+  before = copy layout
+  width = each(-1, 0x1_0000_0000)
+  expect layout.insert(0, ["b\t3", "c\t2.5"], text => if text == "2" {
+    width
+  } else {
+    text.size
+  }) fails Problem.bad_width(1, width)
+
+  expect layout == before
+}
+
+test "the largest lead and tail add up exactly" {
+  most = 0xffff_ffff
+  options = Options { alignments: [:decimal('.')], gap: most }
+  layout = Layout("1\t|\n.1\t|", options, text => if text.is_empty() { 0 } else { most })
+  expect layout.column(0) == [0, most] and layout.column(1) == [3 * most, 3 * most]
+}
+
+expect DecimalPoint.of(';') is none

@@ -36,6 +36,28 @@ fn run_of(lines: [Line], at: Int, column: Int, options: Options) -> List<Text> {
   lines[first..last + 1].map(line => line.cells[column])
 }
 
+// Returns the text before a cell's anchor, or none if it has no anchor.
+fn before_anchor(cell: Str, aligned: Alignment) -> Str? {
+  :decimal(point) = aligned else return none
+  digits = List.filled_by(cell.size, at => at).filter(at => "0123456789".has(cell[at]))
+  if digits.last_where(at => at > 0 and cell[at - 1] == point) is some(at) { return cell[..at - 1] }
+  cell[..(try digits.last()) + 1]
+}
+
+fn lead_of(cell: Str, aligned: Alignment) -> Int? {
+  min(measure(try before_anchor(cell, aligned)), measure(cell))
+}
+
+fn measured_texts(line: Line, options: Options) -> List<Text> {
+  var texts = List<Text>()
+  for column, cell in measured_cells(line, options) {
+    texts.push(cell)
+    if before_anchor(cell, alignment_of(options, column)) is some(text) { texts.push(text) }
+  }
+
+  texts
+}
+
 fn plain_positions(lines: [Line], at: Int, options: Options) -> List<Int> {
   var positions = List<Int>(), start = 0
   for column, cell in lines[at].cells {
@@ -44,16 +66,25 @@ fn plain_positions(lines: [Line], at: Int, options: Options) -> List<Int> {
       break
     }
 
-    var width = Int(options.min_width)
+    aligned = alignment_of(options, column)
+    var widest = 0, greatest_lead = 0, greatest_tail = 0
     for other in run_of(lines, at, column, options) {
-      width = max(width, measure(other) + options.gap)
+      widest = max(widest, measure(other))
+      lead = lead_of(other, aligned) else continue
+      greatest_lead = max(greatest_lead, lead)
+      greatest_tail = max(greatest_tail, measure(other) - lead)
     }
 
+    width = max(max(widest, greatest_lead + greatest_tail) + options.gap, options.min_width)
     edge = start + width - options.gap
-    positions.push(match alignment_of(options, column) {
+    positions.push(match aligned {
       :left => start
       :right => edge - measure(cell)
       :center => (start + edge - measure(cell)) / 2
+      :decimal(_) => match lead_of(cell, aligned) {
+        some(lead) => edge - greatest_tail - lead
+        none => edge - measure(cell)
+      }
     })
 
     start += width
@@ -95,7 +126,7 @@ fn check_edit(
     measure(text)
   })
 
-  expect measured == new_lines.flat_map(line => copy measured_cells(line, options))
+  expect measured == new_lines.flat_map(line => measured_texts(line, options))
   expect layout.line_count() == lines.size
   new_end = start + new_lines.size
   var needed = Span { start, end: new_end }
@@ -130,12 +161,12 @@ table Ending | stop: Stop      | ends_cell: Str | padding: Str | begins_next: St
   equals     | :marker(equals) | ""             | "  "         | "="
 }
 
-data Piece { letters: Int, ending: Ending }
+data Piece { text: Text, ending: Ending }
 
 fn line_of(pieces: [Piece], last: Str = "end") -> Line {
   var source = "", cells = List<Text>(), offsets: List<Int> = [0], opening: Str = ""
   for piece in pieces {
-    cell = opening + "x".repeat(piece.letters) + piece.ending.ends_cell
+    cell = opening + piece.text + piece.ending.ends_cell
     source.add(cell + piece.ending.padding)
     cells.push(cell)
     offsets.push(source.size)
@@ -147,6 +178,11 @@ fn line_of(pieces: [Piece], last: Str = "end") -> Line {
   Line { source, cells, offsets, stops: pieces.map(piece => piece.ending.stop) }
 }
 
+// "/" is the character before "0".
+fn random_cell(edit rng: random.Rng, size: Int) -> Text {
+  List.filled_by(size, _ => ["x", "/", "0", "9", ".", ","][rng.below(6)]).join("")
+}
+
 // Most lines have several columns that end at tabs, so that runs get long.
 fn random_line(edit rng: random.Rng) -> Line {
   column_count = if rng.below(10) == 0 { 0 } else { 1 + rng.below(4) }
@@ -156,10 +192,10 @@ fn random_line(edit rng: random.Rng) -> Line {
 
     // A marker only splits a line if it has text on its padded side.
     may_be_empty = ending is not :equals and pieces.last()?.ending != :colon
-    pieces.push(Piece { letters: rng.below(9) + if may_be_empty { 0 } else { 1 }, ending })
+    pieces.push(Piece { text: random_cell(edit rng, rng.below(9) + Int(not may_be_empty)), ending })
   }
 
-  line_of(pieces, "x".repeat(1 + rng.below(4)))
+  line_of(pieces, random_cell(edit rng, 1 + rng.below(6)))
 }
 
 fn check_random_edits(
@@ -201,12 +237,17 @@ test "random edits match the model, with any options and any text" (seed: u32) {
 }
 
 test "every small edit of three short lines matches the model" {
-  narrow = Piece { letters: 0, ending: :tab }
-  wide = Piece { letters: 1, ending: :tab }
+  narrow = Piece { text: "", ending: :tab }
+  wide = Piece { text: "1", ending: :tab }
   shapes: List<List<Piece>> = [[], [narrow], [wide], [narrow, wide], [wide, narrow]]
   choices = shapes.map(pieces => line_of(pieces))
   original: List<Line> = [choices[each(0..5)], choices[each(0..5)], choices[each(0..5)]]
-  alignments: [List<Alignment>; 3] = [[], [:left, :right], [:right, :center]]
+  alignments: [List<Alignment>; 4] = [
+    [],
+    [:left, :right],
+    [:right, :center],
+    [:decimal('.'), :decimal('.')],
+  ]
   options = Options { alignments: each(alignments) }
   for start in 0..=3 {
     for end in start..=3 {

@@ -97,9 +97,9 @@ const marker_texts: List<elastic.MarkerText> = [
 ]
 
 // The last two join the character before them and the one after.
-const pieces: List<Char> = "aé  \t\t\r==:→\"'\\\u{338}\u{600}".char_list()
+const pieces: List<Char> = "aé1.,  \t\t\r==:→\"'\\\u{338}\u{600}".char_list()
 
-const alignments: List<Alignment> = [:left, :right, :center]
+const alignments: List<Alignment> = [:left, :right, :center, :decimal('.'), :decimal(',')]
 
 pub fn random_alignments(edit rng: random.Rng) -> List<Alignment> {
   List.filled_by(rng.below(6), _ => alignments[rng.below(alignments.size)])

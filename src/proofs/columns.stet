@@ -2,25 +2,35 @@
 
 part of columns
 
+// Whether an extent has room for a cell.
+spec fn covers(extent: Extent, width: Int, placement: Placement) -> Bool {
+  width <= extent.width
+    and if placement is :anchored(lead) { lead <= extent.lead and width - lead <= extent.tail }
+}
+
+spec fn Extent.of(self, part: Part) -> Int {
+  match part {
+    :width => @width
+    :lead => @lead
+    :tail => @tail
+  }
+}
+
 // Whether two rows differ at most in what they know of one side.
 spec fn same_except(a: [Slot], b: [Slot], side: Side) -> Bool {
   same_cells(a, b) and every c in 0..a.size {
-    if side is :above {
-      a[c].widest_below == b[c].widest_below
-    } else {
-      a[c].widest_above == b[c].widest_above
-    }
+    if side is :above { a[c].below == b[c].below } else { a[c].above == b[c].above }
   }
 }
 
 // Whether one side of a row is up to date with the row on that side of it.
 spec fn follows(row: [Slot], neighbor: [Slot], side: Side) -> Bool {
   every c in 0..row.size {
-    row[c].widest(side)
+    row[c].extent(side)
       == if share_column(row, neighbor, c) {
-        max(row[c].width, neighbor[c].widest(side))
+        extent_of(row[c].width, row[c].placement).joined(neighbor[c].extent(side))
       } else {
-        row[c].width
+        extent_of(row[c].width, row[c].placement)
       }
   }
 }
@@ -68,21 +78,21 @@ proof fn run_has_one_width(grid: Grid, first: Int, last: Int, column: Int) {
   if first < last { run_has_one_width(grid, first, last - 1, column) }
 }
 
-proof fn widest_is_in_run(grid: Grid, at: Int, column: Int, side: Side) {
+proof fn greatest_is_in_run(grid: Grid, at: Int, column: Int, side: Side, part: Part) {
   spec rows = grid.rows.items()
 
   require 0 <= at < rows.size and 0 <= column < rows[at].size
   decreases if side is :above { at } else { rows.size - at }
 
-  claim any widest in 0..rows.size {
-    in_one_run(rows, at, widest, column)
-      and column < rows[widest].size
-      and rows[at][column].widest(side) == rows[widest][column].width
+  claim any greatest in 0..rows.size {
+    in_one_run(rows, at, greatest, column)
+      and column < rows[greatest].size
+      and rows[at][column].extent(side).of(part) == rows[greatest][column].own(part)
   }
 
   beside = if side is :above { at - 1 } else { at + 1 }
   if share_column(rows[at], row_or_empty(rows, beside), column) {
-    widest_is_in_run(grid, beside, column, side)
+    greatest_is_in_run(grid, beside, column, side, part)
   }
 }
 
@@ -91,7 +101,7 @@ proof fn side_is_determined(a: [List<Slot>], b: [List<Slot>], at: Int, side: Sid
   require every i in 0..a.size { same_cells(a[i], b[i]) }
   require is_settled(a, 0, a.size, side) and is_settled(b, 0, b.size, side)
   decreases if side is :above { at } else { a.size - at }
-  claim every c in 0..a[at].size { a[at][c].widest(side) == b[at][c].widest(side) }
+  claim every c in 0..a[at].size { a[at][c].extent(side) == b[at][c].extent(side) }
 
   beside = if side is :above { at - 1 } else { at + 1 }
   if 0 <= beside < a.size { side_is_determined(a, b, beside, side) }
