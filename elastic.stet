@@ -340,7 +340,7 @@ fn measured_cell<E>(
     :center => Slot(kind, width, :center)
     :decimal(point) => {
       anchor = find_anchor(text, point) else return Slot(kind, width, :right)
-      Slot(kind, width, :anchored(min(width_of(text[..anchor], line, measure), width)))
+      Slot.anchored(kind, width, min(width_of(text[..anchor], line, measure), width))
     }
   }
 }
@@ -437,7 +437,7 @@ fn add_padded(edit output: Text, line: Line, row: [Slot], spacing: Spacing) {
 
   // A byte-order mark stays first on its line, before any spaces.
   var offset = split.text_start(line.source)
-  output.add(line.source[..offset])
+  if offset > 0 { output.add(line.source[..offset]) }
   for column, cut in line.cuts {
     invariant offset == line.text_start(column)
       and output.bytes == (old output).bytes + line.padded_before(column, row, spacing)

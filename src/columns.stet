@@ -14,74 +14,92 @@ import ./tree_list { TreeList }
 pub type Width = Int where 0 <= it <= 0xffff_ffff
 
 // Where a cell goes between its column's start and its edge, which is the gap before its end.
-pub type Placement =
-  | left
-  | right
-  | center
-  // The cell's anchor lines up with the others in its run. `lead` is its width before the anchor.
-  | anchored(lead: u32)
+// Anchored cells have their anchors at one x.
+pub type Placement = left | right | center | anchored
 
 // The kind of a slot whose cell is the last of its line. It matches any other.
 pub const line_end = -1
 
-// The greatest width, lead and tail of some cells. A cell with no anchor has no lead or tail.
-// These are u32s because a Width takes twice the memory, and there's a Slot for nearly every cell.
-data Extent { width: u32, lead: u32, tail: u32 }
+// The widths before and after an anchor. Both are 0 for a cell that has none.
+data Halves { lead: u32 = 0, tail: u32 = 0 }
+
+// The greatest width, lead and tail of some cells.
+data Extent { width: u32, halves: Halves }
 
 fn Extent.joined(self, other: Extent) -> Extent {
-  Extent {
-    width: max(@width, other.width),
-    lead: max(@lead, other.lead),
-    tail: max(@tail, other.tail),
+  halves = Halves {
+    lead: max(@halves.lead, other.halves.lead),
+    tail: max(@halves.tail, other.halves.tail),
   }
+
+  Extent { width: max(@width, other.width), halves }
 }
 
-// One row's share of a column.
+// A cell's own halves, and the greatest on each side.
+data Anchors { own: Halves = Halves {}, above: Halves = Halves {}, below: Halves = Halves {} }
+
+// One row's share of a column. A pass over a long run mostly waits for memory, so this is kept to
+// 32 bytes, by using u32 for a Width and by boxing what only decimal columns need.
 pub type Slot {
   // Says what ends the cell. Two rows share their columns up to the first whose kinds don't match.
   pub readonly kind: Int,
   pub readonly width: u32,
   pub readonly placement: Placement,
-  above: Extent,
-  below: Extent,
+  widest_above: u32,
+  widest_below: u32,
+  boxed_anchors: Box<Anchors>?,
 }
-  claim if @placement is :anchored(lead) { lead <= @width }
-  claim covers(@above, @width, @placement) and covers(@below, @width, @placement)
 
 pub fn Slot.new(kind: Int, width: u32, placement: Placement = :left) -> Slot {
-  proved require if placement is :anchored(lead) { lead <= width }
+  proved require placement is not :anchored
 
-  own = extent_of(width, placement)
-  Slot { kind, width, placement, above: own, below: own }
+  Slot { kind, width, placement, widest_above: width, widest_below: width, boxed_anchors: none }
 }
 
-fn extent_of(width: u32, placement: Placement) -> Extent {
-  proved require if placement is :anchored(lead) { lead <= width }
+pub fn Slot.anchored(kind: Int, width: u32, lead: u32) -> Slot {
+  proved require lead <= width
 
-  match placement {
-    :left | :right | :center => Extent { width, lead: 0, tail: 0 }
-    :anchored(lead) => Extent { width, lead, tail: width - lead }
-  }
+  own = Halves { lead, tail: width - lead }
+  boxed_anchors = boxed(Anchors { own, above: own, below: own })
+  Slot { ..Slot(kind, width), placement: :anchored, boxed_anchors }
 }
+
+fn boxed(anchors: Anchors) -> Box<Anchors>? {
+  if anchors == Anchors {} { none } else { Box.of(anchors) }
+}
+
+fn Slot.anchors(self) -> Anchors {
+  if @boxed_anchors is some(anchors) { anchors.value } else { Anchors {} }
+}
+
+fn Slot.own_extent(self) -> Extent { Extent { width: @width, halves: @anchors().own } }
+
+fn Slot.run_extent(self) -> Extent { @extent(:above).joined(@extent(:below)) }
 
 pub data Spacing { gap: Width, min_width: Width }
 
 // Returns the distance from the start of the slot's column to the start of the next one.
 pub fn Slot.column_width(self, spacing: Spacing) -> Size {
-  run = @above.joined(@below)
-  max(max(Int(run.width), Int(run.lead) + run.tail) + spacing.gap, spacing.min_width)
+  var needed: Size = max(@widest_above, @widest_below)
+  if @boxed_anchors is not none {
+    Halves { lead, tail } = @run_extent().halves
+    needed = max(needed, Int(lead) + tail)
+  }
+
+  max(needed + spacing.gap, spacing.min_width)
 }
 
 // Returns the distance from the start of the slot's column to the start of its cell.
 pub fn Slot.indent(self, spacing: Spacing) -> Size {
-  edge = @column_width(spacing) - spacing.gap
   match @placement {
     :left => 0
-    :right => edge - @width
-    :center => (edge - @width) / 2
-    :anchored(lead) => edge - max(@above.tail, @below.tail) - lead
+    :right => @edge(spacing) - @width
+    :center => (@edge(spacing) - @width) / 2
+    :anchored => @edge(spacing) - @run_extent().halves.tail - @anchors().own.lead
   }
 }
+
+fn Slot.edge(self, spacing: Spacing) -> Int { @column_width(spacing) - spacing.gap }
 
 fn Slot.matches(self, other: Slot) -> Bool {
   @kind == other.kind or @kind == line_end or other.kind == line_end
@@ -91,17 +109,22 @@ type Side = above | below
 
 fn Slot.extent(self, side: Side) -> Extent {
   match side {
-    :above => @above
-    :below => @below
+    :above => Extent { width: @widest_above, halves: @anchors().above }
+    :below => Extent { width: @widest_below, halves: @anchors().below }
   }
 }
 
-fn Slot.with_extent(self, side: Side, extent: Extent) -> Slot {
-  proved require covers(extent, @width, @placement)
+fn Slot.set_extent(edit self, side: Side, extent: Extent) {
+  if extent.halves != @extent(side).halves {
+    @boxed_anchors = boxed(match side {
+      :above => Anchors { ..@anchors(), above: extent.halves }
+      :below => Anchors { ..@anchors(), below: extent.halves }
+    })
+  }
 
   match side {
-    :above => Slot { ..self, above: extent }
-    :below => Slot { ..self, below: extent }
+    :above => @widest_above = extent.width
+    :below => @widest_below = extent.width
   }
 }
 
@@ -118,7 +141,9 @@ pub spec fn share_column(a: [Slot], b: [Slot], column: Int) -> Bool {
 // Whether two rows hold the same cells, whatever has been worked out about their runs.
 pub spec fn same_cells(a: [Slot], b: [Slot]) -> Bool {
   a.size == b.size and every c in 0..a.size {
-    a[c].kind == b[c].kind and a[c].width == b[c].width and a[c].placement == b[c].placement
+    a[c].kind == b[c].kind
+      and a[c].own_extent() == b[c].own_extent()
+      and a[c].placement == b[c].placement
   }
 }
 
@@ -148,14 +173,10 @@ pub spec fn same_positions(a: [Slot], b: [Slot], spacing: Spacing) -> Bool {
 pub type Part = width | lead | tail
 
 // A cell with no anchor has no lead or tail.
-pub spec fn Slot.own(self, part: Part) -> Int {
-  if part is :width { return @width }
-  :anchored(lead) = @placement else return 0
-  if part is :lead { lead } else { @width - lead }
-}
+pub spec fn Slot.own(self, part: Part) -> Int { @own_extent().of(part) }
 
 // What a slot takes for the greatest in its run.
-pub spec fn Slot.greatest(self, part: Part) -> Int { max(@above.of(part), @below.of(part)) }
+pub spec fn Slot.greatest(self, part: Part) -> Int { @run_extent().of(part) }
 
 // Whether rows `a` and `b`, and all those between them, share a column.
 pub spec fn in_one_run(rows: [List<Slot>], a: Int, b: Int, column: Int) -> Bool {
@@ -403,16 +424,18 @@ fn inherit(edit row: [Slot], neighbor: [Slot], side: Side, spacing: Spacing) -> 
 
     slot = row[column]
     is_shared = is_shared and column < neighbor.size and slot.matches(neighbor[column])
-    own = extent_of(slot.width, slot.placement)
-    updated = slot.with_extent(
-      side,
-      if is_shared { own.joined(neighbor[column].extent(side)) } else { own },
-    )
-    if updated != slot { has_changed = true }
-    indent_change = updated.indent(spacing) - slot.indent(spacing)
-    if shift + indent_change != 0 { has_moved = true }
-    shift = updated.column_width(spacing) - slot.column_width(spacing) - indent_change
-    row[column] = updated
+    own = slot.own_extent()
+    extent = if is_shared { own.joined(neighbor[column].extent(side)) } else { own }
+    if extent != slot.extent(side) {
+      (old_indent, old_width) = (slot.indent(spacing), slot.column_width(spacing))
+      row[column].set_extent(side, extent)
+      has_changed = true
+      indent_change = row[column].indent(spacing) - old_indent
+      if shift + indent_change != 0 { has_moved = true }
+      shift = row[column].column_width(spacing) - old_width - indent_change
+    } else if shift != 0 {
+      has_moved = true
+    }
   }
 
   // A last cell that has no slot moves with the end of the column before it.

@@ -36,8 +36,7 @@ expect widths([]) == []
 
 test "an update goes no further than the row after the run" {
   // An update that reached one of these rows would correct it.
-  wide = Extent { width: 99, lead: 0, tail: 0 }
-  stale: List<Slot> = [Slot { ..Slot(0, 1), above: wide, below: wide }]
+  stale: List<Slot> = [Slot { ..Slot(0, 1), widest_above: 99, widest_below: 99 }]
   var rows = TreeList<List<Slot>>.new()
   rows.replace_range(0, 0, [stale] + rows_of([[], [1], [5], [1], []]) + [stale])
   edited = Span { start: 3, end: 4 }

@@ -111,8 +111,8 @@ spec fn is_slot_of<E>(
     :center => slot.placement is :center
     :decimal(point) => match alignment.anchor_of(text, point) {
       none => slot.placement is :right
-      some(anchor) =>
-        slot.placement is :anchored(lead) and is_lead_of(text[..anchor], lead, slot.width, measure)
+      some(anchor) => slot.placement is :anchored
+        and is_lead_of(text[..anchor], slot.own(:lead), slot.width, measure)
     }
   }
 }

@@ -2,24 +2,22 @@
 
 part of columns
 
-// Whether an extent has room for a cell.
-spec fn covers(extent: Extent, width: Int, placement: Placement) -> Bool {
-  width <= extent.width
-    and if placement is :anchored(lead) { lead <= extent.lead and width - lead <= extent.tail }
-}
-
 spec fn Extent.of(self, part: Part) -> Int {
   match part {
     :width => @width
-    :lead => @lead
-    :tail => @tail
+    :lead => @halves.lead
+    :tail => @halves.tail
   }
 }
 
 // Whether two rows differ at most in what they know of one side.
 spec fn same_except(a: [Slot], b: [Slot], side: Side) -> Bool {
   same_cells(a, b) and every c in 0..a.size {
-    if side is :above { a[c].below == b[c].below } else { a[c].above == b[c].above }
+    if side is :above {
+      a[c].extent(:below) == b[c].extent(:below)
+    } else {
+      a[c].extent(:above) == b[c].extent(:above)
+    }
   }
 }
 
@@ -28,9 +26,9 @@ spec fn follows(row: [Slot], neighbor: [Slot], side: Side) -> Bool {
   every c in 0..row.size {
     row[c].extent(side)
       == if share_column(row, neighbor, c) {
-        extent_of(row[c].width, row[c].placement).joined(neighbor[c].extent(side))
+        row[c].own_extent().joined(neighbor[c].extent(side))
       } else {
-        extent_of(row[c].width, row[c].placement)
+        row[c].own_extent()
       }
   }
 }
