@@ -1,5 +1,6 @@
-// Lays out and edits a million lines that are all in one run, aligns a line of ten million cells,
-// and scrolls a long log. It checks the answers, and prints the times.
+// Lays out and edits a million lines that are all in one run, with left columns and with others,
+// aligns a line of ten million cells, and scrolls a long log. It checks the answers, and prints the
+// times.
 import elastic { Layout, Marker, Options, Span }
 import unicode { display_width }
 
@@ -53,6 +54,37 @@ fn long_run() {
   check(layout.padded_text() == padded)
 }
 
+// Returns the time that typing takes, when it changes no column.
+fn long_receipt() -> Duration {
+  receipt = Options { alignments: [:center, :right, :decimal('.')] }
+  text = List.filled_by(line_count, i => "item {i % 1000}\t{i % 77}\t{i % 300}.50").join("\n")
+  var layout = Layout("", receipt, display_width)
+  timed("lay out a million prices", 1, () => { layout = Layout(text, receipt, display_width) })
+  padded = layout.padded_text()
+  check(padded.starts_with(" item 0   0   0.50\n"))
+
+  original: Text = layout.source(middle)
+  just_it = Span { start: middle, end: middle + 1 }
+  typing = timed("type a price, changing no column, and undo", 1000, () => {
+    check(layout.replace(middle, middle + 1, ["a\t1\t2.5"], display_width) == just_it)
+    layout.replace(middle, middle + 1, [original], display_width)
+  })
+
+  timed("lengthen the greatest tail, moving no other line, and undo", 5, () => {
+    check(layout.replace(middle, middle + 1, ["a\t1\t2.125"], display_width) == just_it)
+    layout.replace(middle, middle + 1, [original], display_width)
+  })
+
+  timed("lengthen the greatest lead, and undo", 5, () => {
+    redraw = layout.replace(middle, middle + 1, ["a\t1\t1000.5"], display_width)
+    check(redraw == Span { start: 0, end: line_count } and layout.cells(0)[2].x == 15)
+    layout.replace(middle, middle + 1, [original], display_width)
+  })
+
+  check(layout.padded_text() == padded)
+  typing
+}
+
 fn long_lines() {
   // This is enough to run out of stack in anything that calls itself for each cell.
   timed("align ten million cells in a line", 1, () => {
@@ -90,6 +122,7 @@ fn main() {
   long_run()
   long_lines()
 
-  // It gets a second try, since a busy machine can slow the first.
+  // Each gets a second try, since a busy machine can slow the first.
+  if long_receipt() > 1s and long_receipt() > 1s { panic("typing a price is too slow") }
   if scroll_log() > 1s and scroll_log() > 1s { panic("scrolling is too slow") }
 }

@@ -1,6 +1,6 @@
 // Fails if a local edit takes much longer in a long text than in a short one. The claims only limit
 // which lines an edit looks up, and would allow a pass over a whole run or a copy of the text.
-import elastic { Layout, Marker, Options, Span }
+import elastic { Alignment, Layout, Marker, Options, Span }
 import random
 import unicode { display_width }
 
@@ -11,7 +11,7 @@ const long_size = 200_000
 const allowed_ratio = 10
 
 const options = Options { markers: [Marker { text: "//", is_final: true }], quotes: ['"'] }
-const usual = "name\tcall() // a note"
+const usual = "name\tcall(1.5) // a note"
 
 // Each of these is followed by its undo. There's a blank line after every `run_size` others.
 table Edit         | run_size: Int | title: Str {
@@ -71,8 +71,8 @@ table Origin | title: Str {
   upward     | "typed from the bottom up"
 }
 
-fn layout_of(lines: [Str], origin: Origin) -> Layout {
-  var layout = Layout.from_lines([], options, display_width)
+fn layout_of(lines: [Str], origin: Origin, alignments: [Alignment]) -> Layout {
+  var layout = Layout.from_lines([], Options { ..options, alignments }, display_width)
   match origin {
     :at_once => layout.insert(0, lines, display_width)
     :downward => for at, line in lines { layout.insert(at, [line], display_width) }
@@ -111,10 +111,11 @@ fn is_local(
   title: Str,
   run_size: Int,
   origin: Origin,
+  alignments: [Alignment],
   make_edit: fn(edit Layout, edit random.Rng) fails elastic.Problem,
 ) -> Bool {
-  var short_layout = layout_of(lines_in_runs(short_size, run_size), origin), short = 1h
-  var long_layout = layout_of(lines_in_runs(long_size, run_size), origin), long = 1h
+  var short_layout = layout_of(lines_in_runs(short_size, run_size), origin, alignments), short = 1h
+  var long_layout = layout_of(lines_in_runs(long_size, run_size), origin, alignments), long = 1h
   for _ in 0..50 {
     short = min(short, time_edits(edit short_layout, make_edit))
     long = min(long, time_edits(edit long_layout, make_edit))
@@ -131,20 +132,25 @@ fn is_local(
 
 fn main() -> u8 {
   var status: u8 = 0
-  for kind in Edit.all {
-    if not is_local(
-      kind.title,
-      kind.run_size,
-      :at_once,
-      (edit layout, edit _) => edit_and_undo(edit layout, kind),
-    ) {
-      status = 1
+  mixed: List<Alignment> = [:right, :decimal('.'), :center]
+  for alignments in [[], mixed] {
+    for kind in Edit.all {
+      title = if alignments.is_empty() { kind.title } else { "{kind.title}, with other alignments" }
+      if not is_local(
+        title,
+        kind.run_size,
+        :at_once,
+        alignments,
+        (edit layout, edit _) => edit_and_undo(edit layout, kind),
+      ) {
+        status = 1
+      }
     }
   }
 
   for origin in Origin.all {
     title = "edit anywhere in a text that was {origin.title}"
-    if not is_local(title, 9, origin, edit_at_random) { status = 1 }
+    if not is_local(title, 9, origin, [], edit_at_random) { status = 1 }
   }
 
   status
