@@ -1,7 +1,11 @@
 # Notes
 
 ## Open questions
-None.
+- Does "typing that changes no column stays quick" ask for more than left columns always gave? Such
+  typing takes a microsecond or two, with one exception, as before. If a cell becomes, or stops
+  being, wider than all those on one side of it, then an edit visits them, even if a wider cell on
+  its other side holds the column still. In a million lines that's up to 30 ms, or 65 with a decimal
+  column. It's taken as quick enough, since the cure is a new way of storing runs.
 
 ## Rules that must always hold
 1. Whatever the alignments, only padding changes. My cells and markers come through intact and in

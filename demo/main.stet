@@ -5,8 +5,8 @@ import unicode
 data Purchase { name: Text, quantity: Int, price: Text }
 
 fn receipt(purchases: [Purchase]) -> Text {
-  lines = purchases.map(item => "{item.name}\tx{item.quantity}\t{item.price.pad_start(6)}")
-  elastic.align(lines.join("\n"), Options { gap: 2 })
+  lines = purchases.map(item => "{item.name}\tx{item.quantity}\t{item.price}")
+  elastic.align(lines.join("\n"), Options { alignments: [:left, :right, :decimal('.')], gap: 2 })
 }
 
 fn print_receipt() {
