@@ -98,6 +98,7 @@ pub type Layout { syntax: Syntax, alignments: List<Alignment>, lines: TreeList<L
 
 type Line { source: Text, cuts: List<Cut> }
   claim split.cut_only_padding(@source.bytes, @cuts)
+  claim every cut in @cuts { split.start_of_text(@source.bytes) <= cut.start }
   claim every cut in @cuts {
     @source.bytes.is_boundary(cut.start) and @source.bytes.is_boundary(cut.end)
   }
@@ -320,6 +321,7 @@ fn Line.measured<E>(
 
   if is_last_in_column {
     text = without_return(@source[offset..])
+    prove every end in 0..=text.size { text.bytes[..end] == @source.bytes[offset..offset + end] }
     row.push(measured_cell(text, columns.line_end, last_aligned, index, measure))
   }
 
@@ -333,6 +335,12 @@ fn measured_cell<E>(
   line: Size,
   measure: fn(Str) -> Int fails E,
 ) -> Slot fails Problem | E {
+  claim if succeeds {
+    result.kind == kind and is_slot_of(text.bytes, result, aligned, measure)
+  }
+
+  claim if every end in 0..=text.size { is_measurable(text.bytes[..end], measure) } { succeeds }
+
   width = width_of(text, line, measure)
   match aligned {
     :left => Slot(kind, width, :left)

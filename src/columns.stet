@@ -49,6 +49,8 @@ pub type Slot {
   widest_below: u32,
   boxed_anchors: Box<Anchors>?,
 }
+  claim @width <= @widest_above and @width <= @widest_below
+  claim are_sound(@boxed_anchors, @width, @placement)
 
 pub fn Slot.new(kind: Int, width: u32, placement: Placement = :left) -> Slot {
   proved require placement is not :anchored
@@ -105,7 +107,7 @@ fn Slot.matches(self, other: Slot) -> Bool {
   @kind == other.kind or @kind == line_end or other.kind == line_end
 }
 
-type Side = above | below
+pub type Side = above | below
 
 fn Slot.extent(self, side: Side) -> Extent {
   match side {
@@ -115,6 +117,8 @@ fn Slot.extent(self, side: Side) -> Extent {
 }
 
 fn Slot.set_extent(edit self, side: Side, extent: Extent) {
+  proved require extent.joined(@own_extent()) == extent
+
   if extent.halves != @extent(side).halves {
     @boxed_anchors = boxed(match side {
       :above => Anchors { ..@anchors(), above: extent.halves }
@@ -142,7 +146,8 @@ pub spec fn share_column(a: [Slot], b: [Slot], column: Int) -> Bool {
 pub spec fn same_cells(a: [Slot], b: [Slot]) -> Bool {
   a.size == b.size and every c in 0..a.size {
     a[c].kind == b[c].kind
-      and a[c].own_extent() == b[c].own_extent()
+      and a[c].width == b[c].width
+      and a[c].own(:lead) == b[c].own(:lead)
       and a[c].placement == b[c].placement
   }
 }
@@ -166,6 +171,7 @@ pub spec fn cell_count(row: [Slot]) -> Int {
 }
 
 pub spec fn same_positions(a: [Slot], b: [Slot], spacing: Spacing) -> Bool {
+  opaque
   a.size == b.size
     and every c in 0..cell_count(a) { position(a, c, spacing) == position(b, c, spacing) }
 }
@@ -186,33 +192,90 @@ pub spec fn in_one_run(rows: [List<Slot>], a: Int, b: Int, column: Int) -> Bool 
     and every at in min(a, b)..max(a, b) { share_column(rows[at], rows[at + 1], column) }
 }
 
-// A column has one width throughout its run, and no cell of the run comes within the gap of its
-// end.
+// A column has one start and one width throughout its run, and one greatest width, lead and tail,
+// which no cell of the run exceeds.
 pub proof fn column_fits_its_run(grid: Grid, a: Int, b: Int, column: Int) {
   spec rows = grid.rows.items()
 
   require in_one_run(rows, a, b, column)
 
   claim column < rows[b].size
+  claim column_start(rows[a], column, grid.spacing) == column_start(rows[b], column, grid.spacing)
   claim rows[a][column].column_width(grid.spacing) == rows[b][column].column_width(grid.spacing)
   claim rows[a][column].column_width(grid.spacing)
     >= max(rows[b][column].width + grid.spacing.gap, grid.spacing.min_width)
+  claim every part: Part {
+    rows[a][column].greatest(part) == rows[b][column].greatest(part)
+      and rows[a][column].greatest(part) >= rows[b][column].own(part)
+  }
 
-  run_has_one_width(grid, min(a, b), max(a, b), column)
+  run_has_one_extent(grid, min(a, b), max(a, b), column)
+  same_extents_give_one_start(rows[a], rows[b], column, grid.spacing)
 }
 
-// A column is no wider than the cells of its run need.
-pub proof fn column_is_tight(grid: Grid, at: Int, column: Int) {
+// A column is no wider than the cells of its run need, since each greatest is that of one of them.
+pub proof fn column_is_tight(grid: Grid, at: Int, column: Int, part: Part) {
   spec rows = grid.rows.items()
 
   require 0 <= at < rows.size and 0 <= column < rows[at].size
 
-  claim every part: Part {
-    any greatest in 0..rows.size {
-      in_one_run(rows, at, greatest, column)
-        and column < rows[greatest].size
-        and rows[at][column].greatest(part) == rows[greatest][column].own(part)
+  spec slot = rows[at][column]
+
+  claim slot.column_width(grid.spacing) == max(
+    max(slot.greatest(:width), slot.greatest(:lead) + slot.greatest(:tail)) + grid.spacing.gap,
+    grid.spacing.min_width,
+  )
+  claim any greatest in 0..rows.size {
+    in_one_run(rows, at, greatest, column)
+      and column < rows[greatest].size
+      and slot.greatest(part) == rows[greatest][column].own(part)
+  }
+
+  greatest_is_in_run(grid, at, column, :above, part)
+  greatest_is_in_run(grid, at, column, :below, part)
+}
+
+// Throughout a run, right cells end at one x, and anchored cells have their anchors at one x.
+pub proof fn run_lines_up(grid: Grid, a: Int, b: Int, column: Int) {
+  spec rows = grid.rows.items()
+
+  require in_one_run(rows, a, b, column) and column < rows[b].size
+
+  spec first = rows[a][column]
+  spec second = rows[b][column]
+  spec first_x = position(rows[a], column, grid.spacing)
+  spec second_x = position(rows[b], column, grid.spacing)
+
+  claim if first.placement == second.placement {
+    match first.placement {
+      :left => first_x == second_x
+      :right => first_x + first.width == second_x + second.width
+      :center => ((2 * first_x + first.width) - (2 * second_x + second.width)).abs() <= 1
+      :anchored => first_x + first.own(:lead) == second_x + second.own(:lead)
     }
+  }
+
+  column_fits_its_run(grid, a, b, column)
+}
+
+// A cell goes where its placement says. It doesn't start before its column, or come within the gap
+// of the next.
+pub proof fn cell_is_in_place(row: [Slot], column: Int, spacing: Spacing) {
+  require 0 <= column < row.size
+
+  spec slot = row[column]
+  spec start = column_start(row, column, spacing)
+  spec edge = column_start(row, column + 1, spacing) - spacing.gap
+  spec x = position(row, column, spacing)
+
+  claim start <= x and x + slot.width <= edge
+  claim x + slot.width + spacing.gap <= position(row, column + 1, spacing)
+  claim match slot.placement {
+    :left => x == start
+    :right => x + slot.width == edge
+    :center => 0 <= (edge - x - slot.width) - (x - start) <= 1
+    :anchored => x + slot.own(:lead) == edge - slot.greatest(:tail)
+      and slot.own(:lead) + slot.own(:tail) == slot.width
   }
 }
 
@@ -223,8 +286,18 @@ pub proof fn history_is_ignored(a: Grid, b: Grid) {
   claim every at in 0..a.rows.items().size { a.rows.items()[at] == b.rows.items()[at] }
 
   prove every at in 0..a.rows.items().size { a.rows.items()[at] == b.rows.items()[at] } by {
-    side_is_determined(a.rows.items(), b.rows.items(), at, :above)
-    side_is_determined(a.rows.items(), b.rows.items(), at, :below)
+    side_is_determined(
+      a.rows.items(),
+      b.rows.items(),
+      Kept { side: :above, start: 0, end: a.rows.items().size, offset: 0 },
+      at,
+    )
+    side_is_determined(
+      a.rows.items(),
+      b.rows.items(),
+      Kept { side: :below, start: 0, end: a.rows.items().size, offset: 0 },
+      at,
+    )
   }
 }
 
@@ -327,6 +400,7 @@ fn update_downward(edit rows: TreeList<List<Slot>>, new: Span, spacing: Spacing)
     effect = update_row(edit rows, at, :above, spacing)
     if at < new.end { continue }
     if effect is :unchanged { break }
+    proof changes_only_in_a_run(before, rows.items(), at, :above)
     if effect is :moved { moved_end = at + 1 }
   }
 
@@ -377,6 +451,7 @@ fn update_upward(edit rows: TreeList<List<Slot>>, new: Span, spacing: Spacing) -
     effect = update_row(edit rows, at, :below, spacing)
     if at >= new.start { continue }
     if effect is :unchanged { break }
+    proof changes_only_in_a_run(before, rows.items(), at, :below)
     if effect is :moved { moved_start = at }
   }
 
@@ -421,6 +496,11 @@ fn inherit(edit row: [Slot], neighbor: [Slot], side: Side, spacing: Spacing) -> 
     }
 
     invariant is_shared == (column == 0 or share_column(old row, neighbor, column - 1))
+    invariant same_except(row, old row, side)
+    invariant has_moved
+      != every c in 0..column { step_to(row, c, spacing) == step_to(old row, c, spacing) }
+    invariant has_moved
+      or shift == step_past(row, column, spacing) - step_past(old row, column, spacing)
 
     slot = row[column]
     is_shared = is_shared and column < neighbor.size and slot.matches(neighbor[column])
@@ -440,5 +520,6 @@ fn inherit(edit row: [Slot], neighbor: [Slot], side: Side, spacing: Spacing) -> 
 
   // A last cell that has no slot moves with the end of the column before it.
   if shift != 0 and row.last()?.kind != line_end { has_moved = true }
+  proof steps_give_positions(row, old row, spacing)
   if has_moved { :moved } else if has_changed { :changed } else { :unchanged }
 }

@@ -105,20 +105,36 @@ spec fn is_slot_of<E>(
   aligned: Alignment,
   measure: fn(Str) -> Int fails E,
 ) -> Bool {
-  is_width_of(text, slot.width, measure) and match aligned {
-    :left => slot.placement is :left
-    :right => slot.placement is :right
-    :center => slot.placement is :center
-    :decimal(point) => match alignment.anchor_of(text, point) {
-      none => slot.placement is :right
-      some(anchor) => slot.placement is :anchored
-        and is_lead_of(text[..anchor], slot.own(:lead), slot.width, measure)
-    }
+  is_width_of(text, slot.width, measure)
+    and slot.placement == placement_of(text, aligned)
+    and is_lead_of(text, aligned, slot.own(:lead), slot.width, measure)
+}
+
+// A decimal cell with no anchor ends at the edge, as a right one does.
+spec fn placement_of(text: [u8], aligned: Alignment) -> columns.Placement {
+  opaque
+
+  match aligned {
+    :left => :left
+    :right => :right
+    :center => :center
+    :decimal(point) => if alignment.anchor_of(text, point) is none { :right } else { :anchored }
   }
 }
 
 // A lead is the measure of the text before the anchor, but at most the cell's whole width.
-spec fn is_lead_of<E>(text: [u8], lead: Int, width: Int, measure: fn(Str) -> Int fails E) -> Bool {
+spec fn is_lead_of<E>(
+  cell: [u8],
+  aligned: Alignment,
+  lead: Int,
+  width: Int,
+  measure: fn(Str) -> Int fails E,
+) -> Bool {
+  opaque
+
+  :decimal(point) = aligned else return lead == 0
+  anchor = alignment.anchor_of(cell, point) else return lead == 0
+  text = cell[..anchor]
   text.size <= Size.max_items()
     and is_utf8(text)
     and measure(text) returns _

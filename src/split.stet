@@ -48,6 +48,9 @@ pub fn find_cuts(line: Str, syntax: Syntax) -> List<Cut> {
   claim every cut in result { is_at_tab_or_marker(line, cut, syntax.markers) }
   claim tabs_are_cut(line, syntax, line.size, result)
 
+  // No cut comes before a byte-order mark, or inside it.
+  claim every cut in result { start_of_text(line) <= cut.start }
+
   // A string that opens and closes on the line is in one cell, byte for byte.
   claim keeps_strings(line, syntax, result)
 

@@ -20,8 +20,41 @@ pub proof fn history_is_ignored<E>(
   columns.history_is_ignored(a.grid, b.grid)
 }
 
+// With every column left, an edit's range holds no old line that didn't move.
+pub proof fn left_range_is_exact<E>(
+  after: Layout,
+  before: Layout,
+  start: Int,
+  end: Int,
+  sources: [Str],
+  redraw: Span,
+  measure: fn(Str) -> Int fails E,
+) {
+  spec new_end = start + sources.size
+
+  require after.is_edit_of(before, start, end, sources, redraw) and after.is_measured_by(measure)
+  require every aligned in after.alignments { aligned is :left }
+
+  claim every at in redraw.start..start { after.has_moved(at, before, at) }
+  claim every at in new_end..redraw.end { after.has_moved(at, before, at - new_end + end) }
+
+  rows = after.grid.rows.items()
+  prove every at in 0..rows.size { columns.is_all_left(rows[at]) }
+
+  above = columns.Kept { side: :above, start: 0, end: start, offset: 0 }
+  prove every at in redraw.start..start { after.has_moved(at, before, at) } by {
+    columns.left_rows_move_together(after.grid, before.grid, above, redraw.start, at)
+  }
+
+  below = columns.Kept { side: :below, start: new_end, end: rows.size, offset: end - new_end }
+  prove every at in new_end..redraw.end { after.has_moved(at, before, at - new_end + end) } by {
+    columns.left_rows_move_together(after.grid, before.grid, below, redraw.end - 1, at)
+  }
+}
+
 // If a text's width is the sum of its bytes' widths, and a space is 1 wide, then a padded line has
-// each cell, whole, at its `x`.
+// each cell, whole, at its `x`. A byte-order mark is left behind at the start of the line, and the
+// rest of its cell is where it would be if the mark had come along.
 pub proof fn cell_is_padded_to_its_x(
   layout: Layout,
   line: Int,
@@ -34,58 +67,84 @@ pub proof fn cell_is_padded_to_its_x(
 
   spec cell = layout.cells(line)[column]
   spec padded = layout.padded_lines()[line]
+  spec mark_size = if column == 0 { split.start_of_text(layout.source(line).bytes) } else { 0 }
 
+  claim mark_size <= cell.text.size and cell.text.bytes[..mark_size].is_prefix_of(padded)
   claim any at in 0..=padded.size {
-    appears_at(padded, cell.text.bytes, at) and total_width(padded[..at], byte_widths) == cell.x
+    appears_at(padded, cell.text.bytes[mark_size..], at)
+      and total_width(padded[..at], byte_widths)
+        == cell.x + total_width(cell.text.bytes[..mark_size], byte_widths)
   }
 
   stored = layout.lines.items()[line]
   row = layout.grid.rows.items()[line]
   spacing = layout.grid.spacing
-  before = stored.padded_before(column, row, spacing)
-  padded_parts_grow(stored, row, spacing, column, row.size)
-  padded_part_reaches_x(stored, row, spacing, layout.cells(line), column, byte_widths)
+  before = stored.padded_up_to(column, row, spacing)
+  padded_has_cell(stored, row, spacing, column)
+  padded_part_reaches_x(stored, row, spacing, column, byte_widths)
   prove padded == stored.padded(row, spacing)
-    and (before + stored.cell(column)).is_prefix_of(padded)
-  prove padded[..before.size] == before and appears_at(padded, cell.text.bytes, before.size)
+  prove padded[..before.size] == before
+    and appears_at(padded, cell.text.bytes[mark_size..], before.size)
 }
 
 spec fn total_width(text: [u8], byte_widths: [u8; 256]) -> Int {
   text.sum(byte => byte_widths[byte])
 }
 
-proof fn padded_parts_grow(line: Line, row: [Slot], spacing: Spacing, column: Int, later: Int) {
-  require 0 <= column <= later <= row.size and row.size == line.cuts.size
-  decreases later
-  claim if column < later {
-    (line.padded_before(column, row, spacing) + line.cell(column)).is_prefix_of(
-      line.padded_before(later, row, spacing)
-    )
-  }
+// All that comes before a cell's text in a padded line.
+spec fn Line.padded_up_to(self, column: Int, row: [Slot], spacing: Spacing) -> [u8] {
+  require 0 <= column <= @cuts.size <= row.size
 
-  if column + 1 < later { padded_parts_grow(line, row, spacing, column, later - 1) }
+  @padded_before(column, row, spacing)
+    + repeated_byte(' ', if column < row.size { row[column].indent(spacing) } else { 0 })
+}
+
+spec fn Line.mark_size(self, column: Int) -> Int {
+  require 0 <= column <= @cuts.size
+  claim 0 <= result <= @cell(column).size
+
+  @text_start(column) - @cell_start(column)
+}
+
+proof fn padded_has_cell(line: Line, row: [Slot], spacing: Spacing, column: Int) {
+  require 0 <= column <= line.cuts.size <= row.size
+  claim (
+    line.padded_up_to(column, row, spacing) + line.cell(column)[line.mark_size(column)..]
+  ).is_prefix_of(line.padded(row, spacing))
+  claim line.cell(column)[..line.mark_size(column)].is_prefix_of(line.padded(row, spacing))
+
+  padded_parts_grow(line, row, spacing, 0, line.cuts.size)
+  if column < line.cuts.size {
+    padded_parts_grow(line, row, spacing, column + 1, line.cuts.size)
+  }
+}
+
+proof fn padded_parts_grow(line: Line, row: [Slot], spacing: Spacing, column: Int, later: Int) {
+  require 0 <= column <= later <= line.cuts.size <= row.size
+  decreases later
+  claim line.padded_before(column, row, spacing)
+    .is_prefix_of(line.padded_before(later, row, spacing))
+
+  if column < later { padded_parts_grow(line, row, spacing, column, later - 1) }
 }
 
 proof fn padded_part_reaches_x(
   line: Line,
   row: [Slot],
   spacing: Spacing,
-  cells: [Cell],
   column: Int,
   byte_widths: [u8; 256],
 ) {
-  require 0 <= column <= row.size and row.size == line.cuts.size and cells.size == row.size + 1
-  require byte_widths[' '] == 1 and cells[0].x == 0
-  require every c, slot in row {
-    slot.width == total_width(line.cell(c), byte_widths)
-      and cells[c + 1].x == cells[c].x + slot.column_width(spacing)
-  }
+  require 0 <= column <= line.cuts.size <= row.size and byte_widths[' '] == 1
+  require every c in 0..line.cuts.size { row[c].width == total_width(line.cell(c), byte_widths) }
 
   decreases column
-  claim total_width(line.padded_before(column, row, spacing), byte_widths) == cells[column].x
+  claim total_width(line.padded_before(column, row, spacing), byte_widths)
+    == columns.column_start(row, column, spacing)
+      + total_width(line.cell(column)[..line.mark_size(column)], byte_widths)
 
   if column > 0 {
-    padded_part_reaches_x(line, row, spacing, cells, column - 1, byte_widths)
+    padded_part_reaches_x(line, row, spacing, column - 1, byte_widths)
   }
 }
 
