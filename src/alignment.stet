@@ -48,8 +48,6 @@ pub fn find_anchor(text: Str, point: DecimalPoint) -> Size? {
 
   last_digit = try text.bytes.find_last_where(byte => byte.is_digit())
   for at in reverse 0..last_digit {
-    invariant every later in at..text.size { not is_point(text.bytes, point, later) }
-
     if text[at] == point and text[at + 1].is_digit() { return at }
   }
 

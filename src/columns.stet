@@ -436,6 +436,7 @@ fn update_upward(edit rows: TreeList<List<Slot>>, new: Span, spacing: Spacing) -
       if i < at or i >= new.end { rows.items()[i] == before[i] }
     }
 
+    // The pass leaves each row's cells alone, and its records of what's above.
     invariant every i in 0..before.size { same_except(rows.items()[i], before[i], :below) }
 
     // The rows passed so far are up to date, and `moved_start` is the first that moved.
@@ -491,12 +492,15 @@ fn inherit(edit row: [Slot], neighbor: [Slot], side: Side, spacing: Spacing) -> 
   var is_shared = true, has_changed = false, has_moved = false
   var shift = 0  // How far the column's start has moved, so long as no cell before it has.
   for column in 0..row.size {
+    // A slot is only written when it's reached, and only if it changes.
     invariant every c in 0..row.size {
       if c >= column or not has_changed { row[c] == (old row)[c] }
     }
 
     invariant is_shared == (column == 0 or share_column(old row, neighbor, column - 1))
     invariant same_except(row, old row, side)
+
+    // A cell has moved just if the distance to some cell, from the one before it, has changed.
     invariant has_moved
       != every c in 0..column { step_to(row, c, spacing) == step_to(old row, c, spacing) }
     invariant has_moved

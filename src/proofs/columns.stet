@@ -96,28 +96,6 @@ proof fn steps_give_positions(a: [Slot], b: [Slot], spacing: Spacing) {
   require a.size == b.size
   claim same_positions(a, b, spacing)
     == every c in 0..cell_count(a) { step_to(a, c, spacing) == step_to(b, c, spacing) }
-
-  first_steps_give_positions(a, b, cell_count(a), spacing)
-}
-
-proof fn first_steps_give_positions(a: [Slot], b: [Slot], count: Int, spacing: Spacing) {
-  require a.size == b.size and 0 <= count <= a.size + 1
-  decreases count
-  claim (every c in 0..count { position(a, c, spacing) == position(b, c, spacing) })
-    == every c in 0..count { step_to(a, c, spacing) == step_to(b, c, spacing) }
-
-  if count > 0 {
-    first_steps_give_positions(a, b, count - 1, spacing)
-    position_is_a_step_on(a, count - 1, spacing)
-    position_is_a_step_on(b, count - 1, spacing)
-  }
-}
-
-proof fn position_is_a_step_on(row: [Slot], column: Int, spacing: Spacing) {
-  require 0 <= column <= row.size
-  claim position(row, column, spacing)
-    == step_to(row, column, spacing)
-      + if column == 0 { 0 } else { position(row, column - 1, spacing) }
 }
 
 proof fn run_has_one_extent(grid: Grid, first: Int, last: Int, column: Int) {
@@ -224,7 +202,6 @@ pub proof fn left_rows_move_together(after: Grid, before: Grid, kept: Kept, far:
   if far != near {
     next = if kept.side is :above { far + 1 } else { far - 1 }
     side_is_determined(rows, old_rows, kept, far)
-    left_positions_follow_widths(rows[far], old_rows[far + kept.offset], after.spacing)
     left_positions_follow_widths(rows[next], old_rows[next + kept.offset], after.spacing)
     moves_with_neighbor(
       old_rows[far + kept.offset],
@@ -243,10 +220,6 @@ proof fn left_positions_follow_widths(a: [Slot], b: [Slot], spacing: Spacing) {
   claim same_positions(a, b, spacing) == same_widths(a, b, spacing)
 
   steps_give_positions(a, b, spacing)
-  prove every c in 0..a.size {
-    step_to(a, c + 1, spacing) == a[c].column_width(spacing)
-      and step_to(b, c + 1, spacing) == b[c].column_width(spacing)
-  }
 }
 
 // An old row's widths only change if those of the one between it and the edit do.

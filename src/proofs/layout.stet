@@ -82,7 +82,6 @@ pub proof fn cell_is_padded_to_its_x(
   before = stored.padded_up_to(column, row, spacing)
   padded_has_cell(stored, row, spacing, column)
   padded_part_reaches_x(stored, row, spacing, column, byte_widths)
-  prove padded == stored.padded(row, spacing)
   prove padded[..before.size] == before
     and appears_at(padded, cell.text.bytes[mark_size..], before.size)
 }
@@ -113,7 +112,6 @@ proof fn padded_has_cell(line: Line, row: [Slot], spacing: Spacing, column: Int)
   ).is_prefix_of(line.padded(row, spacing))
   claim line.cell(column)[..line.mark_size(column)].is_prefix_of(line.padded(row, spacing))
 
-  padded_parts_grow(line, row, spacing, 0, line.cuts.size)
   if column < line.cuts.size {
     padded_parts_grow(line, row, spacing, column + 1, line.cuts.size)
   }
