@@ -2,11 +2,12 @@
 import elastic { Layout, Marker, Options, align }
 import random
 import unicode
+import ./plain_split { random_alignments }
 
 // Many of these join their neighbors: a stroke, an accent, the parts of a keycap, of a joined emoji
 // and of a flag, a skin tone, two Hangul jamo, and an Arabic sign that joins what follows it.
 const joining = "\u{338}\u{301}\u{fe0f}\u{20e3}\u{200d}🇯🇵🏽\u{1112}\u{1161}\u{600}"
-const parts: List<Char> = "=#e日➡🚶{joining}".char_list()
+const parts: List<Char> = "=#e1.日➡🚶{joining}".char_list()
 
 fn random_part(edit rng: random.Rng) -> Text { "{parts[rng.below(parts.size)]}" }
 
@@ -17,7 +18,11 @@ fn random_options(edit rng: random.Rng) -> Options {
     needs_space: rng.below(4) == 0,
   })
 
-  Options { markers, gap: 1 + rng.below(2) }
+  Options {
+    markers,
+    gap: 1 + rng.below(2),
+    alignments: if rng.below(2) == 0 { [] } else { random_alignments(edit rng) },
+  }
 }
 
 fn random_text(edit rng: random.Rng) -> Text {
