@@ -1,11 +1,11 @@
 # Notes
 
 ## Open questions
-- Does "typing that changes no column stays quick" ask for more than left columns always gave? Such
-  typing takes a microsecond or two, with one exception, as before. If a cell becomes, or stops
-  being, wider than all those on one side of it, then an edit visits them, even if a wider cell on
-  its other side holds the column still. In a million lines that's up to 30 ms, or 65 with a decimal
-  column. It's taken as quick enough, since the cure is a new way of storing runs.
+- Should spaces that you typed at the end of a line's text go too? "Aligning leaves no spaces at the
+  end of a line" clashes there with rule 1, since spaces in a cell are text. Rule 1 is kept, so only
+  padding is left off, and a whitespace check will still reject such a line. With ⇥ for a tab and ·
+  for a space, `a·` and `label:·` stay as they are, and `a·⇥` becomes `a·`. A cell of just spaces
+  isn't empty, so it's still padded to its x, and `a⇥·` becomes `a··`.
 
 ## Rules that must always hold
 1. Whatever the alignments, only padding changes. My cells and markers come through intact and in
@@ -20,6 +20,8 @@
 8. Aligning a text or removing lines never panics, short of running out of memory.
 9. Throughout a run, right cells end at one x, and decimal cells have their anchors at one x.
 10. No cell starts before its column, or comes within the gap of the next.
+11. Aligning leaves no spaces at the end of a line, except for a cell's own, which rule 1 keeps.
+12. Leaving those spaces off moves nothing that I can see: each cell with text is padded to its x.
 
 ## Other rules
 - Lines that are split at different markers share no column. So the comments of `a = 1 // x` and
@@ -35,7 +37,7 @@
   a line of its own keeps its indentation, and `label:` gains no trailing spaces.
 - A marker doesn't count if its padded side is inside a character as a person sees it. So `➡` that's
   padded after doesn't match the emoji `➡️`, which you can list as a marker of its own.
-- A tab splits a line even after a final marker, and a tab at the end of a line is padded too.
+- A tab splits a line even after a final marker, and one that ends a line makes an empty last cell.
 - In a string, a backslash escapes the next character.
 - A quote opens a string even if a marker begins with it. One that's further into a marker doesn't.
 - If two markers have the same text and both apply, the first one listed is used.
@@ -48,6 +50,8 @@
   split.
 - The end of a line matches the lines on both sides of it. So a last cell joins a column that ends
   at a tab above it, and at a marker below it, into one run.
-- An empty last cell is padded to its x, so its line ends in spaces.
+- A carriage return anywhere else is text. If only tabs follow it, then it ends the padded line,
+  where it looks like part of the line ending.
+- A cell is empty if it has no text, whatever its width. So text that's 0 wide is padded to its x.
 - A decimal cell with an anchor is measured twice: whole, and then up to its anchor. A bad width for
   its lead fails the call, even one that's more than the whole width.
