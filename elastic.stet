@@ -405,7 +405,7 @@ fn last_indent(row: [Slot], column: Size, spacing: Spacing) -> Size {
 }
 
 // Returns a line with a space for each unit of padding, so it suits a measure in which a space is 1
-// wide.
+// wide. No padding follows the line's last text.
 pub fn Layout.padded_line(self, line: Int) -> Text {
   require 0 <= line < @line_count()
   claim never panics
@@ -446,7 +446,8 @@ fn add_padded(edit output: Text, line: Line, row: [Slot], spacing: Spacing) {
   // A byte-order mark stays first on its line, before any spaces.
   var offset = split.text_start(line.source)
   if offset > 0 { output.add(line.source[..offset]) }
-  for column, cut in line.cuts {
+  last = line.find_last_text()
+  for column, cut in line.cuts[..last] {
     invariant offset == line.text_start(column)
       and output.bytes == (old output).bytes + line.padded_before(column, row, spacing)
     invariant offset <= source.size
@@ -461,8 +462,32 @@ fn add_padded(edit output: Text, line: Line, row: [Slot], spacing: Spacing) {
     offset = cut.end
   }
 
-  add_spaces(edit output, last_indent(row, line.cuts.size, spacing))
-  output.add(line.source[offset..])
+  text = line.text_at(last)
+  if not text.is_empty() {
+    add_spaces(edit output, last_indent(row, last, spacing))
+    output.add(text)
+  }
+
+  if line.source.ends_with("\r") { output.push('\r') }
+}
+
+// Returns the column of the last cell that has text, or 0 if none has.
+fn Line.find_last_text(self) -> Size {
+  var column = @cuts.size
+  while column > 0 and @text_at(column).is_empty() { column -= 1 }
+  column
+}
+
+// Returns a cell's text, without the line's byte-order mark.
+fn Line.text_at(self, column: Size) -> Str {
+  proved require column <= @cuts.size
+
+  start = if column == 0 { split.text_start(@source) } else { @cuts[column - 1].end }
+  if column < @cuts.size {
+    @source[start..@cuts[column].start]
+  } else {
+    without_return(@source[start..])
+  }
 }
 
 fn add_spaces(edit output: Text, count: Int) {

@@ -28,7 +28,7 @@ test "line endings, and text without tabs, come through as they are" {
 
 test "a carriage return is kept, but isn't in a cell" {
   layout = Layout("a\tb\r\nccc\t\r\n", Options {}, unicode.display_width)
-  expect layout.padded_text() == "a   b\r\nccc \r\n"
+  expect layout.padded_text() == "a   b\r\nccc\r\n"
   expect layout.line_count() == 3 and layout.source(0) == "a\tb\r"
   expect layout.cells(1).map(cell => cell.text) == ["ccc", ""]
 }

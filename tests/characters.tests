@@ -59,7 +59,8 @@ test "a terminal shows each cell of a padded line at its x" (seed: u32) {
     for line in 0..layout.line_count() {
       var drawn = ""
       for cell in layout.cells(line) {
-        drawn.add(" ".repeat(cell.x - unicode.display_width(drawn)) + cell.text)
+        spaces = " ".repeat(cell.x - unicode.display_width(drawn))
+        if not cell.text.is_empty() { drawn.add(spaces + cell.text) }
       }
 
       expect layout.padded_line(line) == drawn

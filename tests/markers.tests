@@ -262,13 +262,15 @@ test "each cell is drawn whole, at its position" (tokens: List<Token>, gap: u8, 
   layout = Layout(text, options, cell => cell.char_count())
   expect without_blanks(layout.padded_text()) == without_blanks(text)
   for line in 0..layout.line_count() {
-    var drawn = ""
+    var drawn = "", text_end = 0
     for cell in layout.cells(line) {
       expect layout.source(line)[cell.offset..].starts_with(cell.text)
       expect drawn.char_count() <= cell.x
       drawn = drawn.pad_end(cell.x) + cell.text
+      if not cell.text.is_empty() { text_end = drawn.size }
     }
 
+    drawn.truncate(text_end)
     if layout.source(line).ends_with("\r") { drawn.add("\r") }
     expect layout.padded_line(line) == drawn
   }

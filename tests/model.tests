@@ -98,10 +98,12 @@ fn plain_layout(lines: [Line], options: Options) -> List<List<Int>> {
 }
 
 fn plain_padded(line: Line, positions: [Int]) -> Text {
-  var padded = " ".repeat(positions[0]) + line.cells[0]
-  for column in 1..line.cells.size {
-    cell_end = positions[column - 1] + measure(line.cells[column - 1])
-    padded.add(" ".repeat(positions[column] - cell_end) + line.cells[column])
+  var padded = "", cell_end = 0
+  for column, cell in line.cells {
+    // An empty cell is only padded if there's text further along its line.
+    if line.cells[column..].all(later => later.is_empty()) { break }
+    padded.add(" ".repeat(positions[column] - cell_end) + cell)
+    cell_end = positions[column] + measure(cell)
   }
 
   if line.source.ends_with("\r") { padded + "\r" } else { padded }
