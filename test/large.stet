@@ -91,6 +91,10 @@ fn long_lines() {
     check(elastic.align("a\t".repeat(10_000_000) + "x") == "a ".repeat(10_000_000) + "x")
   })
 
+  timed("align a line that ends in ten million empty cells", 1, () => {
+    check(elastic.align("a" + "\t".repeat(10_000_000) + "\r\n") == "a\r\n")
+  })
+
   for piece in [" ", "/ ", `\"`] {
     line = piece.repeat(5_000_000)
     timed("align a line of five million `{piece}`", 1, () => {

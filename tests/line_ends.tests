@@ -70,6 +70,11 @@ test "a line with no text gets no spaces, whatever its alignments" {
   check_padded(mark + "\t".repeat(each(0..5)) + ending, options, [mark + ending])
 }
 
+test "the padding that's left off is never built" {
+  // It would take four terabytes.
+  expect align("a" + "\t".repeat(1000), Options { min_width: 0xffff_ffff }) == "a"
+}
+
 test "a cell's own spaces are text, even at the end of a line" {
   options = Options { markers: [Marker { text: ":", padding: :after }] }
   (line, padded) = each(
