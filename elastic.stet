@@ -99,6 +99,7 @@ pub type Layout { syntax: Syntax, alignments: List<Alignment>, lines: TreeList<L
 type Line { source: Text, cuts: List<Cut> }
   claim split.cut_only_padding(@source.bytes, @cuts)
   claim every cut in @cuts { split.start_of_text(@source.bytes) <= cut.start }
+  claim every cut in @cuts { cut.end <= content_of(@source.bytes).size }
   claim every cut in @cuts {
     @source.bytes.is_boundary(cut.start) and @source.bytes.is_boundary(cut.end)
   }
@@ -468,11 +469,15 @@ fn add_padded(edit output: Text, line: Line, row: [Slot], spacing: Spacing) {
     output.add(text)
   }
 
+  proof rest_is_padding(line, last)
+  proof padding_is_blank(source, offset, line.cell_end(last), content_of(source).size)
   if line.source.ends_with("\r") { output.push('\r') }
 }
 
 // Returns the column of the last cell that has text, or 0 if none has.
 fn Line.find_last_text(self) -> Size {
+  claim result == @last_with_text(@cuts.size)
+
   var column = @cuts.size
   while column > 0 and @text_at(column).is_empty() { column -= 1 }
   column
@@ -481,6 +486,7 @@ fn Line.find_last_text(self) -> Size {
 // Returns a cell's text, without the line's byte-order mark.
 fn Line.text_at(self, column: Size) -> Str {
   proved require column <= @cuts.size
+  claim result.bytes == @source.bytes[@text_start(column)..@cell_end(column)]
 
   start = if column == 0 { split.text_start(@source) } else { @cuts[column - 1].end }
   if column < @cuts.size {

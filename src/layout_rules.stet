@@ -182,6 +182,8 @@ spec fn content_of(source: [u8]) -> [u8] {
   if source.last() == '\r' { source[..source.size - 1] } else { source }
 }
 
+spec fn ending_of(source: [u8]) -> [u8] { source[content_of(source).size..] }
+
 spec fn Line.cell_start(self, column: Int) -> Int {
   require 0 <= column <= @cuts.size
 
@@ -193,6 +195,19 @@ spec fn Line.text_start(self, column: Int) -> Int {
   require 0 <= column <= @cuts.size
 
   if column == 0 { split.start_of_text(@source.bytes) } else { @cuts[column - 1].end }
+}
+
+spec fn Line.cell_end(self, column: Int) -> Int {
+  require 0 <= column <= @cuts.size
+
+  if column < @cuts.size { @cuts[column].start } else { content_of(@source.bytes).size }
+}
+
+// A cell's own spaces are text, but a line's byte-order mark isn't.
+spec fn Line.has_text(self, column: Int) -> Bool {
+  require 0 <= column <= @cuts.size
+
+  @text_start(column) < @cell_end(column)
 }
 
 // A cell is all that lies between two cuts.
@@ -212,14 +227,32 @@ spec fn Layout.padded_lines(self) -> [[u8]] {
     .map(at => @lines.items()[at].padded(@grid.rows.items()[at], @grid.spacing))
 }
 
-// A padded line ends with its last cell, and any carriage return, just as they were given.
+// A padded line stops at its last text, and then has any carriage return. If it has no text, only
+// its byte-order mark comes before that.
 spec fn Line.padded(self, row: [Slot], spacing: Spacing) -> [u8] {
   require row.size >= @cuts.size
 
-  last = @cuts.size
-  @padded_before(last, row, spacing)
-    + repeated_byte(' ', if last < row.size { row[last].indent(spacing) } else { 0 })
-    + @source.bytes[@text_start(last)..]
+  last = @last_with_text(@cuts.size)
+  ending = ending_of(@source.bytes)
+  if not @has_text(last) { return @source.bytes[..@text_start(0)] + ending }
+  @padded_up_to(last, row, spacing) + @source.bytes[@text_start(last)..@cell_end(last)] + ending
+}
+
+// The last column up to `column` whose cell has text, or 0 if there's none.
+spec fn Line.last_with_text(self, column: Int) -> Int {
+  require 0 <= column <= @cuts.size
+  claim 0 <= result <= column and (result == 0 or @has_text(result))
+  claim every later in result + 1..=column { not @has_text(later) }
+
+  if column == 0 or @has_text(column) { column } else { @last_with_text(column - 1) }
+}
+
+// All that comes before a cell's text in a padded line.
+spec fn Line.padded_up_to(self, column: Int, row: [Slot], spacing: Spacing) -> [u8] {
+  require 0 <= column <= @cuts.size <= row.size
+
+  @padded_before(column, row, spacing)
+    + repeated_byte(' ', if column < row.size { row[column].indent(spacing) } else { 0 })
 }
 
 // Any byte-order mark, and the cells before `column`, each whole and between the spaces that fill

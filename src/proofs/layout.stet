@@ -54,7 +54,8 @@ pub proof fn left_range_is_exact<E>(
 
 // If a text's width is the sum of its bytes' widths, and a space is 1 wide, then a padded line has
 // each cell, whole, at its `x`. A byte-order mark is left behind at the start of the line, and the
-// rest of its cell is where it would be if the mark had come along.
+// rest of its cell is where it would be if the mark had come along. That leaves out just the empty
+// cells that have no text further along their line.
 pub proof fn cell_is_padded_to_its_x(
   layout: Layout,
   line: Int,
@@ -68,34 +69,51 @@ pub proof fn cell_is_padded_to_its_x(
   spec cell = layout.cells(line)[column]
   spec padded = layout.padded_lines()[line]
   spec mark_size = if column == 0 { split.start_of_text(layout.source(line).bytes) } else { 0 }
+  spec stored = layout.lines.items()[line]
+  spec is_padded = any later in column..=stored.cuts.size { stored.has_text(later) }
 
   claim mark_size <= cell.text.size and cell.text.bytes[..mark_size].is_prefix_of(padded)
-  claim any at in 0..=padded.size {
-    appears_at(padded, cell.text.bytes[mark_size..], at)
-      and total_width(padded[..at], byte_widths)
-        == cell.x + total_width(cell.text.bytes[..mark_size], byte_widths)
+  claim if is_padded {
+    any at in 0..=padded.size {
+      appears_at(padded, cell.text.bytes[mark_size..], at)
+        and total_width(padded[..at], byte_widths)
+          == cell.x + total_width(cell.text.bytes[..mark_size], byte_widths)
+    }
   }
 
-  stored = layout.lines.items()[line]
   row = layout.grid.rows.items()[line]
   spacing = layout.grid.spacing
   before = stored.padded_up_to(column, row, spacing)
   padded_has_cell(stored, row, spacing, column)
   padded_part_reaches_x(stored, row, spacing, column, byte_widths)
-  prove padded[..before.size] == before
-    and appears_at(padded, cell.text.bytes[mark_size..], before.size)
+  prove if is_padded {
+    padded[..before.size] == before
+      and appears_at(padded, cell.text.bytes[mark_size..], before.size)
+  }
+}
+
+// A padded line keeps its carriage return. What comes before that only ends in a space if the line
+// was given with one at its end, or with just tabs after it.
+pub proof fn no_line_ends_in_padding(layout: Layout, line: Int) {
+  require 0 <= line < layout.line_count()
+
+  spec source = layout.source(line).bytes
+  spec padded = layout.padded_lines()[line]
+  spec end = padded.size - ending_of(source).size
+
+  claim appears_at(padded, ending_of(source), end)
+  claim if end > 0 and padded[end - 1] == ' ' { ends_in_typed_space(content_of(source)) }
+
+  stored = layout.lines.items()[line]
+  rest_is_padding(stored, stored.last_with_text(stored.cuts.size))
+}
+
+spec fn ends_in_typed_space(content: [u8]) -> Bool {
+  content.find_last_where(byte => byte != '\t') is some(at) and content[at] == ' '
 }
 
 spec fn total_width(text: [u8], byte_widths: [u8; 256]) -> Int {
   text.sum(byte => byte_widths[byte])
-}
-
-// All that comes before a cell's text in a padded line.
-spec fn Line.padded_up_to(self, column: Int, row: [Slot], spacing: Spacing) -> [u8] {
-  require 0 <= column <= @cuts.size <= row.size
-
-  @padded_before(column, row, spacing)
-    + repeated_byte(' ', if column < row.size { row[column].indent(spacing) } else { 0 })
 }
 
 spec fn Line.mark_size(self, column: Int) -> Int {
@@ -107,14 +125,18 @@ spec fn Line.mark_size(self, column: Int) -> Int {
 
 proof fn padded_has_cell(line: Line, row: [Slot], spacing: Spacing, column: Int) {
   require 0 <= column <= line.cuts.size <= row.size
-  claim (
-    line.padded_up_to(column, row, spacing) + line.cell(column)[line.mark_size(column)..]
-  ).is_prefix_of(line.padded(row, spacing))
+
+  spec last = line.last_with_text(line.cuts.size)
+
+  claim if column <= last and line.has_text(last) {
+    (
+      line.padded_up_to(column, row, spacing) + line.cell(column)[line.mark_size(column)..]
+    ).is_prefix_of(line.padded(row, spacing))
+  }
+
   claim line.cell(column)[..line.mark_size(column)].is_prefix_of(line.padded(row, spacing))
 
-  if column < line.cuts.size {
-    padded_parts_grow(line, row, spacing, column + 1, line.cuts.size)
-  }
+  if column < last { padded_parts_grow(line, row, spacing, column + 1, last) }
 }
 
 proof fn padded_parts_grow(line: Line, row: [Slot], spacing: Spacing, column: Int, later: Int) {
@@ -150,4 +172,15 @@ proof fn padding_is_blank(line: [u8], cell_start: Int, start: Int, end: Int) {
   require 0 <= cell_start <= start and split.is_padding(line, start, end)
   claim without_blanks(line[..end])
     == without_blanks(line[..cell_start]) + without_blanks(line[cell_start..start])
+}
+
+// No text is lost by leaving off the empty cells at the end of a line.
+proof fn rest_is_padding(line: Line, column: Int) {
+  require 0 <= column <= line.cuts.size
+  require every later in column + 1..=line.cuts.size { not line.has_text(later) }
+
+  decreases line.cuts.size - column
+  claim split.is_padding(line.source.bytes, line.cell_end(column), line.cell_end(line.cuts.size))
+
+  if column < line.cuts.size { rest_is_padding(line, column + 1) }
 }
