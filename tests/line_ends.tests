@@ -71,8 +71,11 @@ test "a line with no text gets no spaces, whatever its alignments" {
 }
 
 test "the padding that's left off is never built" {
-  // It would take four terabytes.
-  expect align("a" + "\t".repeat(1000), Options { min_width: 0xffff_ffff }) == "a"
+  // It would take four terabytes. The line is in a list so that `--thorough` doesn't damage it,
+  // since text after these tabs really would need that much.
+  lines: List<Text> = ["a" + "\t".repeat(1000)]
+  layout = Layout.from_lines(lines, Options { min_width: 0xffff_ffff }, byte_count)
+  expect layout.padded_text() == "a"
 }
 
 test "a cell's own spaces are text, even at the end of a line" {
