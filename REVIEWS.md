@@ -48,3 +48,48 @@ Each was seen, and follows the rules as they're written, but could hurt a user. 
 
 The limits that the owner has already accepted are as README.md gives them: a string of several
 lines can change, two apostrophes hide a tab between them, and `align` counts color codes.
+
+## 2027-01-06, at 4df1f97
+**No bug found.** This review looked where the one above didn't.
+
+### What was tried
+- 3,000 real Python files and 7,480 C headers, aligned at their comments. Only spaces and tabs
+  changed, and no padding ended a line. 127 of the Python files parsed differently, all because a
+  string of several lines changed, which is an accepted limit.
+- 2,040 of those headers, aligned at tabs, matched Go's tabwriter apart from spaces at line ends.
+- Widths of 78,000 characters, and of words in nine scripts, against glibc's. Only joined emoji and
+  149 rare characters differed. Lines of 200,000 markers in several scripts took under 0.1 s.
+- Memory. It didn't grow over ten million lines of scrolling, or 2,000 reloads of a whole text.
+- Appending, indenting, double-spacing and removing a million lines, one at a time, took under 3 s
+  each, as did keeping a running total. Each layout matched a fresh one.
+- 5,000 random edits gave the same answers in JavaScript as in native code, with widths up to
+  2^32 - 1. A measure that waits, one that calls `align`, and a table within a table all worked.
+
+### More gaps for the owner to decide
+Each was seen, and follows the rules as they're written. The worst are first.
+
+9. **A row whose first cell is empty slips a column to the left,** if its marker is padded before.
+   With the marker `|`, take `Payee|Debit|Credit`, `Rent|950.00|` and `||20.00`. The credit comes
+   out under Debit, by the rule that keeps a comment's indentation. Padding after the marker puts it
+   under Credit.
+
+       Payee |Debit  |Credit
+       Rent  |950.00 |
+       |     |20.00
+
+10. **A marker can change what code means, outside any string.** With `Marker { text: "=" }`,
+    `a == b` becomes `a = = b`, and `x += 1` becomes `x + = 1`. `needs_space` stops those, but it's
+    off by default. Even with it, the marker `#` turns the shell's `echo a\··# c` into
+    `echo a\·# c`, which prints its comment.
+11. **Aligning twice can differ from aligning once, even with every column left.** With the marker
+    `//`, `a⇥// x` above `longer // y` becomes `a·// x`, and the next time `a······// x`. With `//`
+    and `/*`, 997 of the 7,480 headers changed again, so a check that a file is already aligned would
+    reject them. All of those had tabs, and none changed a third time.
+12. **An empty value after a marker leaves a space at the end of its line.** With `:` padded after,
+    `Note:·` stays as it is. NOTES.md's open question keeps that space as text, but it's on the
+    marker's padded side, where spaces are otherwise padding. So it could go with rule 1 kept.
+13. **Some ordinary amounts get the wrong anchor.** In a decimal column, `Rs.700` lines up its 700
+    with the 25 of `Rs.7.25`. `120 m2` is anchored after its last 2, so it misses `120 kg`.
+14. **Gap 7 adds up in an ordinary bill.** Put a wide heading above a wide total, and add each item
+    between them as an editor would, by inserting an empty line and then filling it. 10,000 items
+    take 3 s, and 40,000 take 49 s.
