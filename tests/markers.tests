@@ -176,6 +176,21 @@ test "in a string that isn't closed, only tabs count" {
   expect split("'a\tb = \"c\td\" // e", code) == ["'a", "b = \"c", "d\" // e"]
 }
 
+test "a string after a lone apostrophe keeps its tab" {
+  options = Options { markers: [Marker { ..comment, is_final: true }], quotes: ['"', '\''] }
+  statement = "const SEP: &'static str = \"\t\";"
+  expect align(statement, options) == statement
+
+  layout = Layout(statement + "\t// a tab", options, text => text.size)
+  expect layout.cells(0).map(cell => (cell.text, cell.x)) == [(statement, 0), ("// a tab", 31)]
+  expect split("it's \"a\tb\" // c", options) == ["it's \"a\tb\" // c"]
+}
+
+test "two different quotes that aren't closed don't cost a line its tabs" {
+  layout = Layout("Baker's 9\" pie\t3.00", Options { quotes: ['"', '\''] }, text => text.size)
+  expect layout.cells(0).map(cell => (cell.text, cell.x)) == [("Baker's 9\" pie", 0), ("3.00", 15)]
+}
+
 test "a backslash can keep a string open, but makes no difference to a tab" {
   options = Options { quotes: ['"'] }
   expect split(`"a\"` + "\tb\"\tc", options) == [`"a\"` + "\tb\"", "c"]
