@@ -13,48 +13,71 @@ const options = Options {
 }
 
 const code: List<Text> = ["a", "日", " ", "  ", "\t", "=", ":", `\`]
-const escapes: List<Text> = [`\\`, `\"`, `\'`, "\\\t"]
 
 fn random_run(edit rng: random.Rng, pieces: [Text]) -> Text {
   List.filled_by(rng.below(6), _ => pieces[rng.below(pieces.size)]).join("")
 }
 
-// Returns a string that isn't closed, and the quote that would close it.
-fn random_opening(edit rng: random.Rng) -> (Text, Str) {
-  (quote, other) = if rng.below(2) == 0 { (`"`, "'") } else { ("'", `"`) }
-  contents: List<Text> = ["a", " ", "\t", "\t", "=", ":", "//", other]
-  (quote + random_run(edit rng, contents + escapes), quote)
-}
-
-// No string that starts in one of these is closed, or in a comment even opened.
-fn random_ending(edit rng: random.Rng) -> Text {
-  match rng.below(3) {
-    0 => ""
-    1 => random_opening(edit rng).0
-    else => "//" + random_run(edit rng, code + [`"`, "'"])
-  }
+// Returns a string that isn't closed. It only holds the other quote as one of `others`.
+fn random_opening(edit rng: random.Rng, quote: Str, others: [Text]) -> Text {
+  contents: List<Text> = ["a", " ", "\t", "\t", "=", ":", "//", `\\`, "\\\t", `\` + quote]
+  quote + random_run(edit rng, contents + others)
 }
 
 data Quoted { offset: Int, text: Text }
+data Sample { source: Text, strings: List<Quoted> = [] }
 
-fn random_line(edit rng: random.Rng) -> (Text, List<Quoted>) {
-  var source = random_run(edit rng, code), strings = List<Quoted>()
+// Adds some closed strings, each followed by some of `between`.
+fn Sample.add_strings(
+  edit self,
+  edit rng: random.Rng,
+  quote: Str,
+  others: [Text],
+  between: [Text],
+) {
+  for _ in 0..rng.below(3) {
+    text = random_opening(edit rng, quote, others) + quote
+    @strings.push(Quoted { offset: @source.size, text })
+    @source.add(text + random_run(edit rng, between))
+  }
+}
+
+fn random_quotes(edit rng: random.Rng) -> (Text, Text) {
+  if rng.below(2) == 0 { (`"`, "'") } else { ("'", `"`) }
+}
+
+fn random_line(edit rng: random.Rng) -> Sample {
+  var line = Sample { source: random_run(edit rng, code) }
   for _ in 0..rng.below(4) {
-    (opening, quote) = random_opening(edit rng)
-    strings.push(Quoted { offset: source.size, text: opening + quote })
-    source.add(opening + quote + random_run(edit rng, code))
+    (quote, other) = random_quotes(edit rng)
+    line.add_strings(edit rng, quote, [other, `\` + other], code)
   }
 
-  (source + random_ending(edit rng) + if rng.below(4) == 0 { "\r" } else { "" }, strings)
+  match rng.below(3) {
+    0 => {}
+    1 => line.source.add("//" + random_run(edit rng, code + [`"`, "'"]))
+    else => {
+      // This quote is never closed, since it's escaped from here on. No comment starts after it.
+      (stray, quote) = random_quotes(edit rng)
+      line.source.add(random_opening(edit rng, stray, []))
+      line.add_strings(edit rng, quote, [`\` + stray], code + ["//"])
+      if rng.below(2) == 0 {
+        line.source.add(random_opening(edit rng, quote, [`\` + stray]))
+      }
+    }
+  }
+
+  if rng.below(4) == 0 { line.source.add("\r") }
+  line
 }
 
 test "each closed string comes through in one cell, and no other tab does" (seed: u32) {
   var rng = random.new(seed)
   lines = List.filled_by(20, _ => random_line(edit rng))
-  text = lines.map(line => line.0).join("\n")
+  text = lines.map(line => line.source).join("\n")
   layout = Layout(text, options, cell => cell.size)
   for at, padded in align(text, options).split('\n').list() {
-    strings = lines[at].1
+    strings = lines[at].strings
     var rest = padded
     for string in strings {
       expect layout.cells(at).any(cell => {
