@@ -16,12 +16,15 @@
 4. An edit measures only the new text, and revisits only the runs that it touches.
 5. An edit's range holds every line that it moved, and reaches no further than that needs.
 6. An edit that fails changes nothing.
-7. A string that opens and closes on one line comes through byte for byte, in one cell.
+7. A string that opens and closes on one line comes through byte for byte, in one cell, even after a
+   quote that isn't closed. But a stray quote that pairs with a later one can still let it change.
 8. Aligning a text or removing lines never panics, short of running out of memory.
 9. Throughout a run, right cells end at one x, and decimal cells have their anchors at one x.
 10. No cell starts before its column, or comes within the gap of the next.
 11. Aligning leaves no spaces at the end of a line, except for a cell's own, which rule 1 keeps.
 12. Leaving those spaces off moves nothing that I can see: each cell with text is padded to its x.
+13. Splitting a line takes time in proportion to its length, unless a marker is itself a flag or a
+    part of a joined character.
 
 ## Other rules
 - Lines that are split at different markers share no column. So the comments of `a = 1 // x` and

@@ -58,19 +58,21 @@ pub fn find_cuts(line: Str, syntax: Syntax) -> List<Cut> {
   claim every cut in result { cut.start < cut.end or starts_character(line, cut.start) }
 
   var cuts = List<Cut>(), cell_start = text_start(line), at = cell_start
-  var only_tabs = false  // Nothing else counts after a final marker, or in an unclosed string.
+  var markers_from: Size = 0  // No marker counts after a quote that isn't closed.
+  var only_tabs = false       // Nothing else counts after a final marker.
+  var unclosed = List<u8>()
   while at < line.size {
     invariant cut_only_padding(line, cuts) and cell_start <= at
     invariant cuts.is_empty() or cuts[cuts.size - 1].end == cell_start
     invariant at <= line.size and tabs_are_cut(line, syntax, at, cuts)
-    invariant as_specs(cuts) + cuts_from(line, syntax, at, cell_start, only_tabs)
+    invariant as_specs(cuts) + cuts_from(line, syntax, at, cell_start, markers_from, only_tabs)
       == all_cuts(line, syntax)
 
     // The scan never stops inside a closed string, and has passed over none that's still to come.
     invariant keeps_strings(line, syntax, cuts)
     invariant every position in at..=line.size {
-      is_in_string(line, syntax, start_of_text(line), position)
-        == (not only_tabs and is_in_string(line, syntax, at, position))
+      is_in_string(line, syntax, position)
+        == (not only_tabs and is_in_string_from(line, syntax, at, markers_from, position))
     }
 
     var cut: Cut? = none
@@ -79,14 +81,18 @@ pub fn find_cuts(line: Str, syntax: Syntax) -> List<Cut> {
     } else if only_tabs {
       at += 1
     } else if syntax.quotes.any(quote => quote == line[at]) {
-      match string_end(line, at) {
+      // If a quote wasn't closed, then each later one like it was escaped, and isn't closed either.
+      // Searching again from each of those would take quadratic time.
+      closed_at = if unclosed.has(line[at]) { none } else { string_end(line, at) }
+      match closed_at {
         some(end) => at = end
         none => {
-          only_tabs = true
+          unclosed.push_unique(line[at])
+          markers_from = line.size
           at += 1
         }
       }
-    } else if find_marker(line, at, syntax.markers) is some(index) {
+    } else if at >= markers_from and find_marker(line, at, syntax.markers) is some(index) {
       marker = syntax.markers[index]
       cut = match marker.padding {
         :before => cut_before(line, cell_start, at, index + 1)
@@ -94,12 +100,12 @@ pub fn find_cuts(line: Str, syntax: Syntax) -> List<Cut> {
       }
 
       proof if cut is some(found) {
-        spaces_open_nothing(line, syntax, found.start, found.end)
-        prove not is_in_string(line, syntax, start_of_text(line), found.end)
+        spaces_open_nothing(line, syntax, markers_from, found.start, found.end)
+        prove not is_in_string(line, syntax, found.end)
         prove every position in found.start..=found.end {
-          not is_in_string(line, syntax, start_of_text(line), position)
+          not is_in_string(line, syntax, position)
         } by {
-          spaces_are_on_one_side(line, syntax, start_of_text(line), position, found.end)
+          spaces_are_on_one_side(line, syntax, start_of_text(line), 0, position, found.end)
         }
       }
 

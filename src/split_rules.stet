@@ -36,7 +36,7 @@ pub proof fn cut_keeps_characters(line: [u8], cut: Cut, markers: [Marker]) {
 pub spec fn tabs_are_cut(line: [u8], syntax: Syntax, end: Int, cuts: [Cut]) -> Bool {
   every at in 0..min(end, line.size) {
     line[at] != '\t'
-      or is_in_string(line, syntax, start_of_text(line), at)
+      or is_in_string(line, syntax, at)
       or any cut in cuts { cut.start == at and cut.kind == 0 }
   }
 }
@@ -44,26 +44,41 @@ pub spec fn tabs_are_cut(line: [u8], syntax: Syntax, end: Int, cuts: [Cut]) -> B
 // Whether every closed string is whole, with nothing taken out of it and no padding put in.
 pub spec fn keeps_strings(line: [u8], syntax: Syntax, cuts: [Cut]) -> Bool {
   every cut in cuts {
-    every at in cut.start..=cut.end { not is_in_string(line, syntax, start_of_text(line), at) }
+    every at in cut.start..=cut.end { not is_in_string(line, syntax, at) }
   }
 }
 
-// Whether `position` is between two bytes of a closed string, counting its quotes, that opens at
-// `at` or later. No string opens inside a marker, after a final one or in another string.
-spec fn is_in_string(line: [u8], syntax: Syntax, at: Int, position: Int) -> Bool {
+// Whether `position` is between two bytes of a closed string, counting its quotes.
+spec fn is_in_string(line: [u8], syntax: Syntax, position: Int) -> Bool {
+  is_in_string_from(line, syntax, start_of_text(line), 0, position)
+}
+
+// The same, for a string that opens at `at` or later, if markers count from `markers_from` on. No
+// string opens inside a marker, after a final one or in a closed string.
+spec fn is_in_string_from(
+  line: [u8],
+  syntax: Syntax,
+  at: Int,
+  markers_from: Int,
+  position: Int,
+) -> Bool {
   require 0 <= at
   decreases line.size - at
 
   if at >= line.size or position <= at { return false }
   if any quote in syntax.quotes { quote == line[at] } {
-    end = end_of_string(line, line[at], at + 1) else return false
-    return position < end or is_in_string(line, syntax, end, position)
+    end = end_of_string(line, line[at], at + 1)
+      else return is_in_string_from(line, syntax, at + 1, line.size, position)
+    return position < end or is_in_string_from(line, syntax, end, markers_from, position)
   }
 
-  index =
-    chosen_marker(line, at, syntax.markers) else return is_in_string(line, syntax, at + 1, position)
-  marker = syntax.markers[index]
-  not marker.is_final and is_in_string(line, syntax, at + marker.text.size, position)
+  if at >= markers_from and chosen_marker(line, at, syntax.markers) is some(index) {
+    marker = syntax.markers[index]
+    return not marker.is_final
+      and is_in_string_from(line, syntax, at + marker.text.size, markers_from, position)
+  }
+
+  is_in_string_from(line, syntax, at + 1, markers_from, position)
 }
 
 // Whether these are exactly the cuts that the rules below give.
@@ -72,7 +87,7 @@ pub spec fn follows_rules(line: [u8], syntax: Syntax, cuts: [Cut]) -> Bool {
 }
 
 spec fn all_cuts(line: [u8], syntax: Syntax) -> [SpecCut] {
-  cuts_from(line, syntax, start_of_text(line), start_of_text(line), false)
+  cuts_from(line, syntax, start_of_text(line), start_of_text(line), 0, false)
 }
 
 // A line's text starts after any byte-order mark.
@@ -87,13 +102,14 @@ spec fn as_specs(cuts: [Cut]) -> [SpecCut] {
   cuts.map(cut => SpecCut { start: cut.start, end: cut.end, kind: cut.kind })
 }
 
-// The cuts from `at` on, in a cell that began at `cell_start`. If `only_tabs` is set, markers and
-// quotes don't count.
+// The cuts from `at` on, in a cell that began at `cell_start`. Markers count from `markers_from`
+// on, but if `only_tabs` is set, neither they nor quotes do.
 spec fn cuts_from(
   line: [u8],
   syntax: Syntax,
   at: Int,
   cell_start: Int,
+  markers_from: Int,
   only_tabs: Bool,
 ) -> [SpecCut] {
   require 0 <= cell_start <= at
@@ -102,19 +118,25 @@ spec fn cuts_from(
   if at >= line.size { return [] }
   if line[at] == '\t' {
     return [SpecCut { start: at, end: at + 1, kind: 0 }]
-      + cuts_from(line, syntax, at + 1, at + 1, only_tabs)
+      + cuts_from(line, syntax, at + 1, at + 1, markers_from, only_tabs)
   }
 
-  if only_tabs { return cuts_from(line, syntax, at + 1, cell_start, true) }
+  if only_tabs {
+    return cuts_from(line, syntax, at + 1, cell_start, markers_from, true)
+  }
 
   if any quote in syntax.quotes { quote == line[at] } {
     end = end_of_string(line, line[at], at + 1)
-      else return cuts_from(line, syntax, at + 1, cell_start, true)
-    return cuts_from(line, syntax, end, cell_start, false)
+      else return cuts_from(line, syntax, at + 1, cell_start, line.size, false)
+    return cuts_from(line, syntax, end, cell_start, markers_from, false)
+  }
+
+  if at < markers_from {
+    return cuts_from(line, syntax, at + 1, cell_start, markers_from, false)
   }
 
   index = chosen_marker(line, at, syntax.markers)
-    else return cuts_from(line, syntax, at + 1, cell_start, false)
+    else return cuts_from(line, syntax, at + 1, cell_start, markers_from, false)
   marker = syntax.markers[index]
   marker_end = at + marker.text.size
   match marker.padding {
@@ -122,19 +144,19 @@ spec fn cuts_from(
       start = spaces_start(line, at)
       if start > cell_start {
         return [SpecCut { start, end: at, kind: index + 1 }]
-          + cuts_from(line, syntax, marker_end, at, marker.is_final)
+          + cuts_from(line, syntax, marker_end, at, markers_from, marker.is_final)
       }
     }
     :after => {
       end = spaces_end(line, marker_end)
       if not is_blank_or_edge(line, end) {
         return [SpecCut { start: marker_end, end, kind: index + 1 }]
-          + cuts_from(line, syntax, end, end, marker.is_final)
+          + cuts_from(line, syntax, end, end, markers_from, marker.is_final)
       }
     }
   }
 
-  cuts_from(line, syntax, marker_end, cell_start, marker.is_final)
+  cuts_from(line, syntax, marker_end, cell_start, markers_from, marker.is_final)
 }
 
 // Of the markers that apply, the longest is chosen, and of those the first that's listed.

@@ -103,6 +103,15 @@ fn long_lines() {
   }
 }
 
+// Each apostrophe could start a search of the rest of the line.
+fn unclosed_quotes() -> Duration {
+  first = "'" + `\'`.repeat(1_000_000) + "\"a\tb\""
+  timed("split a line of a million quotes that aren't closed", 1, () => {
+    layout = Layout(first + "\tc", Options { ..options, quotes: ['"', '\''] }, text => text.size)
+    check(layout.cells(0).map(cell => copy cell.text) == [first, "c"])
+  })
+}
+
 fn log_line(number: Int) -> Text {
   if number % 10 == 9 { "" } else { "entry {number}\tdone" }
 }
@@ -128,5 +137,6 @@ fn main() {
 
   // Each gets a second try, since a busy machine can slow the first.
   if long_receipt() > 1s and long_receipt() > 1s { panic("typing a price is too slow") }
+  if unclosed_quotes() > 500ms and unclosed_quotes() > 500ms { panic("splitting is too slow") }
   if scroll_log() > 1s and scroll_log() > 1s { panic("scrolling is too slow") }
 }

@@ -172,8 +172,9 @@ test "each line is read by itself, so its quotes are taken at face value" {
   expect align("\"first\na\tb\nlast\"", code) == "\"first\na b\nlast\""
 }
 
-test "in a string that isn't closed, only tabs count" {
-  expect split("'a\tb = \"c\td\" // e", code) == ["'a", "b = \"c", "d\" // e"]
+test "after a quote that isn't closed, tabs and strings count, but markers don't" {
+  expect split("'a\tb = \"c\td\" // e", code) == ["'a", "b = \"c\td\" // e"]
+  expect split("'a // \"b\tc\"\td", code) == ["'a // \"b\tc\"", "d"]
 }
 
 test "a string after a lone apostrophe keeps its tab" {

@@ -28,25 +28,31 @@ fn is_between_characters(text: Str, at: Int) -> Bool {
   offset == at
 }
 
+// Returns the size of the string that a text begins with, or none if it isn't closed.
+fn string_size(text: [u8]) -> Int? {
+  var is_escaped = false
+  for at, byte in text {
+    if at > 0 and byte == text[0] and not is_escaped { return at + 1 }
+    is_escaped = byte == '\\' and not is_escaped
+  }
+
+  none
+}
+
 fn find_stops(text: Str, options: Options) -> List<(Int, Stop)> {
-  var stops = List<(Int, Stop)>(), marker_end = 0, is_past_final = false
-  var open_quote: u8? = none, is_escaped = false, stops_before_string = 0
+  var stops = List<(Int, Stop)>(), marker_end = 0, string_end = 0
+  var is_past_final = false, is_past_unclosed = false
   for at, byte in text.bytes {
+    if at < string_end { continue }
     if byte == '\t' { stops.push((at, :tab)) }
     if at < marker_end or is_past_final { continue }
 
-    if open_quote is not none {
-      if open_quote == byte and not is_escaped {
-        // The string is closed, so its tabs were text after all.
-        stops.truncate(stops_before_string)
-        open_quote = none
+    if options.quotes.any(quote => quote == byte) {
+      match string_size(text.bytes[at..]) {
+        some(size) => string_end = at + size
+        none => is_past_unclosed = true
       }
-
-      is_escaped = byte == '\\' and not is_escaped
-    } else if options.quotes.any(quote => quote == byte) {
-      open_quote = byte
-      stops_before_string = stops.size
-    } else {
+    } else if not is_past_unclosed {
       // The sort is stable, so markers of one size stay in the order that they were listed.
       longest_first = options.markers.sorted_by(marker => -marker.text.size)
       if longest_first.first_where(marker => applies(marker, text, at)) is some(found) {
