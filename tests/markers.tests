@@ -230,6 +230,36 @@ test "a quote opens a string even if a marker begins with it, but not inside a m
   expect split("a #'\tb'", options) == ["a", "#'", "b'"]
 }
 
+const attribute = Marker { text: `="` }
+
+test "a marker with a quote in it never counts if it's padded after, so a shorter one may" {
+  after = Marker { ..attribute, padding: :after }
+  shorter = Marker { ..equals, padding: :after }
+  expect align(`a="x"`, Options { markers: [after], quotes: ['"'] }) == `a="x"`
+  expect split(`a="x"`, Options { markers: [after], quotes: ['"'] }) == [`a="x"`]
+  expect align(`a="x"`, Options { markers: [after, shorter], quotes: ['"'] }) == `a= "x"`
+  expect align(`a="x"`, Options { markers: [after] }) == `a=" x"`
+}
+
+test "a quote opens a string inside a marker that's padded before" {
+  options = Options { markers: [attribute, Marker { ..comment, is_final: true }], quotes: ['"'] }
+  expect align(`a="http://x"// c`, options) == `a ="http://x" // c`
+  expect split("a=\"b // c\td", options) == ["a", `="b // c`, "d"]
+}
+
+test "a marker stays whole if a string closes inside it" {
+  options = Options { markers: [Marker { text: `=""=` }, equals], quotes: ['"'] }
+  expect split(`a=""=b=c`, options) == ["a", `=""=b`, "=c"]
+}
+
+test "a quote inside a final marker opens no string" {
+  doc = Marker { text: "#'", is_final: true }
+  line = "f() #' a\tit's"
+  expect split(line, Options { markers: [doc], quotes: ['\''] }) == ["f()", "#' a", "it's"]
+  expect split(line, Options { markers: [Marker { ..doc, padding: :after }], quotes: ['\''] })
+    == ["f() #'", "a", "it's"]
+}
+
 fn check_split(source: Str, options: Options) {
   cells = Layout(source, options, text => text.size).cells(0)
   plain = split_plainly(source, options)
