@@ -3,7 +3,7 @@
 import elastic { Layout, Marker, Options, align }
 import random
 
-const options = Options {
+const usual = Options {
   markers: [
     Marker { text: "=" },
     Marker { text: ":", padding: :after },
@@ -71,8 +71,7 @@ fn random_line(edit rng: random.Rng) -> Sample {
   line
 }
 
-test "each closed string comes through in one cell, and no other tab does" (seed: u32) {
-  var rng = random.new(seed)
+fn check_strings(edit rng: random.Rng, options: Options) {
   lines = List.filled_by(20, _ => random_line(edit rng))
   text = lines.map(line => line.source).join("\n")
   layout = Layout(text, options, cell => cell.size)
@@ -90,4 +89,27 @@ test "each closed string comes through in one cell, and no other tab does" (seed
 
     expect padded.count("\t") == strings.sum(string => string.text.count("\t"))
   }
+}
+
+test "each closed string comes through in one cell, and no other tab does" (seed: u32) {
+  var rng = random.new(seed)
+  check_strings(edit rng, usual)
+}
+
+// A marker that reaches into a string, over an empty one, or over that and into the next.
+fn random_quoted_marker(edit rng: random.Rng) -> Marker {
+  (quote, other) = random_quotes(edit rng)
+  starts: List<Text> = ["a", "=", ":", `\`]
+  ends: List<Text> = ["", "", "a", "=", other, quote, quote + "=", quote + quote]
+  Marker {
+    text: starts[rng.below(starts.size)] + quote + ends[rng.below(ends.size)],
+    padding: if rng.below(2) == 0 { :before } else { :after },
+    needs_space: rng.below(4) == 0,
+  }
+}
+
+test "a marker that isn't final hides no string, even if it has quotes in it" (seed: u32) {
+  var rng = random.new(seed)
+  quoted = List.filled_by(8, _ => random_quoted_marker(edit rng))
+  check_strings(edit rng, Options { ..usual, markers: usual.markers + quoted })
 }
