@@ -17,7 +17,8 @@
 5. An edit's range holds every line that it moved, and reaches no further than that needs.
 6. An edit that fails changes nothing.
 7. A string that opens and closes on one line comes through byte for byte, in one cell, even after a
-   quote that isn't closed. But a stray quote that pairs with a later one can still let it change.
+   quote that isn't closed, or if it opens inside a marker that isn't final. But a stray quote that
+   pairs with a later one can still let a string change.
 8. Aligning a text or removing lines never panics, short of running out of memory.
 9. Throughout a run, right cells end at one x, and decimal cells have their anchors at one x.
 10. No cell starts before its column, or comes within the gap of the next.
@@ -42,7 +43,8 @@
   padded after doesn't match the emoji `➡️`, which you can list as a marker of its own.
 - A tab splits a line even after a final marker, and one that ends a line makes an empty last cell.
 - In a string, a backslash escapes the next character.
-- A quote opens a string even if a marker begins with it. One that's further into a marker doesn't.
+- A quote opens a string even if a marker begins with it, so that marker never counts.
+- No marker counts inside another that does, even after a string that opens and closes in it.
 - If two markers have the same text and both apply, the first one listed is used.
 - A text is split into lines at line feeds, so one that ends with a line feed has an empty last
   line.

@@ -58,7 +58,7 @@ pub fn find_cuts(line: Str, syntax: Syntax) -> List<Cut> {
   claim every cut in result { cut.start < cut.end or starts_character(line, cut.start) }
 
   var cuts = List<Cut>(), cell_start = text_start(line), at = cell_start
-  var markers_from: Size = 0  // No marker counts after a quote that isn't closed.
+  var markers_from: Size = 0  // No marker counts inside another, or after an unclosed quote.
   var only_tabs = false       // Nothing else counts after a final marker.
   var unclosed = List<u8>()
   while at < line.size {
@@ -92,7 +92,7 @@ pub fn find_cuts(line: Str, syntax: Syntax) -> List<Cut> {
           at += 1
         }
       }
-    } else if at >= markers_from and find_marker(line, at, syntax.markers) is some(index) {
+    } else if at >= markers_from and find_marker(line, at, syntax) is some(index) {
       marker = syntax.markers[index]
       cut = match marker.padding {
         :before => cut_before(line, cell_start, at, index + 1)
@@ -110,7 +110,8 @@ pub fn find_cuts(line: Str, syntax: Syntax) -> List<Cut> {
       }
 
       only_tabs = marker.is_final
-      at += marker.text.size
+      markers_from = at + marker.text.size
+      at += 1  // A quote further into the marker may open a string.
     } else {
       at += 1
     }
@@ -133,18 +134,20 @@ pub fn text_start(line: [u8]) -> Size {
 }
 
 // Returns the index of the longest marker that starts at `at`, or of the first if some are equal.
-fn find_marker(line: Str, at: Size, markers: [Marker]) -> Size? {
+fn find_marker(line: Str, at: Size, syntax: Syntax) -> Size? {
   require at < line.size
-  claim result == chosen_marker(line, at, markers)
+  claim result == chosen_marker(line, at, syntax.markers, syntax.quotes)
 
+  Syntax { markers, quotes } = syntax
   var longest: Size? = none, longest_size = 0
   for index, marker in markers {
-    invariant longest == chosen_marker(line, at, markers[..index])
+    invariant longest == chosen_marker(line, at, markers[..index], quotes)
     invariant longest_size == if longest is some(best) { markers[best].text.size } else { 0 }
 
     if marker.text[0] != line[at] or marker.text.size <= longest_size { continue }
     if line[at..].starts_with(marker.text)
         and (not marker.needs_space or has_space(line, at, marker))
+        and not would_pad_string(marker, quotes)
         and can_pad(line, at, marker) {
       longest = index
       longest_size = marker.text.size
@@ -161,6 +164,13 @@ fn has_space(line: [u8], at: Size, marker: Marker) -> Bool {
   }
 
   beside < text_start(line) or line.get(beside) is none | some(' ' | '\t')
+}
+
+// If a string opens inside a marker, then padding after that marker could land in the string.
+fn would_pad_string(marker: Marker, quotes: [Quote]) -> Bool {
+  marker.padding is :after
+    and not marker.is_final
+    and quotes.any(quote => marker.text.bytes.has(quote))
 }
 
 // Padding would break up a character such as an emoji, if the marker is only a part of it.

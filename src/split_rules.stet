@@ -54,7 +54,7 @@ spec fn is_in_string(line: [u8], syntax: Syntax, position: Int) -> Bool {
 }
 
 // The same, for a string that opens at `at` or later, if markers count from `markers_from` on. No
-// string opens inside a marker, after a final one or in a closed string.
+// string opens inside a final marker, after one or in a closed string.
 spec fn is_in_string_from(
   line: [u8],
   syntax: Syntax,
@@ -72,10 +72,10 @@ spec fn is_in_string_from(
     return position < end or is_in_string_from(line, syntax, end, markers_from, position)
   }
 
-  if at >= markers_from and chosen_marker(line, at, syntax.markers) is some(index) {
+  if at >= markers_from and chosen_marker(line, at, syntax.markers, syntax.quotes) is some(index) {
     marker = syntax.markers[index]
     return not marker.is_final
-      and is_in_string_from(line, syntax, at + marker.text.size, markers_from, position)
+      and is_in_string_from(line, syntax, at + 1, at + marker.text.size, position)
   }
 
   is_in_string_from(line, syntax, at + 1, markers_from, position)
@@ -135,7 +135,7 @@ spec fn cuts_from(
     return cuts_from(line, syntax, at + 1, cell_start, markers_from, false)
   }
 
-  index = chosen_marker(line, at, syntax.markers)
+  index = chosen_marker(line, at, syntax.markers, syntax.quotes)
     else return cuts_from(line, syntax, at + 1, cell_start, markers_from, false)
   marker = syntax.markers[index]
   marker_end = at + marker.text.size
@@ -144,29 +144,29 @@ spec fn cuts_from(
       start = spaces_start(line, at)
       if start > cell_start {
         return [SpecCut { start, end: at, kind: index + 1 }]
-          + cuts_from(line, syntax, marker_end, at, markers_from, marker.is_final)
+          + cuts_from(line, syntax, at + 1, at, marker_end, marker.is_final)
       }
     }
     :after => {
       end = spaces_end(line, marker_end)
       if not is_blank_or_edge(line, end) {
         return [SpecCut { start: marker_end, end, kind: index + 1 }]
-          + cuts_from(line, syntax, end, end, markers_from, marker.is_final)
+          + cuts_from(line, syntax, end, end, marker_end, marker.is_final)
       }
     }
   }
 
-  cuts_from(line, syntax, marker_end, cell_start, markers_from, marker.is_final)
+  cuts_from(line, syntax, at + 1, cell_start, marker_end, marker.is_final)
 }
 
 // Of the markers that apply, the longest is chosen, and of those the first that's listed.
-spec fn chosen_marker(line: [u8], at: Int, markers: [Marker]) -> Int? {
-  claim (result is none) == every marker in markers { not applies(marker, line, at) }
+spec fn chosen_marker(line: [u8], at: Int, markers: [Marker], quotes: [Quote]) -> Int? {
+  claim (result is none) == every marker in markers { not applies(marker, line, at, quotes) }
   claim if result is some(chosen) {
     0 <= chosen < markers.size
-      and applies(markers[chosen], line, at)
+      and applies(markers[chosen], line, at, quotes)
       and every index, other in markers {
-        if applies(other, line, at) {
+        if applies(other, line, at, quotes) {
           other.text.size < markers[chosen].text.size
             or (other.text.size == markers[chosen].text.size and chosen <= index)
         }
@@ -174,8 +174,8 @@ spec fn chosen_marker(line: [u8], at: Int, markers: [Marker]) -> Int? {
   }
 
   last = markers.last() else return none
-  earlier = chosen_marker(line, at, markers[..markers.size - 1])
-  if not applies(last, line, at) { return earlier }
+  earlier = chosen_marker(line, at, markers[..markers.size - 1], quotes)
+  if not applies(last, line, at, quotes) { return earlier }
   if earlier is some(index) and markers[index].text.size >= last.text.size {
     earlier
   } else {
@@ -195,12 +195,15 @@ spec fn end_of_string(line: [u8], quote: u8, at: Int) -> Int? {
 }
 
 // Whether a marker's text is at `at`. Its padded side can't be inside a character, and has to have
-// a space if it needs one.
-spec fn applies(marker: Marker, line: [u8], at: Int) -> Bool {
+// a space if it needs one. If it's padded after and has a quote in it, then it has to be final.
+spec fn applies(marker: Marker, line: [u8], at: Int, quotes: [Quote]) -> Bool {
   beside = if marker.padding is :before { at - 1 } else { at + marker.text.size }
   appears_at(line, marker.text.bytes, at)
     and starts_character(line, if marker.padding is :before { at } else { beside })
     and (not marker.needs_space or is_blank_or_edge(line, beside))
+    and (marker.padding is :before
+      or marker.is_final
+      or every quote in quotes { not marker.text.bytes.has(quote) })
 }
 
 // Whether `at` is the end of the line, or the start of a character as a person sees it.

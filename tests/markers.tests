@@ -219,15 +219,15 @@ test "closing a string takes its tab out of the run" {
   expect layout.cells(0).size == 1 and layout.cells(1)[1].x == 2
 }
 
-test "a quote opens a string even if a marker begins with it, but not inside a marker" {
+test "a quote opens a string even if a marker begins with it, or has it further in" {
   options = Options {
     markers: [Marker { text: "'" }, Marker { text: "#'" }, equals],
     quotes: ['\''],
   }
 
   expect split("a ' b = c", options) == ["a ' b = c"]
-  expect split("a #' b = c", options) == ["a", "#' b", "= c"]
-  expect split("a #'\tb'", options) == ["a", "#'", "b'"]
+  expect split("a #' b = c", options) == ["a", "#' b = c"]
+  expect split("a #'\tb'", options) == ["a", "#'\tb'"]
 }
 
 const attribute = Marker { text: `="` }

@@ -9,7 +9,12 @@ pub type Stop = tab | marker(Marker)
 // `stops[i]` is what ends `cells[i]`, so there's one more cell than there are stops.
 pub data Line { source: Text, cells: List<Text>, offsets: List<Int>, stops: List<Stop> }
 
-fn applies(marker: Marker, text: Str, at: Int) -> Bool {
+fn is_quote(byte: u8, options: Options) -> Bool { options.quotes.any(quote => quote == byte) }
+
+fn applies(marker: Marker, text: Str, at: Int, options: Options) -> Bool {
+  has_quote = marker.text.bytes.any(byte => is_quote(byte, options))
+  if has_quote and marker.padding is :after and not marker.is_final { return false }
+
   before = text.bytes[..at]
   after = text.bytes[at..].strip_prefix(marker.text) else return false
   padded_side = if marker.padding is :before { at } else { text.size - after.size }
@@ -45,17 +50,17 @@ fn find_stops(text: Str, options: Options) -> List<(Int, Stop)> {
   for at, byte in text.bytes {
     if at < string_end { continue }
     if byte == '\t' { stops.push((at, :tab)) }
-    if at < marker_end or is_past_final { continue }
+    if is_past_final { continue }
 
-    if options.quotes.any(quote => quote == byte) {
+    if is_quote(byte, options) {
       match string_size(text.bytes[at..]) {
         some(size) => string_end = at + size
         none => is_past_unclosed = true
       }
-    } else if not is_past_unclosed {
+    } else if at >= marker_end and not is_past_unclosed {
       // The sort is stable, so markers of one size stay in the order that they were listed.
       longest_first = options.markers.sorted_by(marker => -marker.text.size)
-      if longest_first.first_where(marker => applies(marker, text, at)) is some(found) {
+      if longest_first.first_where(marker => applies(marker, text, at, options)) is some(found) {
         stops.push((at, :marker(found)))
         marker_end = at + found.text.size
         is_past_final = found.is_final
@@ -99,7 +104,20 @@ pub fn split_plainly(source: Str, options: Options) -> Line {
 
 // These overlap one another and the quotes, and are few enough that a list often repeats one.
 const marker_texts: List<elastic.MarkerText> = [
-  "=", "=", "==", "=:", ":", ":", "= :", "→", "'", "='",
+  "=",
+  "=",
+  "==",
+  "=:",
+  ":",
+  ":",
+  "= :",
+  "→",
+  "'",
+  "='",
+  `:"`,
+  "=''",
+  "=''=",
+  `='"`,
 ]
 
 // The last two join the character before them and the one after.

@@ -24,9 +24,9 @@ proof fn spaces_are_on_one_side(
       spaces_are_on_one_side(line, syntax, next, markers_from, start, end)
     }
 
-    if chosen_marker(line, at, syntax.markers) is some(index) {
+    if chosen_marker(line, at, syntax.markers, syntax.quotes) is some(index) {
       marker_end = at + syntax.markers[index].text.size
-      spaces_are_on_one_side(line, syntax, marker_end, markers_from, start, end)
+      spaces_are_on_one_side(line, syntax, at + 1, marker_end, start, end)
     }
   }
 }
