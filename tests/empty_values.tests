@@ -1,0 +1,32 @@
+// Tests markers that are padded after, where there's no value after them.
+import elastic { Cell, Layout, Marker, Options, align }
+
+const comma = Marker { text: ",", padding: :after }
+const colon = Marker { text: ":", padding: :after }
+
+fn byte_count(text: Str) -> Int { text.size }
+
+test "a row that ends in an empty value keeps a credit under its heading" {
+  (spaces, offset) = each(("", 12), ("  ", 14))
+  lines: List<Text> = ["Payee,Debit,Credit", "Rent,950.00," + spaces, ",,20.00"]
+  layout = Layout.from_lines(lines, Options { markers: [comma] }, byte_count)
+  expect layout.cells(0)[2].x == 15 and layout.cells(2)[2].x == 15
+  expect layout.cells(1)[2..] == [Cell { text: "", offset, x: 15 }]
+  expect layout.padded_text() == """
+    Payee, Debit,  Credit
+    Rent,  950.00,
+    ,      ,       20.00
+    """
+}
+
+test "a heading that ends in a marker ends a run" {
+  expect align("a: 1\nItems:\nlong: 2", Options { markers: [colon] }) == "a: 1\nItems:\nlong: 2"
+}
+
+test "a marker only splits at the end of a line that it has already split" {
+  options = Options { markers: [comma, colon], quotes: ['"'] }
+  (line, cell_count) =
+    each(("a,b:c,", 4), ("a,b\tc,\r", 4), ("a:b,", 2), ("a\tb,", 2), ("a,\tb,", 2), (`"a,b",`, 1))
+
+  expect Layout(line, options, byte_count).cells(0).size == cell_count
+}
