@@ -1,5 +1,6 @@
 // Tests markers that are padded after, where there's no value after them.
 import elastic { Cell, Layout, Marker, Options, align }
+import random
 
 const comma = Marker { text: ",", padding: :after }
 const colon = Marker { text: ":", padding: :after }
@@ -29,4 +30,17 @@ test "a marker only splits at the end of a line that it has already split" {
     each(("a,b:c,", 4), ("a,b\tc,\r", 4), ("a:b,", 2), ("a\tb,", 2), ("a,\tb,", 2), (`"a,b",`, 1))
 
   expect Layout(line, options, byte_count).cells(0).size == cell_count
+}
+
+// A row of two values is left out, since it looks like a heading if the second is empty.
+test "each value of a table is under its heading, whichever ones are empty" (seed: u32) {
+  var rng = random.new(seed)
+  column_count = 3 + rng.below(4)
+  rows = List.filled_by(6, _ => List.filled_by(column_count, _ => "ab".repeat(rng.below(4))))
+  lines = rows.map(values => values.join("," + " ".repeat(rng.below(3))))
+  layout = Layout.from_lines(lines, Options { markers: [colon, comma] }, byte_count)
+  for at, values in rows {
+    expect layout.cells(at).map(cell => copy cell.text.trim_suffix(",")) == values
+    expect layout.cells(at).map(cell => cell.x) == layout.cells(0).map(cell => cell.x)
+  }
 }
