@@ -37,15 +37,17 @@
   width. A Layout can be given a measure that skips them.
 - Each edit is passed its measure, so that it can use ports. A different one gives wrong positions
   with no warning.
-- A marker with no text on its padded side, within its cell, doesn't split the line. So a comment on
-  a line of its own keeps its indentation, and `label:` gains no trailing spaces.
+- A marker that's padded before doesn't split the line if its cell has only spaces before it. So a
+  comment on a line of its own keeps its indentation.
+- A marker that's padded after makes no split of its own if a tab follows it, even after spaces.
 - A marker doesn't count if its padded side is inside a character as a person sees it. So `➡` that's
   padded after doesn't match the emoji `➡️`, which you can list as a marker of its own.
 - A tab splits a line even after a final marker, and one that ends a line makes an empty last cell.
 - In a string, a backslash escapes the next character.
 - A quote opens a string even if a marker begins with it, so that marker never counts.
 - No marker counts inside another that does, even after a string that opens and closes in it.
-- If two markers have the same text and both apply, the first one listed is used.
+- If two markers have the same text and both apply, the first one listed is used. They're still
+  different markers, so a split at one doesn't let the other split at the end of the line.
 - A text is split into lines at line feeds, so one that ends with a line feed has an empty last
   line.
 - A byte-order mark at the start of a line stays in its first cell, but doesn't count as text there.

@@ -63,9 +63,9 @@ pub fn find_cuts(line: Str, syntax: Syntax) -> List<Cut> {
   var unclosed = List<u8>()
   while at < line.size {
     invariant cut_only_padding(line, cuts) and cell_start <= at
-    invariant cuts.is_empty() or cuts[cuts.size - 1].end == cell_start
+    invariant cell_start == (cuts.last()?.end else start_of_text(line))
     invariant at <= line.size and tabs_are_cut(line, syntax, at, cuts)
-    invariant as_specs(cuts) + cuts_from(line, syntax, at, cell_start, markers_from, only_tabs)
+    invariant cuts_from(line, syntax, at, as_specs(cuts), markers_from, only_tabs)
       == all_cuts(line, syntax)
 
     // The scan never stops inside a closed string, and has passed over none that's still to come.
@@ -96,7 +96,7 @@ pub fn find_cuts(line: Str, syntax: Syntax) -> List<Cut> {
       marker = syntax.markers[index]
       cut = match marker.padding {
         :before => cut_before(line, cell_start, at, index + 1)
-        :after => cut_after(line, at + marker.text.size, index + 1)
+        :after => cut_after(line, at + marker.text.size, index + 1, cuts)
       }
 
       proof if cut is some(found) {
@@ -207,8 +207,10 @@ fn cut_before(line: [u8], cell_start: Size, marker_start: Size, kind: Size) -> C
   if start > cell_start { Cut { start, end: marker_start, kind } } else { none }
 }
 
-// A marker with no text after it in its cell makes no cut, so a line gains no trailing spaces.
-fn cut_after(line: [u8], marker_end: Size, kind: Size) -> Cut? {
+// A marker that ends a line only makes a cut if it has made one already. So a row keeps its empty
+// last value, and a heading stays out of the columns. One before a tab leaves the cut to that tab.
+fn cut_after(line: [u8], marker_end: Size, kind: Size, earlier: [Cut]) -> Cut? {
   end = line.skip(marker_end, " ")
-  if end < line.size and line[end] != '\t' { Cut { start: marker_end, end, kind } } else { none }
+  splits = if end < line.size { line[end] != '\t' } else { earlier.any(cut => cut.kind == kind) }
+  if splits { Cut { start: marker_end, end, kind } } else { none }
 }

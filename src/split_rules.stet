@@ -87,7 +87,7 @@ pub spec fn follows_rules(line: [u8], syntax: Syntax, cuts: [Cut]) -> Bool {
 }
 
 spec fn all_cuts(line: [u8], syntax: Syntax) -> [SpecCut] {
-  cuts_from(line, syntax, start_of_text(line), start_of_text(line), 0, false)
+  cuts_from(line, syntax, start_of_text(line), [], 0, false)
 }
 
 // A line's text starts after any byte-order mark.
@@ -102,61 +102,64 @@ spec fn as_specs(cuts: [Cut]) -> [SpecCut] {
   cuts.map(cut => SpecCut { start: cut.start, end: cut.end, kind: cut.kind })
 }
 
-// The cuts from `at` on, in a cell that began at `cell_start`. Markers count from `markers_from`
-// on, but if `only_tabs` is set, neither they nor quotes do.
+// A line's cuts, given those that were made before `at`. Markers count from `markers_from` on, but
+// if `only_tabs` is set, neither they nor quotes do.
 spec fn cuts_from(
   line: [u8],
   syntax: Syntax,
   at: Int,
-  cell_start: Int,
+  made: [SpecCut],
   markers_from: Int,
   only_tabs: Bool,
 ) -> [SpecCut] {
-  require 0 <= cell_start <= at
+  require 0 <= at
   decreases line.size - at
 
-  if at >= line.size { return [] }
+  if at >= line.size { return made }
   if line[at] == '\t' {
-    return [SpecCut { start: at, end: at + 1, kind: 0 }]
-      + cuts_from(line, syntax, at + 1, at + 1, markers_from, only_tabs)
+    cut = SpecCut { start: at, end: at + 1, kind: 0 }
+    return cuts_from(line, syntax, at + 1, made + [cut], markers_from, only_tabs)
   }
 
   if only_tabs {
-    return cuts_from(line, syntax, at + 1, cell_start, markers_from, true)
+    return cuts_from(line, syntax, at + 1, made, markers_from, true)
   }
 
   if any quote in syntax.quotes { quote == line[at] } {
     end = end_of_string(line, line[at], at + 1)
-      else return cuts_from(line, syntax, at + 1, cell_start, line.size, false)
-    return cuts_from(line, syntax, end, cell_start, markers_from, false)
+      else return cuts_from(line, syntax, at + 1, made, line.size, false)
+    return cuts_from(line, syntax, end, made, markers_from, false)
   }
 
   if at < markers_from {
-    return cuts_from(line, syntax, at + 1, cell_start, markers_from, false)
+    return cuts_from(line, syntax, at + 1, made, markers_from, false)
   }
 
   index = chosen_marker(line, at, syntax.markers, syntax.quotes)
-    else return cuts_from(line, syntax, at + 1, cell_start, markers_from, false)
+    else return cuts_from(line, syntax, at + 1, made, markers_from, false)
   marker = syntax.markers[index]
   marker_end = at + marker.text.size
+  kind = index + 1
   match marker.padding {
     :before => {
       start = spaces_start(line, at)
+      cell_start = made.last()?.end else start_of_text(line)
       if start > cell_start {
-        return [SpecCut { start, end: at, kind: index + 1 }]
-          + cuts_from(line, syntax, at + 1, at, marker_end, marker.is_final)
+        cut = SpecCut { start, end: at, kind }
+        return cuts_from(line, syntax, at + 1, made + [cut], marker_end, marker.is_final)
       }
     }
     :after => {
       end = spaces_end(line, marker_end)
-      if not is_blank_or_edge(line, end) {
-        return [SpecCut { start: marker_end, end, kind: index + 1 }]
-          + cuts_from(line, syntax, end, end, marker_end, marker.is_final)
+      has_split = any earlier in made { earlier.kind == kind }
+      if not is_blank_or_edge(line, end) or (end == line.size and has_split) {
+        cut = SpecCut { start: marker_end, end, kind }
+        return cuts_from(line, syntax, end, made + [cut], marker_end, marker.is_final)
       }
     }
   }
 
-  cuts_from(line, syntax, at + 1, cell_start, marker_end, marker.is_final)
+  cuts_from(line, syntax, at + 1, made, marker_end, marker.is_final)
 }
 
 // Of the markers that apply, the longest is chosen, and of those the first that's listed.

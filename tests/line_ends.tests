@@ -1,7 +1,7 @@
 // Tests that no padding is left at the end of a line.
 import elastic { Alignment, Layout, Marker, Options, Span, align }
 import random
-import ./plain_split { random_options, random_source }
+import ./plain_split { random_options, random_source, split_plainly }
 
 fn byte_count(text: Str) -> Int { text.size }
 
@@ -97,13 +97,16 @@ test "a cell is empty by its text, and not by its width" {
   expect Layout("a\t\t", Options {}, _ => 5).padded_text() == "a"
 }
 
-test "an aligned line ends in a space only if one was typed there" (seed: u32) {
+test "an aligned line ends in a space only if one was typed there as text" (seed: u32) {
   var rng = random.new(seed)
   sources = List.filled_by(50, _ => random_source(edit rng))
-  for at, padded in align(sources.join("\n"), random_options(edit rng)).split('\n').list() {
+  options = random_options(edit rng)
+  for at, padded in align(sources.join("\n"), options).split('\n').list() {
     ending = if sources[at].ends_with("\r") { "\r" } else { "" }
     typed = sources[at].trim_suffix(ending).trim_end_chars("\t")
+    cells = split_plainly(sources[at], options).cells
+    is_text = cells.join("").ends_with(" ")
     expect padded.ends_with(ending)
-    expect padded.trim_suffix(ending).ends_with(" ") == typed.ends_with(" ")
+    expect padded.trim_suffix(ending).ends_with(" ") == (typed.ends_with(" ") and is_text)
   }
 }

@@ -89,7 +89,7 @@ pub fn split_plainly(source: Str, options: Options) -> Line {
       }
       :marker(marker) => {
         rest = text[at + marker.text.size..].trim_start_chars(" ")
-        if rest.is_empty() or rest.starts_with("\t") { continue }
+        if (rest.is_empty() and not stops.has(stop)) or rest.starts_with("\t") { continue }
         cells.push(text[start..at + marker.text.size])
         offsets.push(text.size - rest.size)
       }
