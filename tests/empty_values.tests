@@ -1,5 +1,5 @@
 // Tests markers that are padded after, where there's no value after them.
-import elastic { Cell, Layout, Marker, Options, align }
+import elastic { Cell, Layout, Marker, Options, Span, align }
 import random
 
 const comma = Marker { text: ",", padding: :after }
@@ -43,4 +43,39 @@ test "each value of a table is under its heading, whichever ones are empty" (see
     expect layout.cells(at).map(cell => copy cell.text.trim_suffix(",")) == values
     expect layout.cells(at).map(cell => cell.x) == layout.cells(0).map(cell => cell.x)
   }
+}
+
+// Also returns the texts that were measured.
+fn lay_out(lines: [Str], options: Options) -> (Layout, List<Text>) {
+  var measured = List<Text>()
+  layout = Layout.from_lines(lines, options, text => {
+    measured.push(text)
+    text.size
+  })
+
+  (layout, measured)
+}
+
+test "spaces between a marker and the end of the line are padding" {
+  (layout, measured) = lay_out(["Name: x", "Note:  \r", "Address: y"], Options { markers: [colon] })
+  expect layout.padded_line(1) == "Note:\r" and layout.source(1) == "Note:  \r"
+  expect layout.cells(1) == [Cell { text: "Note:", offset: 0, x: 0 }]
+  expect measured == ["Name:", "Address:"]
+  expect layout.cells(0)[1].x == 6 and layout.cells(2)[1].x == 9
+}
+
+test "spaces between a marker and a tab are padding, and the tab ends the column" {
+  var (layout, measured) = lay_out(["Note:  \ty", "To: \t"], Options { markers: [colon] })
+  expect layout.padded_text() == "Note: y\nTo:" and measured == ["Note:", "To:"]
+  expect layout.cells(0)[1..] == [Cell { text: "y", offset: 8, x: 6 }]
+  expect layout.cells(1)[1..] == [Cell { text: "", offset: 5, x: 6 }]
+  expect layout.insert(2, ["Subject\tz"], byte_count) == Span { start: 0, end: 3 }
+  expect layout.cells(0)[1].x == 8
+}
+
+test "any other spaces that end a cell are its text" {
+  options = Options { markers: [colon, Marker { text: "//", is_final: true }], quotes: ['"'] }
+  line = each("a ", "Note: x ", "// Note: ", "\"Note: ", "a // ")
+  expect align(line, options) == line
+  expect align("a\t ", options) == "a  "
 }
