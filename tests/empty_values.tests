@@ -1,6 +1,7 @@
 // Tests markers that are padded after, where there's no value after them.
 import elastic { Cell, Layout, Marker, Options, Span, align }
 import random
+import ./plain_split { random_alignments }
 
 const comma = Marker { text: ",", padding: :after }
 const colon = Marker { text: ":", padding: :after }
@@ -78,4 +79,31 @@ test "any other spaces that end a cell are its text" {
   line = each("a ", "Note: x ", "// Note: ", "\"Note: ", "a // ")
   expect align(line, options) == line
   expect align("a\t ", options) == "a  "
+}
+
+// Every marker in a line of these counts, and none of them begins with a space.
+const pieces: List<Text> = ["a", "b ", "1.5", "\t", ":", ":", ",", "="]
+
+test "the spaces after a marker change nothing that's drawn or measured" (seed: u32) {
+  var rng = random.new(seed)
+  options = Options {
+    markers: [colon, comma, Marker { text: "=" }],
+    alignments: random_alignments(edit rng),
+  }
+
+  lines = List.filled_by(20, _ => {
+    line = List.filled_by(rng.below(6), _ => pieces[rng.below(pieces.size)]).join("")
+    if rng.below(4) == 0 { line + "\r" } else { line }
+  })
+
+  spaces = " ".repeat(1 + rng.below(3))
+  spaced_lines = lines.map(line => line.replace(":", ":" + spaces).replace(",", "," + spaces))
+  (tight, tight_measured) = lay_out(lines, options)
+  (spaced, spaced_measured) = lay_out(spaced_lines, options)
+  expect spaced.padded_text() == tight.padded_text() and spaced_measured == tight_measured
+  for at, source in spaced_lines {
+    expect spaced.source(at) == source
+    expect spaced.cells(at).map(cell => (cell.text, cell.x))
+      == tight.cells(at).map(cell => (cell.text, cell.x))
+  }
 }
