@@ -1,11 +1,7 @@
 # Notes
 
 ## Open questions
-- Should spaces that you typed at the end of a line's text go too? "Aligning leaves no spaces at the
-  end of a line" clashes there with rule 1, since spaces in a cell are text. Rule 1 is kept, so only
-  padding is left off, and a whitespace check will still reject such a line. With ⇥ for a tab and ·
-  for a space, `a·` and `label:·` stay as they are, and `a·⇥` becomes `a·`. A cell of just spaces
-  isn't empty, so it's still padded to its x, and `a⇥·` becomes `a··`.
+None.
 
 ## Rules that must always hold
 1. Whatever the alignments, only padding changes. My cells and markers come through intact and in
@@ -23,6 +19,7 @@
 9. Throughout a run, right cells end at one x, and decimal cells have their anchors at one x.
 10. No cell starts before its column, or comes within the gap of the next.
 11. Aligning leaves no spaces at the end of a line, except for a cell's own, which rule 1 keeps.
+    Those directly after a marker that counts, and is padded after, are never a cell's own.
 12. Leaving those spaces off moves nothing that I can see: each cell with text is padded to its x.
 13. Splitting a line takes time in proportion to its length, unless a marker is itself a flag or a
     part of a joined character.
@@ -33,13 +30,16 @@
   spaces.
 - Tabs outside closed strings are padding, and so are the spaces on a marker's padded side. Other
   whitespace is text, so a comment that's indented with no-break spaces is taken for a trailing one.
+- Any other spaces that end a cell are its text, and stay. A cell of just spaces is still padded to
+  its x.
 - `align` doesn't skip a terminal's color codes, whose letters and digits count toward a cell's
   width. A Layout can be given a measure that skips them.
 - Each edit is passed its measure, so that it can use ports. A different one gives wrong positions
   with no warning.
 - A marker that's padded before doesn't split the line if its cell has only spaces before it. So a
   comment on a line of its own keeps its indentation.
-- A marker that's padded after makes no split of its own if a tab follows it, even after spaces.
+- A marker that's padded after makes no split of its own if a tab follows it, even after spaces. Its
+  cell ends at that tab, and so shares a column with others that do.
 - A marker doesn't count if its padded side is inside a character as a person sees it. So `➡` that's
   padded after doesn't match the emoji `➡️`, which you can list as a marker of its own.
 - A tab splits a line even after a final marker, and one that ends a line makes an empty last cell.

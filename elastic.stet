@@ -9,7 +9,7 @@ part src/layout_rules, src/proofs/layout
 import unicode
 import ./src/alignment { alignment_of, find_anchor }
 import ./src/columns { Grid, Slot, Spacing }
-import ./src/split { Cut, Syntax }
+import ./src/split { Cut, Split, Syntax }
 import ./src/tree_list { TreeList }
 
 // A width from 0 to 2^32 - 1, in whatever unit the caller measures text.
@@ -96,10 +96,13 @@ pub type Layout { syntax: Syntax, alignments: List<Alignment>, lines: TreeList<L
   claim rows_match(@lines.items(), @grid.rows.items())
   claim every line in @lines.items() { line.is_split_by(@syntax) }
 
-type Line { source: Text, cuts: List<Cut> }
+// `end` is where the last cell ends.
+type Line { source: Text, cuts: List<Cut>, end: Size }
   claim split.cut_only_padding(@source.bytes, @cuts)
+  claim split.is_padding(@source.bytes, @end, content_of(@source.bytes).size)
+  claim split.start_of_text(@source.bytes) <= @end and @source.bytes.is_boundary(@end)
   claim every cut in @cuts { split.start_of_text(@source.bytes) <= cut.start }
-  claim every cut in @cuts { cut.end <= content_of(@source.bytes).size }
+  claim every cut in @cuts { cut.end <= @end }
   claim every cut in @cuts {
     @source.bytes.is_boundary(cut.start) and @source.bytes.is_boundary(cut.end)
   }
@@ -283,8 +286,8 @@ fn Line.new(source: Str, syntax: Syntax) -> Line {
   claim result.source == source and result.is_split_by(syntax)
   claim never panics
 
-  content = without_return(source)
-  cuts = split.find_cuts(content, syntax)
+  content = source.trim_suffix("\r")
+  Split { cuts, end } = take split.find_cuts(content, syntax)
 
   // This is why a line can be sliced at its cuts.
   prove every cut in cuts {
@@ -293,10 +296,8 @@ fn Line.new(source: Str, syntax: Syntax) -> Line {
     split.cut_keeps_characters(content.bytes, cut, syntax.markers)
   }
 
-  Line { source, cuts }
+  Line { source, cuts, end }
 }
-
-fn without_return(line: Str) -> Str { line.trim_suffix("\r") }
 
 fn Line.measured<E>(
   self,
@@ -321,7 +322,7 @@ fn Line.measured<E>(
   }
 
   if is_last_in_column {
-    text = without_return(@source[offset..])
+    text = @source[offset..@end]
     prove every end in 0..=text.size { text.bytes[..end] == @source.bytes[offset..offset + end] }
     row.push(measured_cell(text, columns.line_end, last_aligned, index, measure))
   }
@@ -382,10 +383,10 @@ pub fn Layout.cells(self, line: Int) -> List<Cell> {
     cell.x == columns.position(@grid.rows.items()[line], c, @grid.spacing)
   }
 
-  source = @source(line)
+  Line { source, cuts, end } = @lines.at(line)
   row = @grid.rows.at(line)
   var cells = List<Cell>(), offset: Size = 0, start = 0
-  for column, cut in @lines.at(line).cuts {
+  for column, cut in cuts {
     invariant cells.size == column and start == columns.column_start(row, column, @grid.spacing)
     invariant offset == stored.cell_start(column)
 
@@ -396,7 +397,7 @@ pub fn Layout.cells(self, line: Int) -> List<Cell> {
   }
 
   x = start + last_indent(row, cells.size, @grid.spacing)
-  cells.push(Cell { text: without_return(source[offset..]), offset, x })
+  cells.push(Cell { text: source[offset..end], offset, x })
   cells
 }
 
@@ -489,11 +490,8 @@ fn Line.text_at(self, column: Size) -> Str {
   claim result.bytes == @source.bytes[@text_start(column)..@cell_end(column)]
 
   start = if column == 0 { split.text_start(@source) } else { @cuts[column - 1].end }
-  if column < @cuts.size {
-    @source[start..@cuts[column].start]
-  } else {
-    without_return(@source[start..])
-  }
+  end = if column < @cuts.size { @cuts[column].start } else { @end }
+  @source[start..end]
 }
 
 fn add_spaces(edit output: Text, count: Int) {

@@ -174,7 +174,8 @@ spec fn row_matches(line: Line, row: [Slot]) -> Bool {
 }
 
 spec fn Line.is_split_by(self, syntax: Syntax) -> Bool {
-  not @source.bytes.has('\n') and split.follows_rules(content_of(@source.bytes), syntax, @cuts)
+  not @source.bytes.has('\n')
+    and split.follows_rules(content_of(@source.bytes), syntax, @cuts, @end)
 }
 
 // A carriage return at the end of a line is in no cell.
@@ -200,7 +201,7 @@ spec fn Line.text_start(self, column: Int) -> Int {
 spec fn Line.cell_end(self, column: Int) -> Int {
   require 0 <= column <= @cuts.size
 
-  if column < @cuts.size { @cuts[column].start } else { content_of(@source.bytes).size }
+  if column < @cuts.size { @cuts[column].start } else { @end }
 }
 
 // A cell's own spaces are text, but a line's byte-order mark isn't.
@@ -214,12 +215,7 @@ spec fn Line.has_text(self, column: Int) -> Bool {
 spec fn Line.cell(self, column: Int) -> [u8] {
   require 0 <= column <= @cuts.size
 
-  start = @cell_start(column)
-  if column < @cuts.size {
-    @source.bytes[start..@cuts[column].start]
-  } else {
-    content_of(@source.bytes[start..])
-  }
+  @source.bytes[@cell_start(column)..@cell_end(column)]
 }
 
 spec fn Layout.padded_lines(self) -> [[u8]] {

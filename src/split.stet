@@ -36,26 +36,31 @@ pub data Syntax { markers: List<Marker>, quotes: List<Quote> }
 const byte_order_mark = "\u{feff}"
 
 // The bytes between two cells, which are the padding that the line came with. There may be none.
-// `kind` is 0 for a tab, and otherwise one more than the marker's index.
+// `kind` is 0 if they end in a tab, and otherwise one more than the marker's index.
 pub data Cut { start: Size, end: Size, kind: Size }
 
-pub fn find_cuts(line: Str, syntax: Syntax) -> List<Cut> {
-  claim follows_rules(line, syntax, result)
+// `end` is where the last cell ends. Any spaces after that are padding.
+pub data Split { cuts: List<Cut>, end: Size }
+
+pub fn find_cuts(line: Str, syntax: Syntax) -> Split {
+  claim follows_rules(line, syntax, result.cuts, result.end)
 
   // Whatever the rules say, no text is lost, no space inside a cell is taken out, and a tab only
   // stays if it's in a string.
-  claim cut_only_padding(line, result)
-  claim every cut in result { is_at_tab_or_marker(line, cut, syntax.markers) }
-  claim tabs_are_cut(line, syntax, line.size, result)
+  claim cut_only_padding(line, result.cuts)
+  claim every cut in result.cuts { is_at_tab_or_marker(line, cut, syntax.markers) }
+  claim result.end == line.size or is_padding_after(syntax.markers, line, result.end, line.size)
+  claim tabs_are_cut(line, syntax, line.size, result.cuts)
 
-  // No cut comes before a byte-order mark, or inside it.
-  claim every cut in result { start_of_text(line) <= cut.start }
+  // No cut comes before a byte-order mark, inside it or after the last cell.
+  claim start_of_text(line) <= result.end
+  claim every cut in result.cuts { start_of_text(line) <= cut.start and cut.end <= result.end }
 
   // A string that opens and closes on the line is in one cell, byte for byte.
-  claim keeps_strings(line, syntax, result)
+  claim keeps_strings(line, syntax, result.cuts)
 
   // Padding is never put where there was none inside a character that a person sees.
-  claim every cut in result { cut.start < cut.end or starts_character(line, cut.start) }
+  claim every cut in result.cuts { cut.start < cut.end or starts_character(line, cut.start) }
 
   var cuts = List<Cut>(), cell_start = text_start(line), at = cell_start
   var markers_from: Size = 0  // No marker counts inside another, or after an unclosed quote.
@@ -94,9 +99,12 @@ pub fn find_cuts(line: Str, syntax: Syntax) -> List<Cut> {
       }
     } else if at >= markers_from and find_marker(line, at, syntax) is some(index) {
       marker = syntax.markers[index]
+      marker_end = at + marker.text.size
       cut = match marker.padding {
         :before => cut_before(line, cell_start, at, index + 1)
-        :after => cut_after(line, at + marker.text.size, index + 1, cuts)
+        :after => {
+          cut_after(line, marker_end, index + 1, cuts) else return Split { cuts, end: marker_end }
+        }
       }
 
       proof if cut is some(found) {
@@ -110,7 +118,7 @@ pub fn find_cuts(line: Str, syntax: Syntax) -> List<Cut> {
       }
 
       only_tabs = marker.is_final
-      markers_from = at + marker.text.size
+      markers_from = marker_end
       at += 1  // A quote further into the marker may open a string.
     } else {
       at += 1
@@ -123,7 +131,7 @@ pub fn find_cuts(line: Str, syntax: Syntax) -> List<Cut> {
     }
   }
 
-  cuts
+  Split { cuts, end: line.size }
 }
 
 // A file's byte-order mark stays in its first cell, but isn't text that a marker could follow.
@@ -207,10 +215,11 @@ fn cut_before(line: [u8], cell_start: Size, marker_start: Size, kind: Size) -> C
   if start > cell_start { Cut { start, end: marker_start, kind } } else { none }
 }
 
-// A marker that ends a line only makes a cut if it has made one already. So a row keeps its empty
-// last value, and a heading stays out of the columns. One before a tab leaves the cut to that tab.
+// Returns none if the marker ends its line, unless it has made a cut already. So a heading stays
+// out of the columns, and a row keeps its empty last value.
 fn cut_after(line: [u8], marker_end: Size, kind: Size, earlier: [Cut]) -> Cut? {
   end = line.skip(marker_end, " ")
-  splits = if end < line.size { line[end] != '\t' } else { earlier.any(cut => cut.kind == kind) }
-  if splits { Cut { start: marker_end, end, kind } } else { none }
+  if end == line.size and not earlier.any(cut => cut.kind == kind) { return none }
+  if line.get(end) == '\t' { return Cut { start: marker_end, end: end + 1, kind: 0 } }
+  Cut { start: marker_end, end, kind }
 }

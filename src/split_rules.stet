@@ -13,15 +13,31 @@ pub spec fn cut_only_padding(line: [u8], cuts: [Cut]) -> Bool {
     and every i in 1..cuts.size { cuts[i - 1].end <= cuts[i].start }
 }
 
-// Whether a cut is a single tab, or else spaces that touch the padded side of its marker.
+// Whether a cut is spaces that touch the padded side of its marker, or else a single tab. A tab may
+// follow the spaces after a marker.
 pub spec fn is_at_tab_or_marker(line: [u8], cut: Cut, markers: [Marker]) -> Bool {
   if not (cut.start <= cut.end <= line.size and cut.kind <= markers.size) { return false }
-  if cut.kind == 0 { return cut.end == cut.start + 1 and line[cut.start] == '\t' }
+  if cut.kind > 0 {
+    return is_padding_of(markers[cut.kind - 1], line, cut.start, cut.end)
+  }
 
-  marker = markers[cut.kind - 1]
-  marker_start: Int = if marker.padding is :before { cut.end } else { cut.start - marker.text.size }
-  appears_at(line, marker.text.bytes, marker_start)
-    and every at in cut.start..cut.end { line[at] == ' ' }
+  tab = cut.end - 1
+  (cut.start == tab or is_padding_after(markers, line, cut.start, tab)) and line[tab] == '\t'
+}
+
+// Whether the bytes from `start` up to `end` are spaces that touch a marker's padded side.
+spec fn is_padding_of(marker: Marker, line: [u8], start: Int, end: Int) -> Bool {
+  marker_start = if marker.padding is :before { end } else { start - marker.text.size }
+  0 <= start <= end <= line.size
+    and appears_at(line, marker.text.bytes, marker_start)
+    and every at in start..end { line[at] == ' ' }
+}
+
+// The same, for one of the markers that are padded after.
+pub spec fn is_padding_after(markers: [Marker], line: [u8], start: Int, end: Int) -> Bool {
+  any marker in markers {
+    marker.padding is :after and is_padding_of(marker, line, start, end)
+  }
 }
 
 // Such a cut never falls inside a character.
@@ -37,7 +53,7 @@ pub spec fn tabs_are_cut(line: [u8], syntax: Syntax, end: Int, cuts: [Cut]) -> B
   every at in 0..min(end, line.size) {
     line[at] != '\t'
       or is_in_string(line, syntax, at)
-      or any cut in cuts { cut.start == at and cut.kind == 0 }
+      or any cut in cuts { cut.end == at + 1 and cut.kind == 0 }
   }
 }
 
@@ -81,12 +97,12 @@ spec fn is_in_string_from(
   is_in_string_from(line, syntax, at + 1, markers_from, position)
 }
 
-// Whether these are exactly the cuts that the rules below give.
-pub spec fn follows_rules(line: [u8], syntax: Syntax, cuts: [Cut]) -> Bool {
-  as_specs(cuts) == all_cuts(line, syntax)
+// Whether these are exactly the cuts, and the end of the last cell, that the rules below give.
+pub spec fn follows_rules(line: [u8], syntax: Syntax, cuts: [Cut], end: Int) -> Bool {
+  SpecSplit { cuts: as_specs(cuts), end } == all_cuts(line, syntax)
 }
 
-spec fn all_cuts(line: [u8], syntax: Syntax) -> [SpecCut] {
+spec fn all_cuts(line: [u8], syntax: Syntax) -> SpecSplit {
   cuts_from(line, syntax, start_of_text(line), [], 0, false)
 }
 
@@ -97,6 +113,7 @@ pub spec fn start_of_text(line: [u8]) -> Int {
 
 // A Cut whose numbers have no limit, since a line in a proof can be of any length.
 spec data SpecCut { start: Int, end: Int, kind: Int }
+spec data SpecSplit { cuts: List<SpecCut>, end: Int }
 
 spec fn as_specs(cuts: [Cut]) -> [SpecCut] {
   cuts.map(cut => SpecCut { start: cut.start, end: cut.end, kind: cut.kind })
@@ -111,11 +128,11 @@ spec fn cuts_from(
   made: [SpecCut],
   markers_from: Int,
   only_tabs: Bool,
-) -> [SpecCut] {
+) -> SpecSplit {
   require 0 <= at
   decreases line.size - at
 
-  if at >= line.size { return made }
+  if at >= line.size { return SpecSplit { cuts: made, end: line.size } }
   if line[at] == '\t' {
     cut = SpecCut { start: at, end: at + 1, kind: 0 }
     return cuts_from(line, syntax, at + 1, made + [cut], markers_from, only_tabs)
@@ -151,11 +168,17 @@ spec fn cuts_from(
     }
     :after => {
       end = spaces_end(line, marker_end)
-      has_split = any earlier in made { earlier.kind == kind }
-      if not is_blank_or_edge(line, end) or (end == line.size and has_split) {
-        cut = SpecCut { start: marker_end, end, kind }
-        return cuts_from(line, syntax, end, made + [cut], marker_end, marker.is_final)
+      if end == line.size and every earlier in made { earlier.kind != kind } {
+        return SpecSplit { cuts: made, end: marker_end }
       }
+
+      cut = if end < line.size and line[end] == '\t' {
+        SpecCut { start: marker_end, end: end + 1, kind: 0 }
+      } else {
+        SpecCut { start: marker_end, end, kind }
+      }
+
+      return cuts_from(line, syntax, cut.end, made + [cut], marker_end, marker.is_final)
     }
   }
 

@@ -74,6 +74,11 @@ test "spaces between a marker and a tab are padding, and the tab ends the column
   expect layout.cells(0)[1].x == 8
 }
 
+test "an empty value leaves no spaces at the end of its line" {
+  marker = Marker { ..colon, needs_space: each(false, true), is_final: each(false, true) }
+  expect align(each("label:  ", "label: \t"), Options { markers: [marker] }) == "label:"
+}
+
 test "any other spaces that end a cell are its text" {
   options = Options { markers: [colon, Marker { text: "//", is_final: true }], quotes: ['"'] }
   line = each("a ", "Note: x ", "// Note: ", "\"Note: ", "a // ")

@@ -85,7 +85,7 @@ test "a cell's own spaces are text, even at the end of a line" {
     ("a \t\t", "a "),
     ("a\tb \r", "a b \r"),
     ("a\t \t", "a  "),
-    ("label: \t", "label: "),
+    ("label: x \t", "label: x "),
   )
 
   check_padded(line, options, [padded])

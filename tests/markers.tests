@@ -27,7 +27,7 @@ test "old padding shrinks, but spaces on the marker's other side stay" {
 }
 
 test "a marker with no text on its padded side is left alone" {
-  text = each("    // note", "// note", "label:", "label:  ", "label:\r", ":")
+  text = each("    // note", "// note", "label:", "label:\r", ":")
   expect align(text, Options { markers: [comment, colon] }) == text
 }
 

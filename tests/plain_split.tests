@@ -74,11 +74,12 @@ fn find_stops(text: Str, options: Options) -> List<(Int, Stop)> {
 pub fn split_plainly(source: Str, options: Options) -> Line {
   text = source.trim_suffix("\r")
   var cells = List<Text>(), offsets: List<Int> = [0], stops = List<Stop>()
+  var early_end: Int? = none  // Where a cell ends, if that's at a marker that doesn't split.
   for (at, stop) in find_stops(text, options) {
     start = offsets[cells.size]
     match stop {
       :tab => {
-        cells.push(text[start..at])
+        cells.push(text[start..(early_end.take() else at)])
         offsets.push(at + 1)
       }
       :marker(marker) if marker.padding is :before => {
@@ -89,7 +90,11 @@ pub fn split_plainly(source: Str, options: Options) -> Line {
       }
       :marker(marker) => {
         rest = text[at + marker.text.size..].trim_start_chars(" ")
-        if (rest.is_empty() and not stops.has(stop)) or rest.starts_with("\t") { continue }
+        if (rest.is_empty() and not stops.has(stop)) or rest.starts_with("\t") {
+          early_end = at + marker.text.size
+          continue
+        }
+
         cells.push(text[start..at + marker.text.size])
         offsets.push(text.size - rest.size)
       }
@@ -98,7 +103,7 @@ pub fn split_plainly(source: Str, options: Options) -> Line {
     stops.push(stop)
   }
 
-  cells.push(text[offsets[cells.size]..])
+  cells.push(text[offsets[cells.size]..(early_end else text.size)])
   Line { source, cells, offsets, stops }
 }
 
