@@ -103,6 +103,25 @@ fn long_lines() {
   }
 }
 
+// These would take hours if each marker looked back over the line, or ahead to its end.
+fn many_markers() {
+  markers: List<Marker> = [
+    Marker { text: ",", padding: :after },
+    Marker { text: ":", padding: :after },
+    Marker { text: `:"`, padding: :after },
+    Marker { text: `="` },
+  ]
+
+  pieces: List<(Text, Text)> = [(":  \t", ": "), (`a="x"`, `a ="x"`), (`a:"x"`, `a: "x"`)]
+  for (piece, padded) in pieces {
+    line = piece.repeat(1_000_000) + ",".repeat(1_000_000) + " ".repeat(1_000_000)
+    timed("align a million `{piece}`, and as many empty values", 1, () => {
+      aligned = elastic.align(line, Options { ..options, markers })
+      check(aligned == padded.repeat(1_000_000) + ", ".repeat(999_999) + ",")
+    })
+  }
+}
+
 // Each apostrophe could start a search of the rest of the line.
 fn unclosed_quotes() -> Duration {
   first = "'" + `\'`.repeat(1_000_000) + "\"a\tb\""
@@ -134,6 +153,7 @@ fn scroll_log() -> Duration {
 fn main() {
   long_run()
   long_lines()
+  many_markers()
 
   // Each gets a second try, since a busy machine can slow the first.
   if long_receipt() > 1s and long_receipt() > 1s { panic("typing a price is too slow") }
