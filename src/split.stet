@@ -58,6 +58,7 @@ pub fn find_cuts(line: Str, syntax: Syntax) -> Split {
 
   // A string that opens and closes on the line is in one cell, byte for byte.
   claim keeps_strings(line, syntax, result.cuts)
+  claim result.end == line.size or not is_in_string(line, syntax, result.end)
 
   // Padding is never put where there was none inside a character that a person sees.
   claim every cut in result.cuts { cut.start < cut.end or starts_character(line, cut.start) }
@@ -72,6 +73,7 @@ pub fn find_cuts(line: Str, syntax: Syntax) -> Split {
     invariant at <= line.size and tabs_are_cut(line, syntax, at, cuts)
     invariant cuts_from(line, syntax, at, as_specs(cuts), markers_from, only_tabs)
       == all_cuts(line, syntax)
+    invariant every quote in unclosed { never_closes(line, quote, at) }
 
     // The scan never stops inside a closed string, and has passed over none that's still to come.
     invariant keeps_strings(line, syntax, cuts)
@@ -92,6 +94,7 @@ pub fn find_cuts(line: Str, syntax: Syntax) -> Split {
       match closed_at {
         some(end) => at = end
         none => {
+          proof quote_stays_unclosed(line, line[at], at + 1)
           unclosed.push_unique(line[at])
           markers_from = line.size
           at += 1
@@ -100,6 +103,10 @@ pub fn find_cuts(line: Str, syntax: Syntax) -> Split {
     } else if at >= markers_from and find_marker(line, at, syntax) is some(index) {
       marker = syntax.markers[index]
       marker_end = at + marker.text.size
+      proof if marker.padding is :after and not marker.is_final {
+        skipping_misses_nothing(line, syntax, at + 1, marker_end, marker_end)
+      }
+
       cut = match marker.padding {
         :before => cut_before(line, cell_start, at, index + 1)
         :after => {
@@ -108,12 +115,15 @@ pub fn find_cuts(line: Str, syntax: Syntax) -> Split {
       }
 
       proof if cut is some(found) {
-        spaces_open_nothing(line, syntax, markers_from, found.start, found.end)
+        if marker.padding is :after and not marker.is_final {
+          skipping_misses_nothing(line, syntax, at + 1, marker_end, found.end)
+        }
+
         prove not is_in_string(line, syntax, found.end)
         prove every position in found.start..=found.end {
           not is_in_string(line, syntax, position)
         } by {
-          spaces_are_on_one_side(line, syntax, start_of_text(line), 0, position, found.end)
+          padding_is_on_one_side(line, syntax, start_of_text(line), 0, position, found.end)
         }
       }
 

@@ -2,8 +2,8 @@
 
 part of split
 
-// A string begins and ends with a quote, so a run of spaces is all inside it or all outside.
-proof fn spaces_are_on_one_side(
+// A string begins and ends with a quote, so a run of padding is all inside it or all outside.
+proof fn padding_is_on_one_side(
   line: [u8],
   syntax: Syntax,
   at: Int,
@@ -11,37 +11,67 @@ proof fn spaces_are_on_one_side(
   start: Int,
   end: Int,
 ) {
-  require 0 <= at and 0 <= start <= end <= line.size
-  require every i in start..end { line[i] == ' ' }
+  require 0 <= at and is_padding(line, start, end)
   decreases line.size - at
   claim is_in_string_from(line, syntax, at, markers_from, start)
     == is_in_string_from(line, syntax, at, markers_from, end)
 
   if at < line.size {
-    spaces_are_on_one_side(line, syntax, at + 1, markers_from, start, end)
-    spaces_are_on_one_side(line, syntax, at + 1, line.size, start, end)
+    padding_is_on_one_side(line, syntax, at + 1, markers_from, start, end)
+    padding_is_on_one_side(line, syntax, at + 1, line.size, start, end)
     if end_of_string(line, line[at], at + 1) is some(next) {
-      spaces_are_on_one_side(line, syntax, next, markers_from, start, end)
+      padding_is_on_one_side(line, syntax, next, markers_from, start, end)
     }
 
     if chosen_marker(line, at, syntax.markers, syntax.quotes) is some(index) {
       marker_end = at + syntax.markers[index].text.size
-      spaces_are_on_one_side(line, syntax, at + 1, marker_end, start, end)
+      padding_is_on_one_side(line, syntax, at + 1, marker_end, start, end)
     }
   }
 }
 
-// No string or marker begins with a space, so skipping some misses none.
-proof fn spaces_open_nothing(line: [u8], syntax: Syntax, markers_from: Int, start: Int, end: Int) {
-  require 0 <= start <= end <= line.size
-  require every i in start..end { line[i] == ' ' }
+// No string or marker begins with padding, so skipping that misses none. Nor does skipping the rest
+// of a marker that has no quote in it.
+proof fn skipping_misses_nothing(
+  line: [u8],
+  syntax: Syntax,
+  start: Int,
+  marker_end: Int,
+  end: Int,
+) {
+  require 0 <= start <= end and is_padding(line, marker_end, end)
+  require every i in start..marker_end {
+    every quote in syntax.quotes { quote != line[i] }
+  }
+
   decreases end - start
   claim every position in 0..=line.size {
-    is_in_string_from(line, syntax, start, markers_from, position)
-      == is_in_string_from(line, syntax, end, markers_from, position)
+    is_in_string_from(line, syntax, start, marker_end, position)
+      == is_in_string_from(line, syntax, end, marker_end, position)
   }
 
   if start < end {
-    spaces_open_nothing(line, syntax, markers_from, start + 1, end)
+    skipping_misses_nothing(line, syntax, start + 1, marker_end, end)
+  }
+}
+
+// Whether no string that this quote opens at `at` or later is closed.
+spec fn never_closes(line: [u8], quote: u8, at: Int) -> Bool {
+  require 0 <= at
+
+  every later in at..line.size {
+    if line[later] == quote { end_of_string(line, quote, later + 1) is none }
+  }
+}
+
+// A search that skips an escaped quote goes on from just where a search from that quote would
+// start.
+proof fn quote_stays_unclosed(line: [u8], quote: u8, at: Int) {
+  require 0 <= at and end_of_string(line, quote, at) is none
+  decreases line.size + 1 - at
+  claim never_closes(line, quote, at)
+
+  if at < line.size {
+    quote_stays_unclosed(line, quote, if line[at] == '\\' { at + 2 } else { at + 1 })
   }
 }
