@@ -93,19 +93,21 @@ pub proof fn cell_is_padded_to_its_x(
 }
 
 // A padded line keeps its carriage return. What comes before that only ends in a space if the line
-// was given with one at its end, or with just tabs after it.
+// was given with one at its end, or with just tabs after it, and that space is a cell's own.
 pub proof fn no_line_ends_in_padding(layout: Layout, line: Int) {
   require 0 <= line < layout.line_count()
 
   spec source = layout.source(line).bytes
   spec padded = layout.padded_lines()[line]
   spec end = padded.size - ending_of(source).size
+  spec stored = layout.lines.items()[line]
+  spec last = stored.last_with_text(stored.cuts.size)
 
   claim appears_at(padded, ending_of(source), end)
   claim if end > 0 and padded[end - 1] == ' ' { ends_in_typed_space(content_of(source)) }
+  claim if end > 0 and padded[end - 1] == ' ' { stored.cell(last).last() == ' ' }
 
-  stored = layout.lines.items()[line]
-  rest_is_padding(stored, stored.last_with_text(stored.cuts.size))
+  rest_is_padding(stored, last)
 }
 
 spec fn ends_in_typed_space(content: [u8]) -> Bool {

@@ -1,6 +1,39 @@
-// The lemmas that the proofs in split.stet use.
+// Lemmas about splitting a line.
 
 part of split
+
+// Unless a marker is final, the strings that `find_cuts` keeps are the ones that the quotes alone
+// would give.
+pub proof fn markers_hide_no_string(
+  line: [u8],
+  syntax: Syntax,
+  quotes_alone: Syntax,
+  position: Int,
+) {
+  require every marker in syntax.markers { not marker.is_final }
+  require quotes_alone.quotes == syntax.quotes and quotes_alone.markers.is_empty()
+  claim is_in_string(line, syntax, position) == is_in_string(line, quotes_alone, position)
+
+  same_strings_from(line, syntax, quotes_alone, start_of_text(line), position)
+}
+
+proof fn same_strings_from(line: [u8], a: Syntax, b: Syntax, at: Int, position: Int) {
+  require 0 <= at and a.quotes == b.quotes
+  require every marker in a.markers { not marker.is_final }
+  require every marker in b.markers { not marker.is_final }
+  decreases line.size - at
+  claim every a_from: Int, b_from: Int {
+    is_in_string_from(line, a, at, a_from, position)
+      == is_in_string_from(line, b, at, b_from, position)
+  }
+
+  if at < line.size {
+    same_strings_from(line, a, b, at + 1, position)
+    if end_of_string(line, line[at], at + 1) is some(next) {
+      same_strings_from(line, a, b, next, position)
+    }
+  }
+}
 
 // A string begins and ends with a quote, so a run of padding is all inside it or all outside.
 proof fn padding_is_on_one_side(
