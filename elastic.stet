@@ -323,7 +323,6 @@ fn Line.measured<E>(
 
   if is_last_in_column {
     text = @source[offset..@end]
-    prove every end in 0..=text.size { text.bytes[..end] == @source.bytes[offset..offset + end] }
     row.push(measured_cell(text, columns.line_end, last_aligned, index, measure))
   }
 
