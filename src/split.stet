@@ -15,6 +15,7 @@ pub type PaddingSide =
   // The marker begins a cell, so the markers line up, as trailing comments do.
   | before
   // The marker ends a cell, so what follows it lines up, as the values in `name: value` do.
+  // If it has a quote in it, then it only counts if it's final.
   | after
 
 pub data Marker {
