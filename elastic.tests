@@ -21,6 +21,12 @@ test "an indenting tab is as wide as the minimum" {
   expect align("if\n\tx\n\t\ty", Options { min_width: 4 }) == "if\n    x\n        y"
 }
 
+test "an indenting tab is wider if it shares a column with wider text" {
+  text = "if x:\t# why\n\ty = 1\n\n\tz = 2"
+  layout = Layout(text, Options { min_width: 4 }, cell => cell.size)
+  expect layout.positions(1) == [0, 6] and layout.positions(3) == [0, 4]
+}
+
 test "line endings, and text without tabs, come through as they are" {
   text = each("", "\n", "a  b \n\n", "a\r\nb\r\n", "a\rb")
   expect align(text) == text
@@ -100,6 +106,13 @@ test "a layout can be emptied and filled again" {
   expect layout.padded_text() == "a b"
 }
 
+test "an edit leaves a copy of the layout alone" {
+  var layout = Layout("a\tx\nb\ty", Options {}, text => text.size)
+  earlier = copy layout
+  layout.replace(0, 1, ["aaaa\tx"], text => text.size)
+  expect layout.padded_line(1) == "b    y" and earlier.padded_line(1) == "b y"
+}
+
 test "an edit measures only the new text" {
   var layout = sample_table(), measured = List<Text>()
   layout.replace(2, 3, ["new\tcells\there"], text => {
@@ -125,6 +138,22 @@ test "an edit that fails changes nothing" {
   (start, end) = each((-1, 0), (3, 2), (0, 6), (6, 6), (Int.min_value(), Int.max_value()))
   expect layout.remove(start, end) fails Problem.out_of_range(start, end, 5)
   expect layout == sample_table()
+}
+
+// Returns the text of the Problem that an edit of two lines fails with.
+fn problem_text(make_edit: fn(edit Layout) -> Span fails Problem) -> Text? {
+  var layout = Layout("a\nb", Options {}, text => text.size)
+  _ = make_edit(edit layout) catch problem { return "{problem}" }
+  none
+}
+
+test "a Problem's text says what was wrong" {
+  expect problem_text((edit layout) => layout.remove(2, 1))
+    == "2..1 isn't a range within lines 0..2"
+  expect problem_text((edit layout) => layout.insert(0, ["a", "b\nc"], text => text.size))
+    == "the line at index 1 has a line feed in it"
+  expect problem_text((edit layout) => layout.insert(0, ["a\tx"], _ => -1))
+    == "a cell of the line at index 0 was measured as -1 wide"
 }
 
 port Font {

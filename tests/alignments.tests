@@ -174,6 +174,12 @@ test "a heading with a digit is taken for a number" {
   expect align("Q1\t|\n2.50\t|", Options { alignments: [:decimal('.')] }) == "Q1    |\n 2.50 |"
 }
 
+test "a point after a currency, or a digit in a unit, takes the anchor" {
+  text = "Rs.700\t|\nRs.7.25\t|\n120 m2\t|\n120 kg\t|"
+  layout = Layout(text, Options { alignments: [:decimal('.')] }, byte_count)
+  expect layout.column(0) == [4, 2, 0, 3] and layout.column(1) == [11, 11, 11, 11]
+}
+
 test "a lead is at most its cell's width" {
   layout = Layout(
     "7.5\t|\n1.25\t|",

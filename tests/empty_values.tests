@@ -25,6 +25,14 @@ test "a heading that ends in a marker ends a run" {
   expect align("a: 1\nItems:\nlong: 2", Options { markers: [colon] }) == "a: 1\nItems:\nlong: 2"
 }
 
+test "a row of two values looks like a heading until its second is filled in" {
+  text = "Payee,Amount\nRent,\nCoffee beans,3.50"
+  var layout = Layout(text, Options { markers: [comma] }, byte_count)
+  expect layout.cells(0)[1].x == 7 and layout.cells(2)[1].x == 14
+  expect layout.replace(1, 2, ["Rent,9"], byte_count) == Span { start: 0, end: 2 }
+  for line in 0..3 { expect layout.cells(line)[1].x == 14 }
+}
+
 test "a marker only splits at the end of a line that it has already split" {
   options = Options { markers: [comma, colon], quotes: ['"'] }
   (line, cell_count) =

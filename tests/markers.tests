@@ -114,6 +114,24 @@ test "of two markers with the same text, the first that applies is used" {
   expect split("a =b", Options { markers: [spaced, equals] }) == ["a", "=b"]
 }
 
+test "two markers with the same text are still different markers" {
+  options = Options { markers: [Marker { ..colon, needs_space: true }, colon] }
+  cells = Layout("a: b:", options, text => text.size).cells(0)
+  expect cells[2..] == [Cell { text: "", offset: 5, x: 6 }]
+  expect split("a:b:", options) == ["a:", "b:"]
+
+  layout = Layout("a: 1\nlong:2", options, text => text.size)
+  expect layout.cells(0)[1].x == 3 and layout.cells(1)[1].x == 6
+}
+
+test "a row with an empty first cell slips left, if its marker is padded before" {
+  options = Options { markers: [Marker { text: "|" }] }
+  layout = Layout("Payee|Debit|Credit\nRent|950.00|\n||20.00", options, text => text.size)
+  expect layout.cells(0).map(cell => (cell.text, cell.x))
+    == [("Payee", 0), ("|Debit", 6), ("|Credit", 14)]
+  expect layout.cells(2).map(cell => (cell.text, cell.x)) == [("|", 0), ("|20.00", 6)]
+}
+
 test "a marker that's padded after can be final" {
   options = Options { markers: [Marker { ..colon, is_final: true }, equals] }
   expect split("url: http://a?b=c", options) == ["url:", "http://a?b=c"]
@@ -258,6 +276,16 @@ test "a quote inside a final marker opens no string" {
   expect split(line, Options { markers: [doc], quotes: ['\''] }) == ["f()", "#' a", "it's"]
   expect split(line, Options { markers: [Marker { ..doc, padding: :after }], quotes: ['\''] })
     == ["f() #'", "a", "it's"]
+}
+
+test "padding after a final marker that ends in a quote changes the string" {
+  marker = Marker { ..attribute, padding: :after, is_final: true }
+  expect align(`a="x"`, Options { markers: [marker], quotes: ['"'] }) == `a=" x"`
+}
+
+test "a stray quote that pairs with a later one lets a string change" {
+  options = Options { markers: [comment], quotes: ['"'] }
+  expect align(`f('"', "http://x")`, options) == `f('"', "http: //x")`
 }
 
 fn check_split(source: Str, options: Options) {
