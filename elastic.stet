@@ -10,6 +10,7 @@ import unicode
 import ./src/alignment { alignment_of, find_anchor }
 import ./src/columns { Grid, Slot, Spacing }
 import ./src/split { Cut, Split, Syntax }
+import ./src/stop { Stop }
 import ./src/tree_list { TreeList }
 
 // A width from 0 to 2^32 - 1, in whatever unit the caller measures text.
@@ -317,13 +318,13 @@ fn Line.measured<E>(
     invariant row.size == column and offset == @cell_start(column)
 
     text = @source[offset..cut.start]
-    row.push(measured_cell(text, cut.kind, alignment_of(alignments, column), index, measure))
+    row.push(measured_cell(text, cut.stop, alignment_of(alignments, column), index, measure))
     offset = cut.end
   }
 
   if is_last_in_column {
     text = @source[offset..@end]
-    row.push(measured_cell(text, columns.line_end, last_aligned, index, measure))
+    row.push(measured_cell(text, :line_end, last_aligned, index, measure))
   }
 
   row
@@ -331,25 +332,25 @@ fn Line.measured<E>(
 
 fn measured_cell<E>(
   text: Str,
-  kind: Int,
+  stop: Stop,
   aligned: Alignment,
   line: Size,
   measure: fn(Str) -> Int fails E,
 ) -> Slot fails Problem | E {
   claim if succeeds {
-    result.kind == kind and is_slot_of(text.bytes, result, aligned, measure)
+    result.stop == stop and is_slot_of(text.bytes, result, aligned, measure)
   }
 
   claim if every end in 0..=text.size { is_measurable(text.bytes[..end], measure) } { succeeds }
 
   width = width_of(text, line, measure)
   match aligned {
-    :left => Slot(kind, width, :left)
-    :right => Slot(kind, width, :right)
-    :center => Slot(kind, width, :center)
+    :left => Slot(stop, width, :left)
+    :right => Slot(stop, width, :right)
+    :center => Slot(stop, width, :center)
     :decimal(point) => {
-      anchor = find_anchor(text, point) else return Slot(kind, width, :right)
-      Slot.anchored(kind, width, min(width_of(text[..anchor], line, measure), width))
+      anchor = find_anchor(text, point) else return Slot(stop, width, :right)
+      Slot.anchored(stop, width, min(width_of(text[..anchor], line, measure), width))
     }
   }
 }

@@ -7,6 +7,7 @@
 
 part edit_reach, proofs/columns
 
+import ./stop { Stop }
 import ./tree_list { TreeList }
 
 // A width in the caller's unit. With this limit, only a line of over 2^29 cells can have a position
@@ -16,9 +17,6 @@ pub type Width = Int where 0 <= it <= 0xffff_ffff
 // Where a cell goes between its column's start and its edge, which is the gap before its end.
 // Anchored cells have their anchors at one x.
 pub type Placement = left | right | center | anchored
-
-// The kind of a slot whose cell is the last of its line. It matches any other.
-pub const line_end = -1
 
 // The widths before and after an anchor. Both are 0 for a cell that has none.
 data Halves { lead: u32 = 0, tail: u32 = 0 }
@@ -41,8 +39,8 @@ data Anchors { own: Halves = Halves {}, above: Halves = Halves {}, below: Halves
 // One row's share of a column. A pass over a long run mostly waits for memory, so this is kept to
 // 32 bytes, by using u32 for a Width and by boxing what only decimal columns need.
 pub type Slot {
-  // Says what ends the cell. Two rows share their columns up to the first whose kinds don't match.
-  pub readonly kind: Int,
+  // What ends the cell. Two rows share their columns up to the first whose stops don't match.
+  pub readonly stop: Stop,
   pub readonly width: u32,
   pub readonly placement: Placement,
   widest_above: u32,
@@ -52,18 +50,18 @@ pub type Slot {
   claim @width <= @widest_above and @width <= @widest_below
   claim are_sound(@boxed_anchors, @width, @placement)
 
-pub fn Slot.new(kind: Int, width: u32, placement: Placement = :left) -> Slot {
+pub fn Slot.new(stop: Stop, width: u32, placement: Placement = :left) -> Slot {
   proved require placement is not :anchored
 
-  Slot { kind, width, placement, widest_above: width, widest_below: width, boxed_anchors: none }
+  Slot { stop, width, placement, widest_above: width, widest_below: width, boxed_anchors: none }
 }
 
-pub fn Slot.anchored(kind: Int, width: u32, lead: u32) -> Slot {
+pub fn Slot.anchored(stop: Stop, width: u32, lead: u32) -> Slot {
   proved require lead <= width
 
   own = Halves { lead, tail: width - lead }
   boxed_anchors = boxed(Anchors { own, above: own, below: own })
-  Slot { ..Slot(kind, width), placement: :anchored, boxed_anchors }
+  Slot { ..Slot(stop, width), placement: :anchored, boxed_anchors }
 }
 
 fn boxed(anchors: Anchors) -> Box<Anchors>? {
@@ -103,10 +101,6 @@ pub fn Slot.indent(self, spacing: Spacing) -> Size {
 
 fn Slot.edge(self, spacing: Spacing) -> Int { @column_width(spacing) - spacing.gap }
 
-fn Slot.matches(self, other: Slot) -> Bool {
-  @kind == other.kind or @kind == line_end or other.kind == line_end
-}
-
 pub type Side = above | below
 
 fn Slot.extent(self, side: Side) -> Extent {
@@ -138,14 +132,14 @@ pub type Grid { pub readonly rows: TreeList<List<Slot>>, pub readonly spacing: S
 
 pub spec fn share_column(a: [Slot], b: [Slot], column: Int) -> Bool {
   0 <= column < min(a.size, b.size) and every c in 0..=column {
-    a[c].kind == b[c].kind or a[c].kind == line_end or b[c].kind == line_end
+    a[c].stop == b[c].stop or a[c].stop is :line_end or b[c].stop is :line_end
   }
 }
 
 // Whether two rows hold the same cells, whatever has been worked out about their runs.
 pub spec fn same_cells(a: [Slot], b: [Slot]) -> Bool {
   a.size == b.size and every c in 0..a.size {
-    a[c].kind == b[c].kind
+    a[c].stop == b[c].stop
       and a[c].width == b[c].width
       and a[c].own(:lead) == b[c].own(:lead)
       and a[c].placement == b[c].placement
@@ -167,7 +161,7 @@ pub spec fn position(row: [Slot], column: Int, spacing: Spacing) -> Int {
 }
 
 pub spec fn cell_count(row: [Slot]) -> Int {
-  if row.size > 0 and row[row.size - 1].kind == line_end { row.size } else { row.size + 1 }
+  if row.size > 0 and row[row.size - 1].stop is :line_end { row.size } else { row.size + 1 }
 }
 
 pub spec fn same_positions(a: [Slot], b: [Slot], spacing: Spacing) -> Bool {
@@ -507,7 +501,7 @@ fn inherit(edit row: [Slot], neighbor: [Slot], side: Side, spacing: Spacing) -> 
       or shift == step_past(row, column, spacing) - step_past(old row, column, spacing)
 
     slot = row[column]
-    is_shared = is_shared and column < neighbor.size and slot.matches(neighbor[column])
+    is_shared = is_shared and column < neighbor.size and slot.stop.matches(neighbor[column].stop)
     own = slot.own_extent()
     extent = if is_shared { own.joined(neighbor[column].extent(side)) } else { own }
     if extent != slot.extent(side) {
@@ -523,7 +517,7 @@ fn inherit(edit row: [Slot], neighbor: [Slot], side: Side, spacing: Spacing) -> 
   }
 
   // A last cell that has no slot moves with the end of the column before it.
-  if shift != 0 and row.last()?.kind != line_end { has_moved = true }
+  if shift != 0 and row.last()?.stop != :line_end { has_moved = true }
   proof steps_give_positions(row, old row, spacing)
   if has_moved { :moved } else if has_changed { :changed } else { :unchanged }
 }

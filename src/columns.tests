@@ -1,6 +1,6 @@
-// Makes rows whose slots are all of one kind.
+// Makes rows whose slots all end at tabs.
 fn rows_of(widths: [List<u32>]) -> List<List<Slot>> {
-  widths.map(row => row.map(width => Slot(0, width)))
+  widths.map(row => row.map(width => Slot(:tab, width)))
 }
 
 fn widths(
@@ -20,10 +20,10 @@ test "a row without a column ends that column's run, and not those to its left" 
   expect widths(rows_of([[1, 7], [5], [3, 4], [], [2]])) == [[5, 7], [5], [5, 4], [], [2]]
 }
 
-test "rows share no column from the first whose kinds differ" {
+test "rows share no column from the first whose stops differ" {
   rows: List<List<Slot>> = [
-    [Slot(0, 1), Slot(1, 2), Slot(0, 3)],
-    [Slot(0, 4), Slot(2, 5), Slot(0, 6)],
+    [Slot(:tab, 1), Slot(:marker(0), 2), Slot(:tab, 3)],
+    [Slot(:tab, 4), Slot(:marker(1), 5), Slot(:tab, 6)],
   ]
   expect widths(rows) == [[4, 2, 3], [4, 5, 6]]
 }
@@ -36,7 +36,7 @@ expect widths([]) == []
 
 test "an update goes no further than the row after the run" {
   // An update that reached one of these rows would correct it.
-  stale: List<Slot> = [Slot { ..Slot(0, 1), widest_above: 99, widest_below: 99 }]
+  stale: List<Slot> = [Slot { ..Slot(:tab, 1), widest_above: 99, widest_below: 99 }]
   var rows = TreeList<List<Slot>>.new()
   rows.replace_range(0, 0, [stale] + rows_of([[], [1], [5], [1], []]) + [stale])
   edited = Span { start: 3, end: 4 }

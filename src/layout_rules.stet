@@ -161,7 +161,7 @@ spec fn is_measurable<E>(text: [u8], measure: fn(Str) -> Int fails E) -> Bool {
   }
 }
 
-// Whether each line has a row, with a slot of the same kind for each cut, and perhaps one more for
+// Whether each line has a row, with a slot of the same stop for each cut, and perhaps one more for
 // the end of the line.
 spec fn rows_match(lines: [Line], rows: [List<Slot>]) -> Bool {
   lines.size == rows.size and every at in 0..lines.size { row_matches(lines[at], rows[at]) }
@@ -169,7 +169,7 @@ spec fn rows_match(lines: [Line], rows: [List<Slot>]) -> Bool {
 
 spec fn row_matches(line: Line, row: [Slot]) -> Bool {
   line.cuts.size <= row.size <= line.cuts.size + 1 and every c in 0..row.size {
-    row[c].kind == if c < line.cuts.size { line.cuts[c].kind } else { columns.line_end }
+    row[c].stop == if c < line.cuts.size { line.cuts[c].stop } else { :line_end }
   }
 }
 

@@ -3,6 +3,7 @@
 part split_rules, proofs/split
 
 import unicode
+import ./stop { Stop }
 
 // Spaces at a marker's edge couldn't be told from padding, and the rest already end cells or lines.
 pub type MarkerText = Text
@@ -37,8 +38,8 @@ pub data Syntax { markers: List<Marker>, quotes: List<Quote> }
 const byte_order_mark = "\u{feff}"
 
 // The bytes between two cells, which are the padding that the line came with. There may be none.
-// `kind` is 0 if they end in a tab, and otherwise one more than the marker's index.
-pub data Cut { start: Size, end: Size, kind: Size }
+// `stop` is a tab if they end in one, and otherwise the marker that they're beside.
+pub data Cut { start: Size, end: Size, stop: Stop } where stop is not :line_end
 
 // `end` is where the last cell ends. Any spaces after that are padding.
 pub data Split { cuts: List<Cut>, end: Size }
@@ -85,7 +86,7 @@ pub fn find_cuts(line: Str, syntax: Syntax) -> Split {
 
     var cut: Cut? = none
     if line[at] == '\t' {
-      cut = Cut { start: at, end: at + 1, kind: 0 }
+      cut = Cut { start: at, end: at + 1, stop: :tab }
     } else if only_tabs {
       at += 1
     } else if syntax.quotes.any(quote => quote == line[at]) {
@@ -109,9 +110,9 @@ pub fn find_cuts(line: Str, syntax: Syntax) -> Split {
       }
 
       cut = match marker.padding {
-        :before => cut_before(line, cell_start, at, index + 1)
+        :before => cut_before(line, cell_start, at, index)
         :after => {
-          cut_after(line, marker_end, index + 1, cuts) else return Split { cuts, end: marker_end }
+          cut_after(line, marker_end, index, cuts) else return Split { cuts, end: marker_end }
         }
       }
 
@@ -213,24 +214,26 @@ fn string_end(line: [u8], start: Size) -> Size? {
 }
 
 // A marker with no text before it in its cell makes no cut, so a comment keeps its indentation.
-fn cut_before(line: [u8], cell_start: Size, marker_start: Size, kind: Size) -> Cut? {
+fn cut_before(line: [u8], cell_start: Size, marker_start: Size, index: Size) -> Cut? {
   require marker_start <= line.size
   claim if result is some(cut) {
-    cut.start == spaces_start(line, marker_start) and cut.end == marker_start and cut.kind == kind
+    cut.start == spaces_start(line, marker_start)
+      and cut.end == marker_start
+      and cut.stop == :marker(index)
   }
 
   claim (result is not none) == (spaces_start(line, marker_start) > cell_start)
 
   var start = marker_start
   while start > cell_start and line[start - 1] == ' ' { start -= 1 }
-  if start > cell_start { Cut { start, end: marker_start, kind } } else { none }
+  if start > cell_start { Cut { start, end: marker_start, stop: :marker(index) } } else { none }
 }
 
 // Returns none if the marker ends its line, unless it has made a cut already. So a heading stays
 // out of the columns, and a row keeps its empty last value.
-fn cut_after(line: [u8], marker_end: Size, kind: Size, earlier: [Cut]) -> Cut? {
+fn cut_after(line: [u8], marker_end: Size, index: Size, earlier: [Cut]) -> Cut? {
   end = line.skip(marker_end, " ")
-  if end == line.size and not earlier.any(cut => cut.kind == kind) { return none }
-  if line.get(end) == '\t' { return Cut { start: marker_end, end: end + 1, kind: 0 } }
-  Cut { start: marker_end, end, kind }
+  if end == line.size and not earlier.any(cut => cut.stop == :marker(index)) { return none }
+  if line.get(end) == '\t' { return Cut { start: marker_end, end: end + 1, stop: :tab } }
+  Cut { start: marker_end, end, stop: :marker(index) }
 }

@@ -16,9 +16,9 @@ pub spec fn cut_only_padding(line: [u8], cuts: [Cut]) -> Bool {
 // Whether a cut is spaces that touch the padded side of its marker, or else a single tab. A tab may
 // follow the spaces after a marker.
 pub spec fn is_at_tab_or_marker(line: [u8], cut: Cut, markers: [Marker]) -> Bool {
-  if not (cut.start <= cut.end <= line.size and cut.kind <= markers.size) { return false }
-  if cut.kind > 0 {
-    return is_padding_of(markers[cut.kind - 1], line, cut.start, cut.end)
+  if not (cut.start <= cut.end <= line.size) { return false }
+  if cut.stop is :marker(index) {
+    return index < markers.size and is_padding_of(markers[index], line, cut.start, cut.end)
   }
 
   tab = cut.end - 1
@@ -53,7 +53,7 @@ pub spec fn tabs_are_cut(line: [u8], syntax: Syntax, end: Int, cuts: [Cut]) -> B
   every at in 0..min(end, line.size) {
     line[at] != '\t'
       or is_in_string(line, syntax, at)
-      or any cut in cuts { cut.end == at + 1 and cut.kind == 0 }
+      or any cut in cuts { cut.end == at + 1 and cut.stop is :tab }
   }
 }
 
@@ -112,11 +112,11 @@ pub spec fn start_of_text(line: [u8]) -> Int {
 }
 
 // A Cut whose numbers have no limit, since a line in a proof can be of any length.
-spec data SpecCut { start: Int, end: Int, kind: Int }
+spec data SpecCut { start: Int, end: Int, stop: Stop }
 spec data SpecSplit { cuts: List<SpecCut>, end: Int }
 
 spec fn as_specs(cuts: [Cut]) -> [SpecCut] {
-  cuts.map(cut => SpecCut { start: cut.start, end: cut.end, kind: cut.kind })
+  cuts.map(cut => SpecCut { start: cut.start, end: cut.end, stop: cut.stop })
 }
 
 // A line's cuts, given those that were made before `at`. Markers count from `markers_from` on, but
@@ -134,7 +134,7 @@ spec fn cuts_from(
 
   if at >= line.size { return SpecSplit { cuts: made, end: line.size } }
   if line[at] == '\t' {
-    cut = SpecCut { start: at, end: at + 1, kind: 0 }
+    cut = SpecCut { start: at, end: at + 1, stop: :tab }
     return cuts_from(line, syntax, at + 1, made + [cut], markers_from, only_tabs)
   }
 
@@ -156,26 +156,26 @@ spec fn cuts_from(
     else return cuts_from(line, syntax, at + 1, made, markers_from, false)
   marker = syntax.markers[index]
   marker_end = at + marker.text.size
-  kind = index + 1
+  stop = Stop.marker(index)
   match marker.padding {
     :before => {
       start = spaces_start(line, at)
       cell_start = made.last()?.end else start_of_text(line)
       if start > cell_start {
-        cut = SpecCut { start, end: at, kind }
+        cut = SpecCut { start, end: at, stop }
         return cuts_from(line, syntax, at + 1, made + [cut], marker_end, marker.is_final)
       }
     }
     :after => {
       end = spaces_end(line, marker_end)
-      if end == line.size and every earlier in made { earlier.kind != kind } {
+      if end == line.size and every earlier in made { earlier.stop != stop } {
         return SpecSplit { cuts: made, end: marker_end }
       }
 
       cut = if end < line.size and line[end] == '\t' {
-        SpecCut { start: marker_end, end: end + 1, kind: 0 }
+        SpecCut { start: marker_end, end: end + 1, stop: :tab }
       } else {
-        SpecCut { start: marker_end, end, kind }
+        SpecCut { start: marker_end, end, stop }
       }
 
       return cuts_from(line, syntax, cut.end, made + [cut], marker_end, marker.is_final)
