@@ -65,85 +65,107 @@ pub fn find_cuts(line: Str, syntax: Syntax) -> Split {
   // Padding is never put where there was none inside a character that a person sees.
   claim every cut in result.cuts { cut.start < cut.end or starts_character(line, cut.start) }
 
-  var cuts = List<Cut>(), cell_start = text_start(line), at = cell_start
-  var markers_from: Size = 0  // No marker counts inside another, or after an unclosed quote.
-  var only_tabs = false       // Nothing else counts after a final marker.
-  var unclosed = List<u8>()
-  while at < line.size {
-    invariant cut_only_padding(line, cuts) and cell_start <= at
-    invariant cell_start == (cuts.last()?.end else start_of_text(line))
-    invariant at <= line.size and tabs_are_cut(line, syntax, at, cuts)
-    invariant cuts_from(line, syntax, at, as_specs(cuts), markers_from, only_tabs)
-      == all_cuts(line, syntax)
-    invariant every quote in unclosed { never_closes(line, quote, at) }
+  var scan = Scan { at: text_start(line), cell_start: text_start(line), end: line.size }
+  while scan.at < line.size {
+    invariant scan.cell_start <= scan.at <= line.size and scan.is_on_course(line, syntax)
 
-    // The scan never stops inside a closed string, and has passed over none that's still to come.
-    invariant keeps_strings(line, syntax, cuts)
-    invariant every position in at..=line.size {
-      is_in_string(line, syntax, position)
-        == (not only_tabs and is_in_string_from(line, syntax, at, markers_from, position))
-    }
-
-    var cut: Cut? = none
-    if line[at] == '\t' {
-      cut = Cut { start: at, end: at + 1, stop: :tab }
-    } else if only_tabs {
-      at += 1
-    } else if syntax.quotes.any(quote => quote == line[at]) {
-      // If a quote wasn't closed, then each later one like it was escaped, and isn't closed either.
-      // Searching again from each of those would take quadratic time.
-      closed_at = if unclosed.has(line[at]) { none } else { string_end(line, at) }
-      match closed_at {
-        some(end) => at = end
-        none => {
-          proof quote_stays_unclosed(line, line[at], at + 1)
-          unclosed.push_unique(line[at])
-          markers_from = line.size
-          at += 1
-        }
-      }
-    } else if at >= markers_from and find_marker(line, at, syntax) is some(index) {
-      marker = syntax.markers[index]
-      marker_end = at + marker.text.size
-      proof if marker.padding is :after and not marker.is_final {
-        skipping_misses_nothing(line, syntax, at + 1, marker_end, marker_end)
-      }
-
-      cut = match marker.padding {
-        :before => cut_before(line, cell_start, at, index)
-        :after => {
-          cut_after(line, marker_end, index, cuts) else return Split { cuts, end: marker_end }
-        }
-      }
-
-      proof if cut is some(found) {
-        if marker.padding is :after and not marker.is_final {
-          skipping_misses_nothing(line, syntax, at + 1, marker_end, found.end)
-        }
-
-        prove not is_in_string(line, syntax, found.end)
-        prove every position in found.start..=found.end {
-          not is_in_string(line, syntax, position)
-        } by {
-          padding_is_on_one_side(line, syntax, start_of_text(line), 0, position, found.end)
-        }
-      }
-
-      only_tabs = marker.is_final
-      markers_from = marker_end
-      at += 1  // A quote further into the marker may open a string.
+    if line[scan.at] == '\t' {
+      scan.cut(scan.at, scan.at + 1, :tab)
+    } else if scan.mode is :after_final_marker {
+      scan.at += 1
+    } else if syntax.quotes.any(quote => quote == line[scan.at]) {
+      scan.pass_quote(line)
+    } else if scan.allows_marker() and find_marker(line, scan.at, syntax) is some(index) {
+      scan.pass_marker(line, syntax.markers[index], index)
     } else {
-      at += 1
-    }
-
-    if cut is some(found) {
-      cuts.push(found)
-      cell_start = found.end
-      at = max(at, found.end)
+      scan.at += 1
     }
   }
 
-  Split { cuts, end: line.size }
+  proof rules_do_no_harm(line, syntax, scan.cuts, scan.end)
+  Split { cuts: scan.cuts, end: scan.end }
+}
+
+// What a scan has passed, which decides what still counts. Tabs always do, outside closed strings.
+type Mode =
+  // Quotes and markers count.
+  | normal
+  // Quotes count, but markers don't.
+  | after_unclosed_quote
+  // Neither counts.
+  | after_final_marker
+
+// A pass over a line from left to right, which has dealt with the bytes before `at`.
+type Scan {
+  at: Size,
+  mode: Mode = :normal,
+  // Where the latest marker ends.
+  marker_end: Size = 0,
+  unclosed_quotes: List<u8> = [],
+  cuts: List<Cut> = [],
+  // Where the cell after the cuts starts, and where it ends if it's the last.
+  cell_start: Size,
+  end: Size,
+}
+
+// No marker counts inside another.
+fn Scan.allows_marker(self) -> Bool { @mode is :normal and @at >= @marker_end }
+
+// Ends a cell at `start`, and goes on to the next one, at `end`.
+fn Scan.cut(edit self, start: Size, end: Size, stop: Stop) {
+  @cuts.push(Cut { start, end, stop })
+  @cell_start = end
+  @at = end
+}
+
+// The four steps below are inline so that the proof of `find_cuts` can see into them.
+
+// Passes the string that a quote opens, or just the quote if that string isn't closed.
+inline fn Scan.pass_quote(edit self, line: [u8]) {
+  quote = line[@at]
+
+  // If a quote wasn't closed, then each later one like it was escaped, and isn't closed either.
+  // Searching again from each of those would take quadratic time.
+  if @unclosed_quotes.has(quote) {
+    @at += 1
+  } else if string_end(line, @at) is some(end) {
+    @at = end
+  } else {
+    proof quote_stays_unclosed(line, quote, @at + 1)
+    @unclosed_quotes.push(quote)
+    @mode = :after_unclosed_quote
+    @at += 1
+  }
+}
+
+inline fn Scan.pass_marker(edit self, line: [u8], marker: Marker, index: Size) {
+  @marker_end = @at + marker.text.size
+  if marker.is_final { @mode = :after_final_marker }
+  match marker.padding {
+    :before => @pad_before_marker(line, index)
+    :after => @pad_after_marker(line, index)
+  }
+}
+
+// A marker with no text before it in its cell makes no cut, so a comment keeps its indentation.
+inline fn Scan.pad_before_marker(edit self, line: [u8], index: Size) {
+  start = padding_start(line, @at)
+  if start > @cell_start { @cut(start, @at, :marker(index)) }
+  @at += 1  // A quote further into the marker may open a string.
+}
+
+// A marker that ends its line makes no cut, unless it has made one already. So a heading stays out
+// of the columns, and a row keeps its empty last value.
+inline fn Scan.pad_after_marker(edit self, line: [u8], index: Size) {
+  padding_end = line.skip(@marker_end, " ")
+  if line.get(padding_end) == '\t' {
+    @cut(@marker_end, padding_end + 1, :tab)
+  } else if padding_end < line.size or @cuts.any(cut => cut.stop == :marker(index)) {
+    @cut(@marker_end, padding_end, :marker(index))
+  } else {
+    @end = @marker_end
+    @at = line.size
+  }
 }
 
 // A file's byte-order mark stays in its first cell, but isn't text that a marker could follow.
@@ -213,27 +235,12 @@ fn string_end(line: [u8], start: Size) -> Size? {
   none
 }
 
-// A marker with no text before it in its cell makes no cut, so a comment keeps its indentation.
-fn cut_before(line: [u8], cell_start: Size, marker_start: Size, index: Size) -> Cut? {
-  require marker_start <= line.size
-  claim if result is some(cut) {
-    cut.start == spaces_start(line, marker_start)
-      and cut.end == marker_start
-      and cut.stop == :marker(index)
-  }
+// Returns where the spaces that come directly before `end` start.
+fn padding_start(line: [u8], end: Size) -> Size {
+  require end <= line.size
+  claim result == spaces_start(line, end)
 
-  claim (result is not none) == (spaces_start(line, marker_start) > cell_start)
-
-  var start = marker_start
-  while start > cell_start and line[start - 1] == ' ' { start -= 1 }
-  if start > cell_start { Cut { start, end: marker_start, stop: :marker(index) } } else { none }
-}
-
-// Returns none if the marker ends its line, unless it has made a cut already. So a heading stays
-// out of the columns, and a row keeps its empty last value.
-fn cut_after(line: [u8], marker_end: Size, index: Size, earlier: [Cut]) -> Cut? {
-  end = line.skip(marker_end, " ")
-  if end == line.size and not earlier.any(cut => cut.stop == :marker(index)) { return none }
-  if line.get(end) == '\t' { return Cut { start: marker_end, end: end + 1, stop: :tab } }
-  Cut { start: marker_end, end, stop: :marker(index) }
+  var start = end
+  while start > 0 and line[start - 1] == ' ' { start -= 1 }
+  start
 }

@@ -35,6 +35,125 @@ proof fn same_strings_from(line: [u8], a: Syntax, b: Syntax, at: Int, position: 
   }
 }
 
+// Whether a cut is just the padding at a tab or a marker, and is outside every string and
+// character.
+spec fn is_harmless(line: [u8], syntax: Syntax, cut: Cut) -> Bool {
+  start_of_text(line) <= cut.start
+    and is_at_tab_or_marker(line, cut, syntax.markers)
+    and (cut.start < cut.end or starts_character(line, cut.start))
+    and every at in cut.start..=cut.end { not is_in_string(line, syntax, at) }
+}
+
+// Whether the cuts that were made before `at` are harmless and in order, and missed no tab.
+spec fn are_sound_up_to(line: [u8], syntax: Syntax, cuts: [Cut], at: Int) -> Bool {
+  start_of_text(line) <= at <= line.size
+    and cut_only_padding(line, cuts)
+    and tabs_are_cut(line, syntax, at, cuts)
+    and every cut in cuts { is_harmless(line, syntax, cut) and cut.end <= at }
+}
+
+// The same for a whole line, whose last cell ends at `end`.
+spec fn is_sound_split(line: [u8], syntax: Syntax, cuts: [Cut], end: Int) -> Bool {
+  are_sound_up_to(line, syntax, cuts, end)
+    and (end == line.size
+      or (is_padding_after(syntax.markers, line, end, line.size)
+        and not is_in_string(line, syntax, end)))
+}
+
+// This is why `find_cuts` only has to follow the rules to meet its other claims.
+proof fn rules_do_no_harm(line: [u8], syntax: Syntax, cuts: [Cut], end: Int) {
+  require line.size <= Size.max_items() and follows_rules(line, syntax, cuts, end)
+  claim is_sound_split(line, syntax, cuts, end)
+
+  no_harm_from(line, syntax, start_of_text(line), [], 0, false, cuts, end)
+}
+
+// It has a case for each of those in `cuts_from`.
+proof fn no_harm_from(
+  line: [u8],
+  syntax: Syntax,
+  at: Int,
+  made: [Cut],
+  markers_from: Int,
+  only_tabs: Bool,
+  cuts: [Cut],
+  end: Int,
+) {
+  require line.size <= Size.max_items() and are_sound_up_to(line, syntax, made, at)
+  require cuts_from(line, syntax, at, as_specs(made), markers_from, only_tabs)
+    == SpecSplit { cuts: as_specs(cuts), end }
+
+  // `at` isn't inside a closed string, and none that's still to come has been passed over.
+  require every position in at..=line.size {
+    is_in_string(line, syntax, position)
+      == (not only_tabs and is_in_string_from(line, syntax, at, markers_from, position))
+  }
+
+  decreases line.size - at
+  claim is_sound_split(line, syntax, cuts, end)
+
+  if at >= line.size {
+    prove made == cuts
+  } else if line[at] == '\t' {
+    cut = Cut { start: at, end: at + 1, stop: :tab }
+    no_harm_from(line, syntax, at + 1, made + [cut], markers_from, only_tabs, cuts, end)
+  } else if only_tabs {
+    no_harm_from(line, syntax, at + 1, made, markers_from, true, cuts, end)
+  } else if any quote in syntax.quotes { quote == line[at] } {
+    match end_of_string(line, line[at], at + 1) {
+      some(next) => no_harm_from(line, syntax, next, made, markers_from, false, cuts, end)
+      none => no_harm_from(line, syntax, at + 1, made, line.size, false, cuts, end)
+    }
+  } else if at >= markers_from
+      and chosen_marker(line, at, syntax.markers, syntax.quotes) is some(index) {
+    marker = syntax.markers[index]
+    marker_end = at + marker.text.size
+    if marker.padding is :before {
+      start = spaces_start(line, at)
+      if start > (made.last()?.end else start_of_text(line)) {
+        cut = Cut { start, end: at, stop: :marker(index) }
+        padding_is_outside_strings(line, syntax, start, at)
+        prove is_harmless(line, syntax, cut)
+        no_harm_from(line, syntax, at + 1, made + [cut], marker_end, marker.is_final, cuts, end)
+      } else {
+        no_harm_from(line, syntax, at + 1, made, marker_end, marker.is_final, cuts, end)
+      }
+    } else {
+      next = spaces_end(line, marker_end)
+      if not marker.is_final {
+        skipping_misses_nothing(line, syntax, at + 1, marker_end, marker_end)
+      }
+
+      if next == line.size and every earlier in as_specs(made) { earlier.stop != :marker(index) } {
+        prove made == cuts
+      } else {
+        cut = if next < line.size and line[next] == '\t' {
+          Cut { start: marker_end, end: next + 1, stop: :tab }
+        } else {
+          Cut { start: marker_end, end: next, stop: :marker(index) }
+        }
+
+        if not marker.is_final {
+          skipping_misses_nothing(line, syntax, at + 1, marker_end, cut.end)
+        }
+
+        padding_is_outside_strings(line, syntax, cut.start, cut.end)
+        prove is_harmless(line, syntax, cut)
+        no_harm_from(line, syntax, cut.end, made + [cut], marker_end, marker.is_final, cuts, end)
+      }
+    }
+  } else {
+    no_harm_from(line, syntax, at + 1, made, markers_from, false, cuts, end)
+  }
+}
+
+proof fn padding_is_outside_strings(line: [u8], syntax: Syntax, start: Int, end: Int) {
+  require is_padding(line, start, end) and not is_in_string(line, syntax, end)
+  claim every at in start..=end { not is_in_string(line, syntax, at) } by {
+    padding_is_on_one_side(line, syntax, start_of_text(line), 0, at, end)
+  }
+}
+
 // A string begins and ends with a quote, so a run of padding is all inside it or all outside.
 proof fn padding_is_on_one_side(
   line: [u8],
@@ -86,6 +205,21 @@ proof fn skipping_misses_nothing(
   if start < end {
     skipping_misses_nothing(line, syntax, start + 1, marker_end, end)
   }
+}
+
+// Whether the rules, taken up from where a scan is, give what they give for the whole line.
+spec fn Scan.is_on_course(self, line: [u8], syntax: Syntax) -> Bool {
+  made = as_specs(@cuts)
+  if @end != line.size {
+    return @at == line.size and SpecSplit { cuts: made, end: @end } == all_cuts(line, syntax)
+  }
+
+  markers_from = if @mode is :after_unclosed_quote { line.size } else { @marker_end }
+  @cell_start == (@cuts.last()?.end else start_of_text(line))
+    and (@mode is not :normal or @unclosed_quotes.is_empty())
+    and (every quote in @unclosed_quotes { never_closes(line, quote, @at) })
+    and cuts_from(line, syntax, @at, made, markers_from, @mode is :after_final_marker)
+      == all_cuts(line, syntax)
 }
 
 // Whether no string that this quote opens at `at` or later is closed.
