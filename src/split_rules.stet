@@ -66,35 +66,44 @@ pub spec fn keeps_strings(line: [u8], syntax: Syntax, cuts: [Cut]) -> Bool {
 
 // Whether `position` is between two bytes of a closed string, counting its quotes.
 spec fn is_in_string(line: [u8], syntax: Syntax, position: Int) -> Bool {
-  is_in_string_from(line, syntax, start_of_text(line), 0, position)
+  is_in_string_from(line, syntax, start_of_text(line), :normal, 0, position)
 }
 
-// The same, for a string that opens at `at` or later, if markers count from `markers_from` on. No
+// The same, for a string that opens at `at` or later, if the latest marker ends at `marker_end`. No
 // string opens inside a final marker, after one or in a closed string.
 spec fn is_in_string_from(
   line: [u8],
   syntax: Syntax,
   at: Int,
-  markers_from: Int,
+  mode: Mode,
+  marker_end: Int,
   position: Int,
 ) -> Bool {
   require 0 <= at
   decreases line.size - at
 
-  if at >= line.size or position <= at { return false }
+  if at >= line.size or position <= at or mode is :after_final_marker { return false }
   if any quote in syntax.quotes { quote == line[at] } {
-    end = end_of_string(line, line[at], at + 1)
-      else return is_in_string_from(line, syntax, at + 1, line.size, position)
-    return position < end or is_in_string_from(line, syntax, end, markers_from, position)
+    end = end_of_string(line, line[at], at + 1) else return is_in_string_from(
+      line,
+      syntax,
+      at + 1,
+      :after_unclosed_quote,
+      marker_end,
+      position,
+    )
+    return position < end or is_in_string_from(line, syntax, end, mode, marker_end, position)
   }
 
-  if at >= markers_from and chosen_marker(line, at, syntax.markers, syntax.quotes) is some(index) {
+  if mode is :normal
+      and at >= marker_end
+      and chosen_marker(line, at, syntax.markers, syntax.quotes) is some(index) {
     marker = syntax.markers[index]
     return not marker.is_final
-      and is_in_string_from(line, syntax, at + 1, at + marker.text.size, position)
+      and is_in_string_from(line, syntax, at + 1, :normal, at + marker.text.size, position)
   }
 
-  is_in_string_from(line, syntax, at + 1, markers_from, position)
+  is_in_string_from(line, syntax, at + 1, mode, marker_end, position)
 }
 
 // Whether these are exactly the cuts, and the end of the last cell, that the rules below give.
@@ -103,7 +112,7 @@ pub spec fn follows_rules(line: [u8], syntax: Syntax, cuts: [Cut], end: Int) -> 
 }
 
 spec fn all_cuts(line: [u8], syntax: Syntax) -> SpecSplit {
-  cuts_from(line, syntax, start_of_text(line), [], 0, false)
+  cuts_from(line, syntax, start_of_text(line), [], :normal, 0)
 }
 
 // A line's text starts after any byte-order mark.
@@ -119,15 +128,15 @@ spec fn as_specs(cuts: [Cut]) -> [SpecCut] {
   cuts.map(cut => SpecCut { start: cut.start, end: cut.end, stop: cut.stop })
 }
 
-// A line's cuts, given those that were made before `at`. Markers count from `markers_from` on, but
-// if `only_tabs` is set, neither they nor quotes do.
+// A line's cuts, given those that were made before `at`. `mode` says what still counts, and no
+// marker does before `marker_end`, where the latest one ends.
 spec fn cuts_from(
   line: [u8],
   syntax: Syntax,
   at: Int,
   made: [SpecCut],
-  markers_from: Int,
-  only_tabs: Bool,
+  mode: Mode,
+  marker_end: Int,
 ) -> SpecSplit {
   require 0 <= at
   decreases line.size - at
@@ -135,27 +144,24 @@ spec fn cuts_from(
   if at >= line.size { return SpecSplit { cuts: made, end: line.size } }
   if line[at] == '\t' {
     cut = SpecCut { start: at, end: at + 1, stop: :tab }
-    return cuts_from(line, syntax, at + 1, made + [cut], markers_from, only_tabs)
+    return cuts_from(line, syntax, at + 1, made + [cut], mode, marker_end)
   }
 
-  if only_tabs {
-    return cuts_from(line, syntax, at + 1, made, markers_from, true)
-  }
-
-  if any quote in syntax.quotes { quote == line[at] } {
+  if mode is not :after_final_marker and any quote in syntax.quotes { quote == line[at] } {
     end = end_of_string(line, line[at], at + 1)
-      else return cuts_from(line, syntax, at + 1, made, line.size, false)
-    return cuts_from(line, syntax, end, made, markers_from, false)
+      else return cuts_from(line, syntax, at + 1, made, :after_unclosed_quote, marker_end)
+    return cuts_from(line, syntax, end, made, mode, marker_end)
   }
 
-  if at < markers_from {
-    return cuts_from(line, syntax, at + 1, made, markers_from, false)
+  if mode is not :normal or at < marker_end {
+    return cuts_from(line, syntax, at + 1, made, mode, marker_end)
   }
 
   index = chosen_marker(line, at, syntax.markers, syntax.quotes)
-    else return cuts_from(line, syntax, at + 1, made, markers_from, false)
+    else return cuts_from(line, syntax, at + 1, made, mode, marker_end)
   marker = syntax.markers[index]
-  marker_end = at + marker.text.size
+  new_mode: Mode = if marker.is_final { :after_final_marker } else { :normal }
+  new_end = at + marker.text.size
   stop = Stop.marker(index)
   match marker.padding {
     :before => {
@@ -163,26 +169,26 @@ spec fn cuts_from(
       cell_start = made.last()?.end else start_of_text(line)
       if start > cell_start {
         cut = SpecCut { start, end: at, stop }
-        return cuts_from(line, syntax, at + 1, made + [cut], marker_end, marker.is_final)
+        return cuts_from(line, syntax, at + 1, made + [cut], new_mode, new_end)
       }
     }
     :after => {
-      end = spaces_end(line, marker_end)
+      end = spaces_end(line, new_end)
       if end == line.size and every earlier in made { earlier.stop != stop } {
-        return SpecSplit { cuts: made, end: marker_end }
+        return SpecSplit { cuts: made, end: new_end }
       }
 
       cut = if end < line.size and line[end] == '\t' {
-        SpecCut { start: marker_end, end: end + 1, stop: :tab }
+        SpecCut { start: new_end, end: end + 1, stop: :tab }
       } else {
-        SpecCut { start: marker_end, end, stop }
+        SpecCut { start: new_end, end, stop }
       }
 
-      return cuts_from(line, syntax, cut.end, made + [cut], marker_end, marker.is_final)
+      return cuts_from(line, syntax, cut.end, made + [cut], new_mode, new_end)
     }
   }
 
-  cuts_from(line, syntax, at + 1, made, marker_end, marker.is_final)
+  cuts_from(line, syntax, at + 1, made, new_mode, new_end)
 }
 
 // Of the markers that apply, the longest is chosen, and of those the first that's listed.

@@ -22,9 +22,11 @@ proof fn same_strings_from(line: [u8], a: Syntax, b: Syntax, at: Int, position: 
   require every marker in a.markers { not marker.is_final }
   require every marker in b.markers { not marker.is_final }
   decreases line.size - at
-  claim every a_from: Int, b_from: Int {
-    is_in_string_from(line, a, at, a_from, position)
-      == is_in_string_from(line, b, at, b_from, position)
+  claim every a_mode: Mode, b_mode: Mode, a_end: Int, b_end: Int {
+    a_mode is :after_final_marker
+      or b_mode is :after_final_marker
+      or is_in_string_from(line, a, at, a_mode, a_end, position)
+        == is_in_string_from(line, b, at, b_mode, b_end, position)
   }
 
   if at < line.size {
@@ -65,7 +67,7 @@ proof fn rules_do_no_harm(line: [u8], syntax: Syntax, cuts: [Cut], end: Int) {
   require line.size <= Size.max_items() and follows_rules(line, syntax, cuts, end)
   claim is_sound_split(line, syntax, cuts, end)
 
-  no_harm_from(line, syntax, start_of_text(line), [], 0, false, cuts, end)
+  no_harm_from(line, syntax, start_of_text(line), [], :normal, 0, cuts, end)
 }
 
 // It has a case for each of those in `cuts_from`.
@@ -74,19 +76,19 @@ proof fn no_harm_from(
   syntax: Syntax,
   at: Int,
   made: [Cut],
-  markers_from: Int,
-  only_tabs: Bool,
+  mode: Mode,
+  marker_end: Int,
   cuts: [Cut],
   end: Int,
 ) {
   require line.size <= Size.max_items() and are_sound_up_to(line, syntax, made, at)
-  require cuts_from(line, syntax, at, as_specs(made), markers_from, only_tabs)
+  require cuts_from(line, syntax, at, as_specs(made), mode, marker_end)
     == SpecSplit { cuts: as_specs(cuts), end }
 
   // `at` isn't inside a closed string, and none that's still to come has been passed over.
   require every position in at..=line.size {
     is_in_string(line, syntax, position)
-      == (not only_tabs and is_in_string_from(line, syntax, at, markers_from, position))
+      == is_in_string_from(line, syntax, at, mode, marker_end, position)
   }
 
   decreases line.size - at
@@ -96,61 +98,61 @@ proof fn no_harm_from(
     prove made == cuts
   } else if line[at] == '\t' {
     cut = Cut { start: at, end: at + 1, stop: :tab }
-    no_harm_from(line, syntax, at + 1, made + [cut], markers_from, only_tabs, cuts, end)
-  } else if only_tabs {
-    no_harm_from(line, syntax, at + 1, made, markers_from, true, cuts, end)
-  } else if any quote in syntax.quotes { quote == line[at] } {
+    no_harm_from(line, syntax, at + 1, made + [cut], mode, marker_end, cuts, end)
+  } else if mode is not :after_final_marker and any quote in syntax.quotes { quote == line[at] } {
     match end_of_string(line, line[at], at + 1) {
-      some(next) => no_harm_from(line, syntax, next, made, markers_from, false, cuts, end)
-      none => no_harm_from(line, syntax, at + 1, made, line.size, false, cuts, end)
+      some(next) => no_harm_from(line, syntax, next, made, mode, marker_end, cuts, end)
+      none => no_harm_from(line, syntax, at + 1, made, :after_unclosed_quote, marker_end, cuts, end)
     }
-  } else if at >= markers_from
+  } else if mode is :normal
+      and at >= marker_end
       and chosen_marker(line, at, syntax.markers, syntax.quotes) is some(index) {
     marker = syntax.markers[index]
-    marker_end = at + marker.text.size
+    new_mode: Mode = if marker.is_final { :after_final_marker } else { :normal }
+    new_end = at + marker.text.size
     if marker.padding is :before {
       start = spaces_start(line, at)
       if start > (made.last()?.end else start_of_text(line)) {
         cut = Cut { start, end: at, stop: :marker(index) }
         padding_is_outside_strings(line, syntax, start, at)
         prove is_harmless(line, syntax, cut)
-        no_harm_from(line, syntax, at + 1, made + [cut], marker_end, marker.is_final, cuts, end)
+        no_harm_from(line, syntax, at + 1, made + [cut], new_mode, new_end, cuts, end)
       } else {
-        no_harm_from(line, syntax, at + 1, made, marker_end, marker.is_final, cuts, end)
+        no_harm_from(line, syntax, at + 1, made, new_mode, new_end, cuts, end)
       }
     } else {
-      next = spaces_end(line, marker_end)
+      next = spaces_end(line, new_end)
       if not marker.is_final {
-        skipping_misses_nothing(line, syntax, at + 1, marker_end, marker_end)
+        skipping_misses_nothing(line, syntax, at + 1, new_end, new_end)
       }
 
       if next == line.size and every earlier in as_specs(made) { earlier.stop != :marker(index) } {
         prove made == cuts
       } else {
         cut = if next < line.size and line[next] == '\t' {
-          Cut { start: marker_end, end: next + 1, stop: :tab }
+          Cut { start: new_end, end: next + 1, stop: :tab }
         } else {
-          Cut { start: marker_end, end: next, stop: :marker(index) }
+          Cut { start: new_end, end: next, stop: :marker(index) }
         }
 
         if not marker.is_final {
-          skipping_misses_nothing(line, syntax, at + 1, marker_end, cut.end)
+          skipping_misses_nothing(line, syntax, at + 1, new_end, cut.end)
         }
 
         padding_is_outside_strings(line, syntax, cut.start, cut.end)
         prove is_harmless(line, syntax, cut)
-        no_harm_from(line, syntax, cut.end, made + [cut], marker_end, marker.is_final, cuts, end)
+        no_harm_from(line, syntax, cut.end, made + [cut], new_mode, new_end, cuts, end)
       }
     }
   } else {
-    no_harm_from(line, syntax, at + 1, made, markers_from, false, cuts, end)
+    no_harm_from(line, syntax, at + 1, made, mode, marker_end, cuts, end)
   }
 }
 
 proof fn padding_is_outside_strings(line: [u8], syntax: Syntax, start: Int, end: Int) {
   require is_padding(line, start, end) and not is_in_string(line, syntax, end)
   claim every at in start..=end { not is_in_string(line, syntax, at) } by {
-    padding_is_on_one_side(line, syntax, start_of_text(line), 0, at, end)
+    padding_is_on_one_side(line, syntax, start_of_text(line), :normal, 0, at, end)
   }
 }
 
@@ -159,25 +161,26 @@ proof fn padding_is_on_one_side(
   line: [u8],
   syntax: Syntax,
   at: Int,
-  markers_from: Int,
+  mode: Mode,
+  marker_end: Int,
   start: Int,
   end: Int,
 ) {
   require 0 <= at and is_padding(line, start, end)
   decreases line.size - at
-  claim is_in_string_from(line, syntax, at, markers_from, start)
-    == is_in_string_from(line, syntax, at, markers_from, end)
+  claim is_in_string_from(line, syntax, at, mode, marker_end, start)
+    == is_in_string_from(line, syntax, at, mode, marker_end, end)
 
   if at < line.size {
-    padding_is_on_one_side(line, syntax, at + 1, markers_from, start, end)
-    padding_is_on_one_side(line, syntax, at + 1, line.size, start, end)
+    padding_is_on_one_side(line, syntax, at + 1, mode, marker_end, start, end)
+    padding_is_on_one_side(line, syntax, at + 1, :after_unclosed_quote, marker_end, start, end)
     if end_of_string(line, line[at], at + 1) is some(next) {
-      padding_is_on_one_side(line, syntax, next, markers_from, start, end)
+      padding_is_on_one_side(line, syntax, next, mode, marker_end, start, end)
     }
 
     if chosen_marker(line, at, syntax.markers, syntax.quotes) is some(index) {
-      marker_end = at + syntax.markers[index].text.size
-      padding_is_on_one_side(line, syntax, at + 1, marker_end, start, end)
+      new_end = at + syntax.markers[index].text.size
+      padding_is_on_one_side(line, syntax, at + 1, :normal, new_end, start, end)
     }
   }
 }
@@ -198,8 +201,8 @@ proof fn skipping_misses_nothing(
 
   decreases end - start
   claim every position in 0..=line.size {
-    is_in_string_from(line, syntax, start, marker_end, position)
-      == is_in_string_from(line, syntax, end, marker_end, position)
+    is_in_string_from(line, syntax, start, :normal, marker_end, position)
+      == is_in_string_from(line, syntax, end, :normal, marker_end, position)
   }
 
   if start < end {
@@ -214,12 +217,10 @@ spec fn Scan.is_on_course(self, line: [u8], syntax: Syntax) -> Bool {
     return @at == line.size and SpecSplit { cuts: made, end: @end } == all_cuts(line, syntax)
   }
 
-  markers_from = if @mode is :after_unclosed_quote { line.size } else { @marker_end }
   @cell_start == (@cuts.last()?.end else start_of_text(line))
     and (@mode is not :normal or @unclosed_quotes.is_empty())
     and (every quote in @unclosed_quotes { never_closes(line, quote, @at) })
-    and cuts_from(line, syntax, @at, made, markers_from, @mode is :after_final_marker)
-      == all_cuts(line, syntax)
+    and cuts_from(line, syntax, @at, made, @mode, @marker_end) == all_cuts(line, syntax)
 }
 
 // Whether no string that this quote opens at `at` or later is closed.
