@@ -9,7 +9,7 @@ part src/line, src/layout_rules, src/proofs/layout
 import unicode
 import ./src/alignment { alignment_of, find_anchor }
 import ./src/columns { Grid, Slot, Spacing }
-import ./src/split { Cut, Split, Syntax }
+import ./src/split { Split, Syntax }
 import ./src/stop { Stop }
 import ./src/tree_list { TreeList }
 
@@ -95,7 +95,7 @@ pub fn align(text: Str, options: Options = Options {}) -> Text fails Problem {
 // Some lines of text, and the positions of their cells. Lines are numbered from 0.
 pub type Layout { syntax: Syntax, alignments: List<Alignment>, lines: TreeList<Line>, grid: Grid }
   claim rows_match(@lines.items(), @grid.rows.items())
-  claim every line in @lines.items() { line.is_split_by(@syntax) }
+  claim every stored in @lines.items() { stored.is_split_by(@syntax) }
 
 // Lays out a text. As in an editor, a final line feed is followed by an empty line.
 //
@@ -242,7 +242,7 @@ pub fn Layout.cells(self, line: Int) -> List<Cell> {
   require 0 <= line < @line_count()
   spec stored = @lines.items()[line]
 
-  claim result.size == stored.cuts.size + 1
+  claim result.size == stored.split.cuts.size + 1
   claim every c, cell in result {
     cell.text.bytes == stored.cell(c) and cell.offset == stored.cell_start(c)
   }
@@ -251,22 +251,7 @@ pub fn Layout.cells(self, line: Int) -> List<Cell> {
     cell.x == columns.position(@grid.rows.items()[line], c, @grid.spacing)
   }
 
-  Line { source, cuts, end } = @lines.at(line)
-  row = @grid.rows.at(line)
-  var cells = List<Cell>(), offset: Size = 0, start = 0
-  for column, cut in cuts {
-    invariant cells.size == column and start == columns.column_start(row, column, @grid.spacing)
-    invariant offset == stored.cell_start(column)
-
-    x = start + row[column].indent(@grid.spacing)
-    cells.push(Cell { text: source[offset..cut.start], offset, x })
-    offset = cut.end
-    start += row[column].column_width(@grid.spacing)
-  }
-
-  x = start + last_indent(row, cells.size, @grid.spacing)
-  cells.push(Cell { text: source[offset..end], offset, x })
-  cells
+  @lines.at(line).cells(@grid.rows.at(line), @grid.spacing)
 }
 
 // Returns a line with a space for each unit of padding, so it suits a measure in which a space is 1
@@ -289,12 +274,12 @@ pub fn Layout.padded_text(self) -> Text {
   claim without_blanks(result.bytes) == without_blanks(@sources().join("\n"))
 
   var output = ""
-  for at in 0..@line_count() {
-    invariant output.bytes == @padded_lines()[..at].join("\n")
-    invariant without_blanks(output.bytes) == without_blanks(@sources()[..at].join("\n"))
+  for line in 0..@line_count() {
+    invariant output.bytes == @padded_lines()[..line].join("\n")
+    invariant without_blanks(output.bytes) == without_blanks(@sources()[..line].join("\n"))
 
-    if at > 0 { output.push('\n') }
-    add_padded(edit output, @lines.at(at), @grid.rows.at(at), @grid.spacing)
+    if line > 0 { output.push('\n') }
+    add_padded(edit output, @lines.at(line), @grid.rows.at(line), @grid.spacing)
   }
 
   output

@@ -13,7 +13,7 @@ pub spec fn Layout.lays_out(self, sources: [[u8]], options: Options) -> Bool {
     and @sources() == sources
 }
 
-spec fn Layout.sources(self) -> [[u8]] { @lines.items().map(line => line.source.bytes) }
+spec fn Layout.sources(self) -> [[u8]] { @lines.items().map(stored => stored.source.bytes) }
 
 spec fn Layout.has_range(self, start: Int, end: Int) -> Bool {
   0 <= start <= end <= @lines.items().size
@@ -70,8 +70,8 @@ spec fn Layout.has_moved(self, at: Int, before: Layout, was_at: Int) -> Bool {
 // Whether each cell that's in a column has the width that `measure` gives its text, and is placed
 // as its column's alignment says.
 pub spec fn Layout.is_measured_by<E>(self, measure: fn(Str) -> Int fails E) -> Bool {
-  every at, line in @lines.items() {
-    line.is_measured_as(@grid.rows.items()[at], @alignments, measure)
+  every at, stored in @lines.items() {
+    stored.is_measured_as(@grid.rows.items()[at], @alignments, measure)
   }
 }
 
@@ -88,10 +88,10 @@ spec fn Line.is_measured_as<E>(
 
 // The last cell is in a column too, unless that's left or the line isn't split.
 spec fn Line.column_count(self, alignments: [Alignment]) -> Int {
-  if @cuts.size == 0 or column_alignment(alignments, @cuts.size) is :left {
-    @cuts.size
+  if @split.cuts.size == 0 or column_alignment(alignments, @split.cuts.size) is :left {
+    @split.cuts.size
   } else {
-    @cuts.size + 1
+    @split.cuts.size + 1
   }
 }
 
@@ -167,15 +167,15 @@ spec fn rows_match(lines: [Line], rows: [List<Slot>]) -> Bool {
   lines.size == rows.size and every at in 0..lines.size { row_matches(lines[at], rows[at]) }
 }
 
-spec fn row_matches(line: Line, row: [Slot]) -> Bool {
-  line.cuts.size <= row.size <= line.cuts.size + 1 and every c in 0..row.size {
-    row[c].stop == if c < line.cuts.size { line.cuts[c].stop } else { :line_end }
+spec fn row_matches(stored: Line, row: [Slot]) -> Bool {
+  stored.split.cuts.size <= row.size <= stored.split.cuts.size + 1 and every c in 0..row.size {
+    row[c].stop == if c < stored.split.cuts.size { stored.split.cuts[c].stop } else { :line_end }
   }
 }
 
 spec fn Line.is_split_by(self, syntax: Syntax) -> Bool {
   not @source.bytes.has('\n')
-    and split.follows_rules(content_of(@source.bytes), syntax, @cuts, @end)
+    and split.follows_rules(content_of(@source.bytes), syntax, @split.cuts, @split.end)
 }
 
 // A carriage return at the end of a line is in no cell.
@@ -186,34 +186,34 @@ spec fn content_of(source: [u8]) -> [u8] {
 spec fn ending_of(source: [u8]) -> [u8] { source[content_of(source).size..] }
 
 spec fn Line.cell_start(self, column: Int) -> Int {
-  require 0 <= column <= @cuts.size
+  require 0 <= column <= @split.cuts.size
 
-  if column == 0 { 0 } else { @cuts[column - 1].end }
+  if column == 0 { 0 } else { @split.cuts[column - 1].end }
 }
 
 // Where a cell's indent goes, which is after a line's byte-order mark.
 spec fn Line.text_start(self, column: Int) -> Int {
-  require 0 <= column <= @cuts.size
+  require 0 <= column <= @split.cuts.size
 
-  if column == 0 { split.start_of_text(@source.bytes) } else { @cuts[column - 1].end }
+  if column == 0 { split.start_of_text(@source.bytes) } else { @split.cuts[column - 1].end }
 }
 
 spec fn Line.cell_end(self, column: Int) -> Int {
-  require 0 <= column <= @cuts.size
+  require 0 <= column <= @split.cuts.size
 
-  if column < @cuts.size { @cuts[column].start } else { @end }
+  if column < @split.cuts.size { @split.cuts[column].start } else { @split.end }
 }
 
 // A cell's own spaces are text, but a line's byte-order mark isn't.
 spec fn Line.has_text(self, column: Int) -> Bool {
-  require 0 <= column <= @cuts.size
+  require 0 <= column <= @split.cuts.size
 
   @text_start(column) < @cell_end(column)
 }
 
 // A cell is all that lies between two cuts.
 spec fn Line.cell(self, column: Int) -> [u8] {
-  require 0 <= column <= @cuts.size
+  require 0 <= column <= @split.cuts.size
 
   @source.bytes[@cell_start(column)..@cell_end(column)]
 }
@@ -226,9 +226,9 @@ spec fn Layout.padded_lines(self) -> [[u8]] {
 // A padded line stops at its last text, and then has any carriage return. If it has no text, only
 // its byte-order mark comes before that.
 spec fn Line.padded(self, row: [Slot], spacing: Spacing) -> [u8] {
-  require row.size >= @cuts.size
+  require row.size >= @split.cuts.size
 
-  last = @last_with_text(@cuts.size)
+  last = @last_with_text(@split.cuts.size)
   ending = ending_of(@source.bytes)
   if not @has_text(last) { return @source.bytes[..@text_start(0)] + ending }
   @padded_up_to(last, row, spacing) + @source.bytes[@text_start(last)..@cell_end(last)] + ending
@@ -236,7 +236,7 @@ spec fn Line.padded(self, row: [Slot], spacing: Spacing) -> [u8] {
 
 // The last column up to `column` whose cell has text, or 0 if there's none.
 spec fn Line.last_with_text(self, column: Int) -> Int {
-  require 0 <= column <= @cuts.size
+  require 0 <= column <= @split.cuts.size
   claim 0 <= result <= column and (result == 0 or @has_text(result))
   claim every later in result + 1..=column { not @has_text(later) }
 
@@ -245,7 +245,7 @@ spec fn Line.last_with_text(self, column: Int) -> Int {
 
 // All that comes before a cell's text in a padded line.
 spec fn Line.padded_up_to(self, column: Int, row: [Slot], spacing: Spacing) -> [u8] {
-  require 0 <= column <= @cuts.size <= row.size
+  require 0 <= column <= @split.cuts.size <= row.size
 
   @padded_before(column, row, spacing)
     + repeated_byte(' ', if column < row.size { row[column].indent(spacing) } else { 0 })
@@ -254,13 +254,13 @@ spec fn Line.padded_up_to(self, column: Int, row: [Slot], spacing: Spacing) -> [
 // Any byte-order mark, and the cells before `column`, each whole and between the spaces that fill
 // its column.
 spec fn Line.padded_before(self, column: Int, row: [Slot], spacing: Spacing) -> [u8] {
-  require 0 <= column <= @cuts.size <= row.size
+  require 0 <= column <= @split.cuts.size <= row.size
 
   if column == 0 { return @source.bytes[..@text_start(0)] }
   slot = row[column - 1]
   @padded_before(column - 1, row, spacing)
     + repeated_byte(' ', slot.indent(spacing))
-    + @source.bytes[@text_start(column - 1)..@cuts[column - 1].start]
+    + @source.bytes[@text_start(column - 1)..@split.cuts[column - 1].start]
     + repeated_byte(' ', slot.column_width(spacing) - slot.indent(spacing) - slot.width)
 }
 

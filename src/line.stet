@@ -1,18 +1,59 @@
 // One line of a Layout: how it's split, measured, placed and padded.
+//
+// Here and in elastic.stet, `line` is always a line's number, and a Line is `stored`.
 
 part of elastic
 
-// `end` is where the last cell ends.
-type Line { source: Text, cuts: List<Cut>, end: Size }
-  claim split.cut_only_padding(@source.bytes, @cuts)
-  claim split.is_padding(@source.bytes, @end, content_of(@source.bytes).size)
-  claim split.start_of_text(@source.bytes) <= @end and @source.bytes.is_boundary(@end)
-  claim every cut in @cuts { split.start_of_text(@source.bytes) <= cut.start }
-  claim every cut in @cuts { cut.end <= @end }
-  claim every cut in @cuts {
+// A line as it was given, and where it splits. Its row in the Grid has its widths.
+type Line { source: Text, split: Split }
+  claim split.cut_only_padding(@source.bytes, @split.cuts)
+  claim split.is_padding(@source.bytes, @split.end, content_of(@source.bytes).size)
+  claim split.start_of_text(@source.bytes) <= @split.end and @source.bytes.is_boundary(@split.end)
+  claim every cut in @split.cuts { split.start_of_text(@source.bytes) <= cut.start }
+  claim every cut in @split.cuts { cut.end <= @split.end }
+  claim every cut in @split.cuts {
     @source.bytes.is_boundary(cut.start) and @source.bytes.is_boundary(cut.end)
   }
 
+fn Line.new(source: Str, syntax: Syntax) -> Line {
+  proved require not source.bytes.has('\n')
+  claim result.source == source and result.is_split_by(syntax)
+  claim never panics
+
+  content = source.trim_suffix("\r")
+  found = split.find_cuts(content, syntax)
+
+  // This is why a line can be sliced at its cuts.
+  prove every cut in found.cuts {
+    content.bytes.is_boundary(cut.start) and content.bytes.is_boundary(cut.end)
+  } by {
+    split.cut_keeps_characters(content.bytes, cut, syntax.markers)
+  }
+
+  Line { source, split: found }
+}
+
+fn Line.last_column(self) -> Size { @split.cuts.size }
+
+// Where a cell starts and ends in its line, and what ends it.
+data Piece { start: Size, end: Size, stop: Stop }
+
+fn Piece.is_empty(self) -> Bool { @start == @end }
+
+fn Line.piece(self, column: Size) -> Piece {
+  proved require column <= @last_column()
+  claim result.start == @cell_start(column) and result.end == @cell_end(column)
+
+  cuts = @split.cuts
+  start = if column == 0 { 0 } else { cuts[column - 1].end }
+  if column < cuts.size {
+    Piece { start, end: cuts[column].start, stop: cuts[column].stop }
+  } else {
+    Piece { start, end: @split.end, stop: :line_end }
+  }
+}
+
+// Returns the lines, and a row of slots for each.
 fn split_and_measure<E>(
   sources: [Str],
   syntax: Syntax,
@@ -40,37 +81,20 @@ fn split_and_measure<E>(
   var lines = List<Line>(), rows = List<List<Slot>>()
   lines.reserve_exact(sources.size)
   rows.reserve_exact(sources.size)
-  for index, source in sources {
-    if source.has('\n') { fail Problem.line_feed(index) }
-    line = Line(source, syntax)
-    rows.push(line.measured(index, alignments, measure))
-    lines.push(line)
+  for line, source in sources {
+    if source.has('\n') { fail Problem.line_feed(line) }
+    stored = Line(source, syntax)
+    rows.push(stored.measured(line, alignments, measure))
+    lines.push(stored)
   }
 
   (lines, rows)
 }
 
-fn Line.new(source: Str, syntax: Syntax) -> Line {
-  proved require not source.bytes.has('\n')
-  claim result.source == source and result.is_split_by(syntax)
-  claim never panics
-
-  content = source.trim_suffix("\r")
-  Split { cuts, end } = take split.find_cuts(content, syntax)
-
-  // This is why a line can be sliced at its cuts.
-  prove every cut in cuts {
-    content.bytes.is_boundary(cut.start) and content.bytes.is_boundary(cut.end)
-  } by {
-    split.cut_keeps_characters(content.bytes, cut, syntax.markers)
-  }
-
-  Line { source, cuts, end }
-}
-
+// Returns a slot for each cell that's in a column. `line` is only for a Problem to name.
 fn Line.measured<E>(
   self,
-  index: Size,
+  line: Size,
   alignments: [Alignment],
   measure: fn(Str) -> Int fails E,
 ) -> List<Slot> fails Problem | E {
@@ -78,21 +102,17 @@ fn Line.measured<E>(
   claim if succeeds { @is_measured_as(result, alignments, measure) }
   claim if is_valid_line(@source.bytes, measure) { succeeds }
 
-  last_aligned = alignment_of(alignments, @cuts.size)
-  is_last_in_column = not @cuts.is_empty() and last_aligned is not :left
-  var row = List<Slot>(), offset: Size = 0
-  row.reserve_exact(@cuts.size + Int(is_last_in_column))
-  for column, cut in @cuts {
-    invariant row.size == column and offset == @cell_start(column)
+  last = @last_column()
+  is_last_in_column = last > 0 and alignment_of(alignments, last) is not :left
+  slot_count = last + Int(is_last_in_column)
+  var row = List<Slot>()
+  row.reserve_exact(slot_count)
+  for column in 0..slot_count {
+    invariant row.size == column
 
-    text = @source[offset..cut.start]
-    row.push(measured_cell(text, cut.stop, alignment_of(alignments, column), index, measure))
-    offset = cut.end
-  }
-
-  if is_last_in_column {
-    text = @source[offset..@end]
-    row.push(measured_cell(text, :line_end, last_aligned, index, measure))
+    Piece { start, end, stop } = @piece(column)
+    aligned = alignment_of(alignments, column)
+    row.push(measured_cell(@source[start..end], stop, aligned, line, measure))
   }
 
   row
@@ -128,66 +148,90 @@ fn width_of<E>(text: Str, line: Size, measure: fn(Str) -> Int fails E) -> u32 fa
   u32.of(measured) else fail Problem.bad_width(line, measured)
 }
 
+fn Line.cells(self, row: [Slot], spacing: Spacing) -> List<Cell> {
+  proved require row.size >= @last_column()
+  claim result.size == @split.cuts.size + 1
+  claim every c, cell in result {
+    cell.text.bytes == @cell(c)
+      and cell.offset == @cell_start(c)
+      and cell.x == columns.position(row, c, spacing)
+  }
+
+  var cells = List<Cell>(), column_x = 0
+  for column in 0..@last_column() + 1 {
+    invariant cells.size == column
+    invariant column_x == columns.column_start(row, max(column - 1, 0), spacing)
+
+    if column > 0 { column_x += row[column - 1].column_width(spacing) }
+    Piece { start, end, .. } = @piece(column)
+    x = column_x + indent_at(row, column, spacing)
+    cells.push(Cell { text: @source[start..end], offset: start, x })
+  }
+
+  cells
+}
+
 // A last cell that has no slot starts where its column would.
-fn last_indent(row: [Slot], column: Size, spacing: Spacing) -> Size {
+fn indent_at(row: [Slot], column: Size, spacing: Spacing) -> Size {
   if column < row.size { row[column].indent(spacing) } else { 0 }
 }
 
-fn add_padded(edit output: Text, line: Line, row: [Slot], spacing: Spacing) {
-  spec source = line.source.bytes
+fn add_padded(edit output: Text, stored: Line, row: [Slot], spacing: Spacing) {
+  spec source = stored.source.bytes
   spec before = without_blanks((old output).bytes)
 
-  proved require row.size >= line.cuts.size
-  claim output.bytes == (old output).bytes + line.padded(row, spacing)
+  proved require row.size >= stored.last_column()
+  claim output.bytes == (old output).bytes + stored.padded(row, spacing)
   claim without_blanks(output.bytes) == before + without_blanks(source)
 
   // A byte-order mark stays first on its line, before any spaces.
-  var offset = split.text_start(line.source)
-  if offset > 0 { output.add(line.source[..offset]) }
-  last = line.find_last_text()
-  for column, cut in line.cuts[..last] {
-    invariant offset == line.text_start(column)
-      and output.bytes == (old output).bytes + line.padded_before(column, row, spacing)
-    invariant offset <= source.size
-      and without_blanks(output.bytes) == before + without_blanks(source[..offset])
+  mark_size = split.text_start(stored.source)
+  if mark_size > 0 { output.add(stored.source[..mark_size]) }
+  last = stored.find_last_text()
+  for column in 0..last {
+    invariant output.bytes == (old output).bytes + stored.padded_before(column, row, spacing)
+    invariant without_blanks(output.bytes)
+      == before + without_blanks(source[..stored.text_start(column)])
 
+    Piece { start, end, .. } = stored.piece(column)
     slot = row[column]
     indent = slot.indent(spacing)
     add_spaces(edit output, indent)
-    output.add(line.source[offset..cut.start])
+    output.add(stored.source[max(start, mark_size)..end])
     add_spaces(edit output, slot.column_width(spacing) - indent - slot.width)
-    proof padding_is_blank(source, offset, cut.start, cut.end)
-    offset = cut.end
+    proof padding_is_blank(
+      source,
+      stored.text_start(column),
+      stored.cell_end(column),
+      stored.text_start(column + 1),
+    )
   }
 
-  text = line.text_at(last)
+  // No padding follows the last text.
+  Piece { start, end, .. } = stored.piece(last)
+  text = stored.source[max(start, mark_size)..end]
   if not text.is_empty() {
-    add_spaces(edit output, last_indent(row, last, spacing))
+    add_spaces(edit output, indent_at(row, last, spacing))
     output.add(text)
   }
 
-  proof rest_is_padding(line, last)
-  proof padding_is_blank(source, offset, line.cell_end(last), content_of(source).size)
-  if line.source.ends_with("\r") { output.push('\r') }
+  proof rest_is_padding(stored, last)
+  proof padding_is_blank(
+    source,
+    stored.text_start(last),
+    stored.cell_end(last),
+    content_of(source).size,
+  )
+  if stored.source.ends_with("\r") { output.push('\r') }
 }
 
 // Returns the column of the last cell that has text, or 0 if none has.
 fn Line.find_last_text(self) -> Size {
-  claim result == @last_with_text(@cuts.size)
+  claim result == @last_with_text(@split.cuts.size)
 
-  var column = @cuts.size
-  while column > 0 and @text_at(column).is_empty() { column -= 1 }
+  var column = @last_column()
+  while column > 0 and @piece(column).is_empty() { column -= 1 }
   column
-}
-
-// Returns a cell's text, without the line's byte-order mark.
-fn Line.text_at(self, column: Size) -> Str {
-  proved require column <= @cuts.size
-  claim result.bytes == @source.bytes[@text_start(column)..@cell_end(column)]
-
-  start = if column == 0 { split.text_start(@source) } else { @cuts[column - 1].end }
-  end = if column < @cuts.size { @cuts[column].start } else { @end }
-  @source[start..end]
 }
 
 fn add_spaces(edit output: Text, count: Int) {

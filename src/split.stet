@@ -187,7 +187,7 @@ fn find_marker(line: Str, at: Size, syntax: Syntax) -> Size? {
     invariant longest_size == if longest is some(best) { markers[best].text.size } else { 0 }
 
     if marker.text[0] != line[at] or marker.text.size <= longest_size { continue }
-    if line[at..].starts_with(marker.text)
+    if line.bytes[at..].starts_with(marker.text)
         and (not marker.needs_space or has_space(line, at, marker))
         and not would_pad_string(marker, quotes)
         and can_pad(line, at, marker) {

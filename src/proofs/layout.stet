@@ -70,7 +70,7 @@ pub proof fn cell_is_padded_to_its_x(
   spec padded = layout.padded_lines()[line]
   spec mark_size = if column == 0 { split.start_of_text(layout.source(line).bytes) } else { 0 }
   spec stored = layout.lines.items()[line]
-  spec is_padded = any later in column..=stored.cuts.size { stored.has_text(later) }
+  spec is_padded = any later in column..=stored.split.cuts.size { stored.has_text(later) }
 
   claim mark_size <= cell.text.size and cell.text.bytes[..mark_size].is_prefix_of(padded)
   claim if is_padded {
@@ -101,7 +101,7 @@ pub proof fn no_line_ends_in_padding(layout: Layout, line: Int) {
   spec padded = layout.padded_lines()[line]
   spec end = padded.size - ending_of(source).size
   spec stored = layout.lines.items()[line]
-  spec last = stored.last_with_text(stored.cuts.size)
+  spec last = stored.last_with_text(stored.split.cuts.size)
 
   claim appears_at(padded, ending_of(source), end)
   claim if end > 0 and padded[end - 1] == ' ' { ends_in_typed_space(content_of(source)) }
@@ -119,70 +119,76 @@ spec fn total_width(text: [u8], byte_widths: [u8; 256]) -> Int {
 }
 
 spec fn Line.mark_size(self, column: Int) -> Int {
-  require 0 <= column <= @cuts.size
+  require 0 <= column <= @split.cuts.size
   claim 0 <= result <= @cell(column).size
 
   @text_start(column) - @cell_start(column)
 }
 
-proof fn padded_has_cell(line: Line, row: [Slot], spacing: Spacing, column: Int) {
-  require 0 <= column <= line.cuts.size <= row.size
+proof fn padded_has_cell(stored: Line, row: [Slot], spacing: Spacing, column: Int) {
+  require 0 <= column <= stored.split.cuts.size <= row.size
 
-  spec last = line.last_with_text(line.cuts.size)
+  spec last = stored.last_with_text(stored.split.cuts.size)
 
-  claim if column <= last and line.has_text(last) {
+  claim if column <= last and stored.has_text(last) {
     (
-      line.padded_up_to(column, row, spacing) + line.cell(column)[line.mark_size(column)..]
-    ).is_prefix_of(line.padded(row, spacing))
+      stored.padded_up_to(column, row, spacing) + stored.cell(column)[stored.mark_size(column)..]
+    ).is_prefix_of(stored.padded(row, spacing))
   }
 
-  claim line.cell(column)[..line.mark_size(column)].is_prefix_of(line.padded(row, spacing))
+  claim stored.cell(column)[..stored.mark_size(column)].is_prefix_of(stored.padded(row, spacing))
 
-  if column < last { padded_parts_grow(line, row, spacing, column + 1, last) }
+  if column < last { padded_parts_grow(stored, row, spacing, column + 1, last) }
 }
 
-proof fn padded_parts_grow(line: Line, row: [Slot], spacing: Spacing, column: Int, later: Int) {
-  require 0 <= column <= later <= line.cuts.size <= row.size
+proof fn padded_parts_grow(stored: Line, row: [Slot], spacing: Spacing, column: Int, later: Int) {
+  require 0 <= column <= later <= stored.split.cuts.size <= row.size
   decreases later
-  claim line.padded_before(column, row, spacing)
-    .is_prefix_of(line.padded_before(later, row, spacing))
+  claim stored.padded_before(column, row, spacing)
+    .is_prefix_of(stored.padded_before(later, row, spacing))
 
-  if column < later { padded_parts_grow(line, row, spacing, column, later - 1) }
+  if column < later { padded_parts_grow(stored, row, spacing, column, later - 1) }
 }
 
 proof fn padded_part_reaches_x(
-  line: Line,
+  stored: Line,
   row: [Slot],
   spacing: Spacing,
   column: Int,
   byte_widths: [u8; 256],
 ) {
-  require 0 <= column <= line.cuts.size <= row.size and byte_widths[' '] == 1
-  require every c in 0..line.cuts.size { row[c].width == total_width(line.cell(c), byte_widths) }
+  require 0 <= column <= stored.split.cuts.size <= row.size and byte_widths[' '] == 1
+  require every c in 0..stored.split.cuts.size {
+    row[c].width == total_width(stored.cell(c), byte_widths)
+  }
 
   decreases column
-  claim total_width(line.padded_before(column, row, spacing), byte_widths)
+  claim total_width(stored.padded_before(column, row, spacing), byte_widths)
     == columns.column_start(row, column, spacing)
-      + total_width(line.cell(column)[..line.mark_size(column)], byte_widths)
+      + total_width(stored.cell(column)[..stored.mark_size(column)], byte_widths)
 
   if column > 0 {
-    padded_part_reaches_x(line, row, spacing, column - 1, byte_widths)
+    padded_part_reaches_x(stored, row, spacing, column - 1, byte_widths)
   }
 }
 
-proof fn padding_is_blank(line: [u8], cell_start: Int, start: Int, end: Int) {
-  require 0 <= cell_start <= start and split.is_padding(line, start, end)
-  claim without_blanks(line[..end])
-    == without_blanks(line[..cell_start]) + without_blanks(line[cell_start..start])
+proof fn padding_is_blank(source: [u8], cell_start: Int, start: Int, end: Int) {
+  require 0 <= cell_start <= start and split.is_padding(source, start, end)
+  claim without_blanks(source[..end])
+    == without_blanks(source[..cell_start]) + without_blanks(source[cell_start..start])
 }
 
 // No text is lost by leaving off the empty cells at the end of a line.
-proof fn rest_is_padding(line: Line, column: Int) {
-  require 0 <= column <= line.cuts.size
-  require every later in column + 1..=line.cuts.size { not line.has_text(later) }
+proof fn rest_is_padding(stored: Line, column: Int) {
+  require 0 <= column <= stored.split.cuts.size
+  require every later in column + 1..=stored.split.cuts.size { not stored.has_text(later) }
 
-  decreases line.cuts.size - column
-  claim split.is_padding(line.source.bytes, line.cell_end(column), line.cell_end(line.cuts.size))
+  decreases stored.split.cuts.size - column
+  claim split.is_padding(
+    stored.source.bytes,
+    stored.cell_end(column),
+    stored.cell_end(stored.split.cuts.size),
+  )
 
-  if column < line.cuts.size { rest_is_padding(line, column + 1) }
+  if column < stored.split.cuts.size { rest_is_padding(stored, column + 1) }
 }
