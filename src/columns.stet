@@ -132,7 +132,7 @@ pub type Grid { pub readonly rows: TreeList<List<Slot>>, pub readonly spacing: S
 
 pub spec fn share_column(a: [Slot], b: [Slot], column: Int) -> Bool {
   0 <= column < min(a.size, b.size) and every c in 0..=column {
-    a[c].stop == b[c].stop or a[c].stop is :line_end or b[c].stop is :line_end
+    a[c].stop == b[c].stop or a[c].stop == Stop.line_end() or b[c].stop == Stop.line_end()
   }
 }
 
@@ -161,7 +161,7 @@ pub spec fn position(row: [Slot], column: Int, spacing: Spacing) -> Int {
 }
 
 pub spec fn cell_count(row: [Slot]) -> Int {
-  if row.size > 0 and row[row.size - 1].stop is :line_end { row.size } else { row.size + 1 }
+  if row.size > 0 and row[row.size - 1].stop == Stop.line_end() { row.size } else { row.size + 1 }
 }
 
 pub spec fn same_positions(a: [Slot], b: [Slot], spacing: Spacing) -> Bool {
@@ -517,7 +517,7 @@ fn inherit(edit row: [Slot], neighbor: [Slot], side: Side, spacing: Spacing) -> 
   }
 
   // A last cell that has no slot moves with the end of the column before it.
-  if shift != 0 and row.last()?.stop != :line_end { has_moved = true }
+  if shift != 0 and row.last()?.stop != Stop.line_end() { has_moved = true }
   proof steps_give_positions(row, old row, spacing)
   if has_moved { :moved } else if has_changed { :changed } else { :unchanged }
 }

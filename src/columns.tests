@@ -1,6 +1,6 @@
 // Makes rows whose slots all end at tabs.
 fn rows_of(widths: [List<u32>]) -> List<List<Slot>> {
-  widths.map(row => row.map(width => Slot(:tab, width)))
+  widths.map(row => row.map(width => Slot(Stop.tab(), width)))
 }
 
 fn widths(
@@ -22,8 +22,8 @@ test "a row without a column ends that column's run, and not those to its left" 
 
 test "rows share no column from the first whose stops differ" {
   rows: List<List<Slot>> = [
-    [Slot(:tab, 1), Slot(:marker(0), 2), Slot(:tab, 3)],
-    [Slot(:tab, 4), Slot(:marker(1), 5), Slot(:tab, 6)],
+    [Slot(Stop.tab(), 1), Slot(Stop.marker(0), 2), Slot(Stop.tab(), 3)],
+    [Slot(Stop.tab(), 4), Slot(Stop.marker(1), 5), Slot(Stop.tab(), 6)],
   ]
   expect widths(rows) == [[4, 2, 3], [4, 5, 6]]
 }
@@ -36,7 +36,7 @@ expect widths([]) == []
 
 test "an update goes no further than the row after the run" {
   // An update that reached one of these rows would correct it.
-  stale: List<Slot> = [Slot { ..Slot(:tab, 1), widest_above: 99, widest_below: 99 }]
+  stale: List<Slot> = [Slot { ..Slot(Stop.tab(), 1), widest_above: 99, widest_below: 99 }]
   var rows = TreeList<List<Slot>>.new()
   rows.replace_range(0, 0, [stale] + rows_of([[], [1], [5], [1], []]) + [stale])
   edited = Span { start: 3, end: 4 }

@@ -169,7 +169,8 @@ spec fn rows_match(lines: [Line], rows: [List<Slot>]) -> Bool {
 
 spec fn row_matches(stored: Line, row: [Slot]) -> Bool {
   stored.split.cuts.size <= row.size <= stored.split.cuts.size + 1 and every c in 0..row.size {
-    row[c].stop == if c < stored.split.cuts.size { stored.split.cuts[c].stop } else { :line_end }
+    row[c].stop
+      == if c < stored.split.cuts.size { stored.split.cuts[c].stop } else { Stop.line_end() }
   }
 }
 

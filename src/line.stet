@@ -49,7 +49,7 @@ fn Line.piece(self, column: Size) -> Piece {
   if column < cuts.size {
     Piece { start, end: cuts[column].start, stop: cuts[column].stop }
   } else {
-    Piece { start, end: @split.end, stop: :line_end }
+    Piece { start, end: @split.end, stop: Stop.line_end() }
   }
 }
 

@@ -39,7 +39,7 @@ const byte_order_mark = "\u{feff}"
 
 // The bytes between two cells, which are the padding that the line came with. There may be none.
 // `stop` is a tab if they end in one, and otherwise the marker that they're beside.
-pub data Cut { start: Size, end: Size, stop: Stop } where stop is not :line_end
+pub data Cut { start: Size, end: Size, stop: Stop } where stop != Stop.line_end()
 
 // `end` is where the last cell ends. Any spaces after that are padding.
 pub data Split { cuts: List<Cut>, end: Size }
@@ -70,7 +70,7 @@ pub fn find_cuts(line: Str, syntax: Syntax) -> Split {
     invariant scan.cell_start <= scan.at <= line.size and scan.is_on_course(line, syntax)
 
     if line[scan.at] == '\t' {
-      scan.cut(scan.at, scan.at + 1, :tab)
+      scan.cut(scan.at, scan.at + 1, Stop.tab())
     } else if scan.mode is :after_final_marker {
       scan.at += 1
     } else if syntax.quotes.any(quote => quote == line[scan.at]) {
@@ -150,7 +150,7 @@ inline fn Scan.pass_marker(edit self, line: [u8], marker: Marker, index: Size) {
 // A marker with no text before it in its cell makes no cut, so a comment keeps its indentation.
 inline fn Scan.pad_before_marker(edit self, line: [u8], index: Size) {
   start = padding_start(line, @at)
-  if start > @cell_start { @cut(start, @at, :marker(index)) }
+  if start > @cell_start { @cut(start, @at, Stop.marker(index)) }
   @at += 1  // A quote further into the marker may open a string.
 }
 
@@ -159,9 +159,9 @@ inline fn Scan.pad_before_marker(edit self, line: [u8], index: Size) {
 inline fn Scan.pad_after_marker(edit self, line: [u8], index: Size) {
   padding_end = line.skip(@marker_end, " ")
   if line.get(padding_end) == '\t' {
-    @cut(@marker_end, padding_end + 1, :tab)
-  } else if padding_end < line.size or @cuts.any(cut => cut.stop == :marker(index)) {
-    @cut(@marker_end, padding_end, :marker(index))
+    @cut(@marker_end, padding_end + 1, Stop.tab())
+  } else if padding_end < line.size or @cuts.any(cut => cut.stop == Stop.marker(index)) {
+    @cut(@marker_end, padding_end, Stop.marker(index))
   } else {
     @end = @marker_end
     @at = line.size

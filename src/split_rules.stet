@@ -17,7 +17,7 @@ pub spec fn cut_only_padding(line: [u8], cuts: [Cut]) -> Bool {
 // follow the spaces after a marker.
 pub spec fn is_at_tab_or_marker(line: [u8], cut: Cut, markers: [Marker]) -> Bool {
   if not (cut.start <= cut.end <= line.size) { return false }
-  if cut.stop is :marker(index) {
+  if cut.stop.marker_index() is some(index) {
     return index < markers.size and is_padding_of(markers[index], line, cut.start, cut.end)
   }
 
@@ -53,7 +53,7 @@ pub spec fn tabs_are_cut(line: [u8], syntax: Syntax, end: Int, cuts: [Cut]) -> B
   every at in 0..min(end, line.size) {
     line[at] != '\t'
       or is_in_string(line, syntax, at)
-      or any cut in cuts { cut.end == at + 1 and cut.stop is :tab }
+      or any cut in cuts { cut.end == at + 1 and cut.stop == Stop.tab() }
   }
 }
 
@@ -143,7 +143,7 @@ spec fn cuts_from(
 
   if at >= line.size { return SpecSplit { cuts: made, end: line.size } }
   if line[at] == '\t' {
-    cut = SpecCut { start: at, end: at + 1, stop: :tab }
+    cut = SpecCut { start: at, end: at + 1, stop: Stop.tab() }
     return cuts_from(line, syntax, at + 1, made + [cut], mode, marker_end)
   }
 
@@ -179,7 +179,7 @@ spec fn cuts_from(
       }
 
       cut = if end < line.size and line[end] == '\t' {
-        SpecCut { start: new_end, end: end + 1, stop: :tab }
+        SpecCut { start: new_end, end: end + 1, stop: Stop.tab() }
       } else {
         SpecCut { start: new_end, end, stop }
       }

@@ -177,7 +177,7 @@ spec fn same_widths(a: [Slot], b: [Slot], spacing: Spacing) -> Bool {
 
 // Whether a row has only left cells, and no slot for its last one.
 pub spec fn is_all_left(row: [Slot]) -> Bool {
-  every slot in row { slot.placement is :left and slot.stop is not :line_end }
+  every slot in row { slot.placement is :left and slot.stop != Stop.line_end() }
 }
 
 // Take the rows on one side of an edit. If they're all left, and the one at `far` has moved, then

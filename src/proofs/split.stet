@@ -97,7 +97,7 @@ proof fn no_harm_from(
   if at >= line.size {
     prove made == cuts
   } else if line[at] == '\t' {
-    cut = Cut { start: at, end: at + 1, stop: :tab }
+    cut = Cut { start: at, end: at + 1, stop: Stop.tab() }
     no_harm_from(line, syntax, at + 1, made + [cut], mode, marker_end, cuts, end)
   } else if mode is not :after_final_marker and any quote in syntax.quotes { quote == line[at] } {
     match end_of_string(line, line[at], at + 1) {
@@ -113,7 +113,7 @@ proof fn no_harm_from(
     if marker.padding is :before {
       start = spaces_start(line, at)
       if start > (made.last()?.end else start_of_text(line)) {
-        cut = Cut { start, end: at, stop: :marker(index) }
+        cut = Cut { start, end: at, stop: Stop.marker(index) }
         padding_is_outside_strings(line, syntax, start, at)
         prove is_harmless(line, syntax, cut)
         no_harm_from(line, syntax, at + 1, made + [cut], new_mode, new_end, cuts, end)
@@ -126,13 +126,14 @@ proof fn no_harm_from(
         skipping_misses_nothing(line, syntax, at + 1, new_end, new_end)
       }
 
-      if next == line.size and every earlier in as_specs(made) { earlier.stop != :marker(index) } {
+      if next == line.size
+          and every earlier in as_specs(made) { earlier.stop != Stop.marker(index) } {
         prove made == cuts
       } else {
         cut = if next < line.size and line[next] == '\t' {
-          Cut { start: new_end, end: next + 1, stop: :tab }
+          Cut { start: new_end, end: next + 1, stop: Stop.tab() }
         } else {
-          Cut { start: new_end, end: next, stop: :marker(index) }
+          Cut { start: new_end, end: next, stop: Stop.marker(index) }
         }
 
         if not marker.is_final {
