@@ -41,7 +41,7 @@ data Piece { start: Size, end: Size, stop: Stop }
 fn Piece.is_empty(self) -> Bool { @start == @end }
 
 fn Line.piece(self, column: Size) -> Piece {
-  proved require column <= @last_column()
+  require column <= @last_column()
   claim result.start == @cell_start(column) and result.end == @cell_end(column)
 
   cuts = @split.cuts
