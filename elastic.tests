@@ -1,9 +1,9 @@
+import ./tests/helpers { byte_count, positions, recorded }
+
 // A proportional font, in which "i" is narrow and "m" is wide.
 fn font_width(text: Str) -> Int {
   10 * text.char_count() - 6 * text.count("i") + 5 * text.count("m")
 }
-
-fn Layout.positions(self, line: Int) -> List<Int> { @cells(line).map(cell => cell.x) }
 
 test "each column is as wide as its widest cell, plus the gap" {
   expect align("a\tbbb\tc\ndddd\te\tf") == "a    bbb c\ndddd e   f"
@@ -23,8 +23,8 @@ test "an indenting tab is as wide as the minimum" {
 
 test "an indenting tab is wider if it shares a column with wider text" {
   text = "if x:\t# why\n\ty = 1\n\n\tz = 2"
-  layout = Layout(text, Options { min_width: 4 }, cell => cell.size)
-  expect layout.positions(1) == [0, 6] and layout.positions(3) == [0, 4]
+  layout = Layout(text, Options { min_width: 4 }, byte_count)
+  expect positions(layout, 1) == [0, 6] and positions(layout, 3) == [0, 4]
 }
 
 test "line endings, and text without tabs, come through as they are" {
@@ -51,12 +51,12 @@ test "proportional type gets positions" {
     Cell { text: "y", offset: 6, x: 56 },
   ]
 
-  expect layout.positions(1) == [0, 38]
+  expect positions(layout, 1) == [0, 38]
 }
 
 test "the largest widths add up exactly" {
   layout = Layout("a\tb\tc", Options { gap: 0xffff_ffff }, _ => 0xffff_ffff)
-  expect layout.positions(0) == [0, 2 * 0xffff_ffff, 4 * 0xffff_ffff]
+  expect positions(layout, 0) == [0, 2 * 0xffff_ffff, 4 * 0xffff_ffff]
 }
 
 test "a width that's out of range is refused" {
@@ -107,19 +107,15 @@ test "a layout can be emptied and filled again" {
 }
 
 test "an edit leaves a copy of the layout alone" {
-  var layout = Layout("a\tx\nb\ty", Options {}, text => text.size)
+  var layout = Layout("a\tx\nb\ty", Options {}, byte_count)
   earlier = copy layout
-  layout.replace(0, 1, ["aaaa\tx"], text => text.size)
+  layout.replace(0, 1, ["aaaa\tx"], byte_count)
   expect layout.padded_line(1) == "b    y" and earlier.padded_line(1) == "b y"
 }
 
 test "an edit measures only the new text" {
   var layout = sample_table(), measured = List<Text>()
-  layout.replace(2, 3, ["new\tcells\there"], text => {
-    measured.push(text)
-    text.size
-  })
-
+  layout.replace(2, 3, ["new\tcells\there"], text => recorded(edit measured, text))
   expect measured == ["new", "cells"]
 }
 
@@ -142,7 +138,7 @@ test "an edit that fails changes nothing" {
 
 // Returns the text of the Problem that an edit of two lines fails with.
 fn problem_text(make_edit: fn(edit Layout) -> Span fails Problem) -> Text? {
-  var layout = Layout("a\nb", Options {}, text => text.size)
+  var layout = Layout("a\nb", Options {}, byte_count)
   _ = make_edit(edit layout) catch problem { return "{problem}" }
   none
 }
@@ -150,7 +146,7 @@ fn problem_text(make_edit: fn(edit Layout) -> Span fails Problem) -> Text? {
 test "a Problem's text says what was wrong" {
   expect problem_text((edit layout) => layout.remove(2, 1))
     == "2..1 isn't a range within lines 0..2"
-  expect problem_text((edit layout) => layout.insert(0, ["a", "b\nc"], text => text.size))
+  expect problem_text((edit layout) => layout.insert(0, ["a", "b\nc"], byte_count))
     == "the line at index 1 has a line feed in it"
   expect problem_text((edit layout) => layout.insert(0, ["a\tx"], _ => -1))
     == "a cell of the line at index 0 was measured as -1 wide"
@@ -176,7 +172,7 @@ fn cached_width(edit cache: Map<Text, Int>, text: Str) -> Int {
 test "a measure can use a port and keep a cache" with Font = FakeFont {} {
   var cache = Map<Text, Int>()
   var layout = Layout("iii\tx\niii\ty", Options {}, text => cached_width(edit cache, text))
-  expect Font.width.calls.size == 1 and layout.positions(0) == [0, 13]
+  expect Font.width.calls.size == 1 and positions(layout, 0) == [0, 13]
 
   Font.width.answer_next(each(:timed_out, :canceled))
   expect layout.insert(
@@ -184,8 +180,8 @@ test "a measure can use a port and keep a cache" with Font = FakeFont {} {
     ["iii\t", "mm\t"],
     text => cached_width(edit cache, text),
   ) fails NoGlyph {}
-  expect layout.line_count() == 2 and layout.positions(0) == [0, 13]
+  expect layout.line_count() == 2 and positions(layout, 0) == [0, 13]
 
   layout.insert(1, ["iii\t", "mm\t"], text => cached_width(edit cache, text))
-  expect layout.line_count() == 4 and layout.positions(0) == [0, 31]
+  expect layout.line_count() == 4 and positions(layout, 0) == [0, 31]
 }

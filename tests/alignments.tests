@@ -1,7 +1,6 @@
 // Tests of right, centered and decimal columns.
 import elastic { DecimalPoint, Layout, Marker, Options, Problem, Span, align }
-
-fn byte_count(text: Str) -> Int { text.size }
+import ./helpers { byte_count, colon, measured_in, recorded }
 
 // Returns the x of one column's cell in each line.
 fn Layout.column(self, column: Int) -> List<Int> {
@@ -31,17 +30,6 @@ test "a byte-order mark stays before the spaces" {
   expect align("\u{feff}7\tx\n100\ty", Options { alignments: [:right] }) == "\u{feff}  7 x\n100 y"
 }
 
-// Returns the texts that laying out a text measures.
-fn measured_in(text: Str, options: Options) -> List<Text> {
-  var measured = List<Text>()
-  _ = Layout(text, options, cell => {
-    measured.push(cell)
-    cell.size
-  })
-
-  measured
-}
-
 test "a last cell is in its column, unless that's left" {
   text = "Espresso\t2\t5.00\nAlmond croissant\t12\t42.00\t*\nTotal\t\t147.00"
   options = Options { alignments: [:left, :right, :right], gap: 2 }
@@ -54,7 +42,7 @@ test "a last cell is in its column, unless that's left" {
   expect layout.cells(2)[1].x == 20 and not measured_in(text, options).has("*")
 }
 
-const colon_and_hash: List<Marker> = [Marker { text: ":", padding: :after }, Marker { text: "#" }]
+const colon_and_hash: List<Marker> = [colon, Marker { text: "#" }]
 
 test "the end of a line matches any marker, and a line that isn't split is in no column" {
   text = "a: 1\nbb: 200 # x\nc: 30\n----\nd: 4"
@@ -88,11 +76,7 @@ test "columns that change width and move no cell don't extend the range" {
   expect layout.column(1) == [7, 4, 6]
 
   var measured = List<Text>()
-  redraw = layout.replace(1, 2, ["abcde\t10"], text => {
-    measured.push(text)
-    text.size
-  })
-
+  redraw = layout.replace(1, 2, ["abcde\t10"], text => recorded(edit measured, text))
   expect redraw == Span { start: 1, end: 2 } and layout.column(1) == [7, 6, 6]
   expect measured == ["abcde", "10"]
 }

@@ -2,7 +2,7 @@
 import elastic { Layout, Marker, Options, align }
 import random
 import unicode
-import ./plain_split { random_alignments }
+import ./generators { random_alignments }
 
 // Many of these join their neighbors: a stroke, an accent, the parts of a keycap, of a joined emoji
 // and of a flag, a skin tone, two Hangul jamo, and an Arabic sign that joins what follows it.
@@ -11,7 +11,7 @@ const parts: List<Char> = "=#e1.日➡🚶{joining}".char_list()
 
 fn random_part(edit rng: random.Rng) -> Text { "{parts[rng.below(parts.size)]}" }
 
-fn random_options(edit rng: random.Rng) -> Options {
+fn options_with_joining_markers(edit rng: random.Rng) -> Options {
   markers = List.filled_by(rng.below(5), _ => Marker {
     text: random_part(edit rng),
     padding: if rng.below(2) == 0 { :before } else { :after },
@@ -48,14 +48,15 @@ test "a reader sees the same characters after aligning" (seed: u32) {
   var rng = random.new(seed)
   for _ in 0..20 {
     text = random_text(edit rng)
-    expect characters(align(text, random_options(edit rng))) == characters(text)
+    expect characters(align(text, options_with_joining_markers(edit rng))) == characters(text)
   }
 }
 
 test "a terminal shows each cell of a padded line at its x" (seed: u32) {
   var rng = random.new(seed)
   for _ in 0..20 {
-    layout = Layout(random_text(edit rng), random_options(edit rng), unicode.display_width)
+    layout =
+      Layout(random_text(edit rng), options_with_joining_markers(edit rng), unicode.display_width)
     for line in 0..layout.line_count() {
       var drawn = ""
       for cell in layout.cells(line) {

@@ -1,12 +1,8 @@
 // Tests markers that are padded after, where there's no value after them.
 import elastic { Cell, Layout, Marker, Options, Span, align }
 import random
-import ./plain_split { random_alignments }
-
-const comma = Marker { text: ",", padding: :after }
-const colon = Marker { text: ":", padding: :after }
-
-fn byte_count(text: Str) -> Int { text.size }
+import ./generators { random_alignments }
+import ./helpers { byte_count, colon, comma, comment, equals, recorded }
 
 test "a row that ends in an empty value keeps a credit under its heading" {
   (spaces, offset) = each(("", 12), ("  ", 14))
@@ -57,11 +53,7 @@ test "each value of a table is under its heading, whichever ones are empty" (see
 // Also returns the texts that were measured.
 fn lay_out(lines: [Str], options: Options) -> (Layout, List<Text>) {
   var measured = List<Text>()
-  layout = Layout.from_lines(lines, options, text => {
-    measured.push(text)
-    text.size
-  })
-
+  layout = Layout.from_lines(lines, options, text => recorded(edit measured, text))
   (layout, measured)
 }
 
@@ -88,7 +80,7 @@ test "an empty value leaves no spaces at the end of its line" {
 }
 
 test "any other spaces that end a cell are its text" {
-  options = Options { markers: [colon, Marker { text: "//", is_final: true }], quotes: ['"'] }
+  options = Options { markers: [colon, comment], quotes: ['"'] }
   line = each("a ", "Note: x ", "// Note: ", "\"Note: ", "a // ")
   expect align(line, options) == line
   expect align("a\t ", options) == "a  "
@@ -99,10 +91,7 @@ const pieces: List<Text> = ["a", "b ", "1.5", "\t", ":", ":", ",", "="]
 
 test "the spaces after a marker change nothing that's drawn or measured" (seed: u32) {
   var rng = random.new(seed)
-  options = Options {
-    markers: [colon, comma, Marker { text: "=" }],
-    alignments: random_alignments(edit rng),
-  }
+  options = Options { markers: [colon, comma, equals], alignments: random_alignments(edit rng) }
 
   lines = List.filled_by(20, _ => {
     line = List.filled_by(rng.below(6), _ => pieces[rng.below(pieces.size)]).join("")

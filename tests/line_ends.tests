@@ -1,11 +1,9 @@
 // Tests that no padding is left at the end of a line.
-import elastic { Alignment, Layout, Marker, Options, Span, align }
+import elastic { Alignment, Layout, Options, Span, align }
 import random
-import ./plain_split { random_options, random_source, split_plainly }
-
-fn byte_count(text: Str) -> Int { text.size }
-
-fn Layout.positions(self, line: Int) -> List<Int> { @cells(line).map(cell => cell.x) }
+import ./generators { random_options, random_source }
+import ./helpers { byte_count, colon, positions }
+import ./plain_split { split_plainly }
 
 // Checks each way to get padded text.
 fn check_padded(text: Str, options: Options, lines: [Str]) -> ignorable Layout {
@@ -24,7 +22,7 @@ test "empty cells at the end of a line aren't padded, but still have an x" {
     "Gift wrap",
   ])
 
-  expect layout.positions(2) == [0, 18, 25]
+  expect positions(layout, 2) == [0, 18, 25]
 }
 
 test "an empty cell with text further along its line is padded" {
@@ -42,7 +40,7 @@ test "an empty cell with text further along its line is padded" {
 
 test "a line of nothing but tabs comes out empty" {
   layout = check_padded("\ta\n\t\t\n\tb", Options { min_width: 4 }, ["    a", "", "    b"])
-  expect layout.positions(1) == [0, 4, 8]
+  expect positions(layout, 1) == [0, 4, 8]
 }
 
 test "a line's last text keeps the spaces before it" {
@@ -55,9 +53,9 @@ test "a byte-order mark and line endings stay" {
 
 test "an edit's range holds a line in which only an empty cell moved" {
   var layout = Layout("a\t\nbb\tx", Options {}, byte_count)
-  expect layout.positions(0) == [0, 3] and layout.padded_line(0) == "a"
+  expect positions(layout, 0) == [0, 3] and layout.padded_line(0) == "a"
   expect layout.replace(1, 2, ["bbbb\tx"], byte_count) == Span { start: 0, end: 2 }
-  expect layout.positions(0) == [0, 5] and layout.padded_line(0) == "a"
+  expect positions(layout, 0) == [0, 5] and layout.padded_line(0) == "a"
   expect layout.replace(0, 1, ["a\ty"], byte_count) == Span { start: 0, end: 1 }
   expect layout.padded_line(0) == "a    y"
 }
@@ -79,7 +77,7 @@ test "the padding that's left off is never built" {
 }
 
 test "a cell's own spaces are text, even at the end of a line" {
-  options = Options { markers: [Marker { text: ":", padding: :after }] }
+  options = Options { markers: [colon] }
   (line, padded) = each(
     ("a ", "a "),
     ("a \t\t", "a "),

@@ -1,20 +1,11 @@
 import elastic { Cell, Layout, Marker, MarkerText, Options, Quote, Span, align }
 import random
-import ./plain_split { random_options, random_source, split_plainly }
-
-const comment = Marker { text: "//" }
-const equals = Marker { text: "=" }
-const colon = Marker { text: ":", padding: :after }
-
-fn split(line: Str, options: Options) -> List<Text> {
-  layout = Layout(line, options, text => text.size)
-  var texts = List<Text>()
-  for cell in layout.cells(0) { texts.push(cell.text) }
-  texts
-}
+import ./generators { random_options, random_source }
+import ./helpers { byte_count, colon, comment, equals, recorded, slashes, split }
+import ./plain_split { split_plainly }
 
 test "padding before a marker lines the markers up" {
-  expect align("a() // 1\nlong()// 2", Options { markers: [comment] }) == "a()    // 1\nlong() // 2"
+  expect align("a() // 1\nlong()// 2", Options { markers: [slashes] }) == "a()    // 1\nlong() // 2"
 }
 
 test "padding after a marker lines up what follows it" {
@@ -22,22 +13,22 @@ test "padding after a marker lines up what follows it" {
 }
 
 test "old padding shrinks, but spaces on the marker's other side stay" {
-  options = Options { markers: [comment, colon] }
+  options = Options { markers: [slashes, colon] }
   expect align("a     //  1\nb  :    2", options) == "a //  1\nb  : 2"
 }
 
 test "a marker with no text on its padded side is left alone" {
   text = each("    // note", "// note", "label:", "label:\r", ":")
-  expect align(text, Options { markers: [comment, colon] }) == text
+  expect align(text, Options { markers: [slashes, colon] }) == text
 }
 
 test "a byte-order mark doesn't make a file's first comment a trailing one" {
   text = "\u{feff}// Copyright\nusing System; // for Console"
-  expect align(text, Options { markers: [comment] }) == text
+  expect align(text, Options { markers: [slashes] }) == text
 }
 
 test "a marker beside a tab makes no second column" {
-  expect split("a:\t// b", Options { markers: [comment, colon] }) == ["a:", "// b"]
+  expect split("a:\t// b", Options { markers: [slashes, colon] }) == ["a:", "// b"]
 }
 
 test "markers that touch make cells of their own" {
@@ -52,7 +43,7 @@ test "the longest marker wins, wherever it's listed" {
 
 test "different markers share no column" {
   text = "a = 1 // x\nbb = 22 // y\nlong() // z"
-  expect align(text, Options { markers: [equals, comment] })
+  expect align(text, Options { markers: [equals, slashes] })
     == "a  = 1  // x\nbb = 22 // y\nlong() // z"
 }
 
@@ -80,7 +71,7 @@ const code = Options {
   markers: [
     Marker { text: "=", needs_space: true },
     Marker { text: ":", padding: :after, needs_space: true },
-    Marker { text: "//", is_final: true },
+    comment,
   ],
   quotes: ['"', '\''],
 }
@@ -116,17 +107,17 @@ test "of two markers with the same text, the first that applies is used" {
 
 test "two markers with the same text are still different markers" {
   options = Options { markers: [Marker { ..colon, needs_space: true }, colon] }
-  cells = Layout("a: b:", options, text => text.size).cells(0)
+  cells = Layout("a: b:", options, byte_count).cells(0)
   expect cells[2..] == [Cell { text: "", offset: 5, x: 6 }]
   expect split("a:b:", options) == ["a:", "b:"]
 
-  layout = Layout("a: 1\nlong:2", options, text => text.size)
+  layout = Layout("a: 1\nlong:2", options, byte_count)
   expect layout.cells(0)[1].x == 3 and layout.cells(1)[1].x == 6
 }
 
 test "a row with an empty first cell slips left, if its marker is padded before" {
   options = Options { markers: [Marker { text: "|" }] }
-  layout = Layout("Payee|Debit|Credit\nRent|950.00|\n||20.00", options, text => text.size)
+  layout = Layout("Payee|Debit|Credit\nRent|950.00|\n||20.00", options, byte_count)
   expect layout.cells(0).map(cell => (cell.text, cell.x))
     == [("Payee", 0), ("|Debit", 6), ("|Credit", 14)]
   expect layout.cells(2).map(cell => (cell.text, cell.x)) == [("|", 0), ("|20.00", 6)]
@@ -153,7 +144,7 @@ test "a string that isn't closed takes the rest of its line, and no more" {
 }
 
 test "a tab in a string comes through, and is 0 wide" {
-  options = Options { markers: [Marker { ..comment, is_final: true }], quotes: ['"'] }
+  options = Options { markers: [comment], quotes: ['"'] }
   expect align("sep = \"\t\" // a tab\nname = \"xy\" // who", options)
     == "sep = \"\t\"    // a tab\nname = \"xy\" // who"
 }
@@ -165,18 +156,15 @@ test "a tab in a closed string doesn't split it" {
 test "a tab in a string is measured with its cell" {
   lines = ["\"a\tb\"\tc", "longer one\td"]
   var measured = List<Text>()
-  layout = Layout.from_lines(lines, Options { quotes: ['"'] }, text => {
-    measured.push(text)
-    text.size
-  })
-
+  layout =
+    Layout.from_lines(lines, Options { quotes: ['"'] }, text => recorded(edit measured, text))
   expect measured == ["\"a\tb\"", "longer one"]
   expect layout.cells(0)
     == [Cell { text: "\"a\tb\"", offset: 0, x: 0 }, Cell { text: "c", offset: 6, x: 11 }]
 }
 
 test "with no quotes set, every tab splits" {
-  layout = Layout("\"a\tb\"\tc\nlonger one\td", Options {}, text => text.size)
+  layout = Layout("\"a\tb\"\tc\nlonger one\td", Options {}, byte_count)
   expect layout.cells(0).map(cell => (cell.text, cell.x)) == [("\"a", 0), ("b\"", 11), ("c", 14)]
 }
 
@@ -196,17 +184,17 @@ test "after a quote that isn't closed, tabs and strings count, but markers don't
 }
 
 test "a string after a lone apostrophe keeps its tab" {
-  options = Options { markers: [Marker { ..comment, is_final: true }], quotes: ['"', '\''] }
+  options = Options { markers: [comment], quotes: ['"', '\''] }
   statement = "const SEP: &'static str = \"\t\";"
   expect align(statement, options) == statement
 
-  layout = Layout(statement + "\t// a tab", options, text => text.size)
+  layout = Layout(statement + "\t// a tab", options, byte_count)
   expect layout.cells(0).map(cell => (cell.text, cell.x)) == [(statement, 0), ("// a tab", 31)]
   expect split("it's \"a\tb\" // c", options) == ["it's \"a\tb\" // c"]
 }
 
 test "two different quotes that aren't closed don't cost a line its tabs" {
-  layout = Layout("Baker's 9\" pie\t3.00", Options { quotes: ['"', '\''] }, text => text.size)
+  layout = Layout("Baker's 9\" pie\t3.00", Options { quotes: ['"', '\''] }, byte_count)
   expect layout.cells(0).map(cell => (cell.text, cell.x)) == [("Baker's 9\" pie", 0), ("3.00", 15)]
 }
 
@@ -219,20 +207,16 @@ test "a backslash can keep a string open, but makes no difference to a tab" {
 }
 
 test "a quote in a comment opens no string" {
-  options = Options { markers: [Marker { ..comment, is_final: true }], quotes: ['"'] }
+  options = Options { markers: [comment], quotes: ['"'] }
   expect split("f(\"\t\") // \"a\tb\"", options) == ["f(\"\t\")", "// \"a", "b\""]
 }
 
 test "closing a string takes its tab out of the run" {
-  var layout = Layout("\"abcdef\tg\nx\ty", Options { quotes: ['"'] }, text => text.size)
+  var layout = Layout("\"abcdef\tg\nx\ty", Options { quotes: ['"'] }, byte_count)
   expect layout.cells(1)[1].x == 8
 
   var measured = List<Text>()
-  redraw = layout.replace(0, 1, ["\"abcdef\tg\""], text => {
-    measured.push(text)
-    text.size
-  })
-
+  redraw = layout.replace(0, 1, ["\"abcdef\tg\""], text => recorded(edit measured, text))
   expect redraw == Span { start: 0, end: 2 } and measured.is_empty()
   expect layout.cells(0).size == 1 and layout.cells(1)[1].x == 2
 }
@@ -260,7 +244,7 @@ test "a marker with a quote in it never counts if it's padded after, so a shorte
 }
 
 test "a quote opens a string inside a marker that's padded before" {
-  options = Options { markers: [attribute, Marker { ..comment, is_final: true }], quotes: ['"'] }
+  options = Options { markers: [attribute, comment], quotes: ['"'] }
   expect align(`a="http://x"// c`, options) == `a ="http://x" // c`
   expect split("a=\"b // c\td", options) == ["a", `="b // c`, "d"]
 }
@@ -284,12 +268,12 @@ test "padding after a final marker that ends in a quote changes the string" {
 }
 
 test "a stray quote that pairs with a later one lets a string change" {
-  options = Options { markers: [comment], quotes: ['"'] }
+  options = Options { markers: [slashes], quotes: ['"'] }
   expect align(`f('"', "http://x")`, options) == `f('"', "http: //x")`
 }
 
 fn check_split(source: Str, options: Options) {
-  cells = Layout(source, options, text => text.size).cells(0)
+  cells = Layout(source, options, byte_count).cells(0)
   plain = split_plainly(source, options)
   expect cells.map(cell => copy cell.text) == plain.cells
   expect cells.map(cell => cell.offset) == plain.offsets
@@ -331,7 +315,7 @@ test "only padding changes, whatever the markers" (
 }
 
 test "each cell is drawn whole, at its position" (tokens: List<Token>, gap: u8, min_width: u8) {
-  options = Options { markers: [comment, equals, colon], gap, min_width }
+  options = Options { markers: [slashes, equals, colon], gap, min_width }
   text = text_of(tokens)
   layout = Layout(text, options, cell => cell.char_count())
   expect without_blanks(layout.padded_text()) == without_blanks(text)
@@ -352,7 +336,7 @@ test "each cell is drawn whole, at its position" (tokens: List<Token>, gap: u8, 
 
 // Tabs become spaces, so a text that has them has fewer columns the second time.
 test "aligning at markers a second time changes nothing" (tokens: List<Token>) {
-  options = Options { markers: [comment, equals, colon] }
+  options = Options { markers: [slashes, equals, colon] }
   once = align(text_of(tokens.filter(token => token is not :tab)), options)
   expect align(once, options) == once
 }

@@ -1,7 +1,9 @@
 // Compares the package with a slow, plain version that's written from the owner's words.
-import elastic { Alignment, Layout, Marker, Options, Span }
+import elastic { Alignment, Layout, Options, Span }
 import random
-import ./plain_split { Line, Stop, random_alignments, random_options, random_source, split_plainly }
+import ./generators { random_alignments, random_options, random_source }
+import ./helpers { colon, equals, recorded }
+import ./plain_split { Line, Stop, split_plainly }
 
 // Its widths are neither in proportion to a text's size, nor in the same order.
 fn measure(text: Str) -> Int { text.size * 7 % 11 }
@@ -123,10 +125,8 @@ fn check_edit(
   after = plain_layout(lines, options)
 
   var measured = List<Text>()
-  redraw = layout.replace(start, end, sources(new_lines), text => {
-    measured.push(text)
-    measure(text)
-  })
+  redraw =
+    layout.replace(start, end, sources(new_lines), text => recorded(edit measured, text, measure))
 
   expect measured == new_lines.flat_map(line => measured_texts(line, options))
   expect layout.line_count() == lines.size
@@ -152,9 +152,6 @@ fn check_edit(
 
   expect redraw == needed
 }
-
-const colon = Marker { text: ":", padding: :after }
-const equals = Marker { text: "=" }
 
 // What ends a cell of a line that's generated as its cells, so that nothing has to split it.
 table Ending | stop: Stop      | ends_cell: Str | padding: Str | begins_next: Str {

@@ -1,7 +1,6 @@
 // A slow, plain way to split a line, written from the words of README.md and NOTES.md. It finds the
 // tabs and markers that count, and only then makes the cells.
-import elastic { Alignment, Marker, Options }
-import random
+import elastic { Marker, Options }
 import unicode
 
 pub type Stop = tab | marker(Marker)
@@ -105,53 +104,4 @@ pub fn split_plainly(source: Str, options: Options) -> Line {
 
   cells.push(text[offsets[cells.size]..(early_end else text.size)])
   Line { source, cells, offsets, stops }
-}
-
-// These overlap one another and the quotes, and are few enough that a list often repeats one.
-const marker_texts: List<elastic.MarkerText> = [
-  "=",
-  "=",
-  "==",
-  "=:",
-  ":",
-  ":",
-  "= :",
-  "→",
-  "'",
-  "='",
-  `:"`,
-  "=''",
-  "=''=",
-  `='"`,
-]
-
-// The last two join the character before them and the one after.
-const pieces: List<Char> = "aé1.,  \t\t\r==:→\"'\\\u{338}\u{600}".char_list()
-
-const alignments: List<Alignment> = [:left, :right, :center, :decimal('.'), :decimal(',')]
-
-pub fn random_alignments(edit rng: random.Rng) -> List<Alignment> {
-  List.filled_by(rng.below(6), _ => alignments[rng.below(alignments.size)])
-}
-
-pub fn random_options(edit rng: random.Rng) -> Options {
-  markers = List.filled_by(rng.below(6), _ => Marker {
-    text: marker_texts[rng.below(marker_texts.size)],
-    padding: if rng.below(2) == 0 { :before } else { :after },
-    needs_space: rng.below(2) == 0,
-    is_final: rng.below(3) == 0,
-  })
-
-  quotes: List<elastic.Quote> = ['"', '\'']
-  Options {
-    markers,
-    quotes: quotes[..rng.below(3)],
-    gap: rng.below(3),
-    min_width: rng.below(10),
-    alignments: if rng.below(3) == 0 { [] } else { random_alignments(edit rng) },
-  }
-}
-
-pub fn random_source(edit rng: random.Rng) -> Text {
-  List.filled_by(rng.below(14), _ => "{pieces[rng.below(pieces.size)]}").join("")
 }

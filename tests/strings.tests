@@ -2,15 +2,9 @@
 // strings are without splitting anything.
 import elastic { Layout, Marker, Options, align }
 import random
+import ./helpers { byte_count, colon, comment, equals }
 
-const usual = Options {
-  markers: [
-    Marker { text: "=" },
-    Marker { text: ":", padding: :after },
-    Marker { text: "//", is_final: true },
-  ],
-  quotes: ['"', '\''],
-}
+const usual = Options { markers: [equals, colon, comment], quotes: ['"', '\''] }
 
 const code: List<Text> = ["a", "日", " ", "  ", "\t", "=", ":", `\`]
 
@@ -74,7 +68,7 @@ fn random_line(edit rng: random.Rng) -> Sample {
 fn check_strings(edit rng: random.Rng, options: Options) {
   lines = List.filled_by(20, _ => random_line(edit rng))
   text = lines.map(line => line.source).join("\n")
-  layout = Layout(text, options, cell => cell.size)
+  layout = Layout(text, options, byte_count)
   for at, padded in align(text, options).split('\n').list() {
     strings = lines[at].strings
     var rest = padded

@@ -1,0 +1,31 @@
+// The markers, measures and ways to read a layout that several files' tests use.
+import elastic { Layout, Marker, Options }
+
+pub const colon = Marker { text: ":", padding: :after }
+pub const comma = Marker { text: ",", padding: :after }
+pub const equals = Marker { text: "=" }
+pub const slashes = Marker { text: "//" }
+pub const comment = Marker { ..slashes, is_final: true }
+
+pub fn byte_count(text: Str) -> Int { text.size }
+
+// Measures a text, and adds it to `measured`.
+pub fn recorded(edit measured: List<Text>, text: Str, measure: fn(Str) -> Int = byte_count) -> Int {
+  measured.push(text)
+  measure(text)
+}
+
+// Returns the texts that laying out a text measures.
+pub fn measured_in(text: Str, options: Options) -> List<Text> {
+  var measured = List<Text>()
+  _ = Layout(text, options, cell => recorded(edit measured, cell))
+  measured
+}
+
+// Returns the text of each of a line's cells.
+pub fn split(line: Str, options: Options) -> List<Text> {
+  Layout(line, options, byte_count).cells(0).map(cell => copy cell.text)
+}
+
+// Returns the x of each of a line's cells.
+pub fn positions(layout: Layout, line: Int) -> List<Int> { layout.cells(line).map(cell => cell.x) }
