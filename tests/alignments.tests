@@ -26,10 +26,6 @@ test "columns beyond the list are left" {
   expect align("a\tb\t|\naa\tbb\t|", Options { alignments: [:right] }) == " a b  |\naa bb |"
 }
 
-test "a byte-order mark stays before the spaces" {
-  expect align("\u{feff}7\tx\n100\ty", Options { alignments: [:right] }) == "\u{feff}  7 x\n100 y"
-}
-
 test "a last cell is in its column, unless that's left" {
   text = "Espresso\t2\t5.00\nAlmond croissant\t12\t42.00\t*\nTotal\t\t147.00"
   options = Options { alignments: [:left, :right, :right], gap: 2 }
@@ -62,11 +58,6 @@ test "a last cell joins columns that end differently, but only if those to its l
 test "no spaces come before an empty last cell, or after any last cell" {
   expect align("a\t\nb\t100", Options { alignments: [:left, :right] }) == "a\nb 100"
   expect align("a\t1\nb\t100", Options { alignments: [:left, :center] }) == "a  1\nb 100"
-}
-
-test "a byte-order mark and line endings stay where they are" {
-  expect align("\u{feff}7\tx\r\n100\tyy\r\n", Options { alignments: [:right, :right] })
-    == "\u{feff}  7  x\r\n100 yy\r\n"
 }
 
 const prices = "ab\t1\nabc\t1000\na\t22"

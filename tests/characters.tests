@@ -4,6 +4,17 @@ import random
 import unicode
 import ./generators { random_alignments }
 
+test "a marker isn't padded away from the rest of its character" {
+  (character, marker) = each(
+    ("=\u{338}", Marker { text: "=", padding: :after }),  // This is ≠, as NFD spells it.
+    ("➡\u{fe0f}", Marker { text: "➡", padding: :after }),
+    ("🚶\u{200d}➡\u{fe0f}", Marker { text: "➡" }),
+  )
+
+  text = "a {character} b"
+  expect align(text, Options { markers: [marker] }) == text
+}
+
 // Many of these join their neighbors: a stroke, an accent, the parts of a keycap, of a joined emoji
 // and of a flag, a skin tone, two Hangul jamo, and an Arabic sign that joins what follows it.
 const joining = "\u{338}\u{301}\u{fe0f}\u{20e3}\u{200d}🇯🇵🏽\u{1112}\u{1161}\u{600}"

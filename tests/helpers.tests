@@ -7,6 +7,16 @@ pub const equals = Marker { text: "=" }
 pub const slashes = Marker { text: "//" }
 pub const comment = Marker { ..slashes, is_final: true }
 
+// Options that suit a programming language.
+pub const code = Options {
+  markers: [
+    Marker { text: "=", needs_space: true },
+    Marker { text: ":", padding: :after, needs_space: true },
+    comment,
+  ],
+  quotes: ['"', '\''],
+}
+
 pub fn byte_count(text: Str) -> Int { text.size }
 
 // Measures a text, and adds it to `measured`.

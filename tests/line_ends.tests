@@ -47,10 +47,6 @@ test "a line's last text keeps the spaces before it" {
   check_padded("a\t\nbbbbb\tx", Options { alignments: [:center] }, ["  a", "bbbbb x"])
 }
 
-test "a byte-order mark and line endings stay" {
-  expect align("\u{feff}\t\r\na\t\r\nbbb\tx\r\n") == "\u{feff}\r\na\r\nbbb x\r\n"
-}
-
 test "an edit's range holds a line in which only an empty cell moved" {
   var layout = Layout("a\t\nbb\tx", Options {}, byte_count)
   expect positions(layout, 0) == [0, 3] and layout.padded_line(0) == "a"

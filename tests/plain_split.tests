@@ -1,7 +1,10 @@
 // A slow, plain way to split a line, written from the words of README.md and NOTES.md. It finds the
 // tabs and markers that count, and only then makes the cells.
-import elastic { Marker, Options }
+import elastic { Layout, Marker, Options }
+import random
 import unicode
+import ./generators { random_options, random_source }
+import ./helpers { byte_count }
 
 pub type Stop = tab | marker(Marker)
 
@@ -104,4 +107,18 @@ pub fn split_plainly(source: Str, options: Options) -> Line {
 
   cells.push(text[offsets[cells.size]..(early_end else text.size)])
   Line { source, cells, offsets, stops }
+}
+
+fn check_split(source: Str, options: Options) {
+  cells = Layout(source, options, byte_count).cells(0)
+  plain = split_plainly(source, options)
+  expect cells.map(cell => copy cell.text) == plain.cells
+  expect cells.map(cell => cell.offset) == plain.offsets
+}
+
+test "random lines split as the plain version splits them" (seed: u32) {
+  var rng = random.new(seed)
+  for _ in 0..100 {
+    check_split(random_source(edit rng), random_options(edit rng))
+  }
 }
