@@ -55,11 +55,6 @@ test "a last cell joins columns that end differently, but only if those to its l
   expect align("a\t1\nb: 200", options) == "a 1\nb: 200"
 }
 
-test "no spaces come before an empty last cell, or after any last cell" {
-  expect align("a\t\nb\t100", Options { alignments: [:left, :right] }) == "a\nb 100"
-  expect align("a\t1\nb\t100", Options { alignments: [:left, :center] }) == "a  1\nb 100"
-}
-
 const prices = "ab\t1\nabc\t1000\na\t22"
 
 test "columns that change width and move no cell don't extend the range" {

@@ -1,5 +1,5 @@
 // The markers, measures and ways to read a layout that several files' tests use.
-import elastic { Layout, Marker, Options }
+import elastic { Layout, Marker, Options, align }
 
 pub const colon = Marker { text: ":", padding: :after }
 pub const comma = Marker { text: ",", padding: :after }
@@ -39,3 +39,12 @@ pub fn split(line: Str, options: Options) -> List<Text> {
 
 // Returns the x of each of a line's cells.
 pub fn positions(layout: Layout, line: Int) -> List<Int> { layout.cells(line).map(cell => cell.x) }
+
+// Checks each way to get padded text.
+pub fn check_padded(text: Str, options: Options, lines: [Str]) -> ignorable Layout {
+  layout = Layout(text, options, byte_count)
+  for at, line in lines { expect layout.padded_line(at) == line }
+  expect layout.padded_text() == lines.join("\n")
+  expect align(text, options) == lines.join("\n")
+  layout
+}

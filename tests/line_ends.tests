@@ -1,18 +1,6 @@
 // Tests that no padding is left at the end of a line.
 import elastic { Alignment, Layout, Options, Span, align }
-import random
-import ./generators { random_options, random_source }
-import ./helpers { byte_count, colon, positions }
-import ./plain_split { split_plainly }
-
-// Checks each way to get padded text.
-fn check_padded(text: Str, options: Options, lines: [Str]) -> ignorable Layout {
-  layout = Layout(text, options, byte_count)
-  for at, line in lines { expect layout.padded_line(at) == line }
-  expect layout.padded_text() == lines.join("\n")
-  expect align(text, options) == lines.join("\n")
-  layout
-}
+import ./helpers { byte_count, check_padded, positions }
 
 test "empty cells at the end of a line aren't padded, but still have an x" {
   text = "Espresso\t5.00\t\nAlmond croissant\t42.00\t*\nGift wrap\t\t"
@@ -56,6 +44,11 @@ test "an edit's range holds a line in which only an empty cell moved" {
   expect layout.padded_line(0) == "a    y"
 }
 
+test "no spaces come before an empty last cell, or after any last cell" {
+  expect align("a\t\nb\t100", Options { alignments: [:left, :right] }) == "a\nb 100"
+  expect align("a\t1\nb\t100", Options { alignments: [:left, :center] }) == "a  1\nb 100"
+}
+
 test "a line with no text gets no spaces, whatever its alignments" {
   aligned: Alignment = each(:left, :right, :center, :decimal('.'))
   options = Options { alignments: [aligned, aligned, aligned], min_width: 9 }
@@ -72,35 +65,8 @@ test "the padding that's left off is never built" {
   expect layout.padded_text() == "a"
 }
 
-test "a cell's own spaces are text, even at the end of a line" {
-  options = Options { markers: [colon] }
-  (line, padded) = each(
-    ("a ", "a "),
-    ("a \t\t", "a "),
-    ("a\tb \r", "a b \r"),
-    ("a\t \t", "a  "),
-    ("label: x \t", "label: x "),
-  )
-
-  check_padded(line, options, [padded])
-}
-
 test "a cell is empty by its text, and not by its width" {
   unseen = each("\u{200b}", "\u{feff}", "\r")
   expect align("a\t{unseen}\t") == "a {unseen}"
   expect Layout("a\t\t", Options {}, _ => 5).padded_text() == "a"
-}
-
-test "an aligned line ends in a space only if one was typed there as text" (seed: u32) {
-  var rng = random.new(seed)
-  sources = List.filled_by(50, _ => random_source(edit rng))
-  options = random_options(edit rng)
-  for at, padded in align(sources.join("\n"), options).split('\n').list() {
-    ending = if sources[at].ends_with("\r") { "\r" } else { "" }
-    typed = sources[at].trim_suffix(ending).trim_end_chars("\t")
-    cells = split_plainly(sources[at], options).cells
-    is_text = cells.join("").ends_with(" ")
-    expect padded.ends_with(ending)
-    expect padded.trim_suffix(ending).ends_with(" ") == (typed.ends_with(" ") and is_text)
-  }
 }

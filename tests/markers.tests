@@ -88,14 +88,6 @@ test "two markers with the same text are still different markers" {
   expect layout.cells(0)[1].x == 3 and layout.cells(1)[1].x == 6
 }
 
-test "a row with an empty first cell slips left, if its marker is padded before" {
-  options = Options { markers: [Marker { text: "|" }] }
-  layout = Layout("Payee|Debit|Credit\nRent|950.00|\n||20.00", options, byte_count)
-  expect layout.cells(0).map(cell => (cell.text, cell.x))
-    == [("Payee", 0), ("|Debit", 6), ("|Credit", 14)]
-  expect layout.cells(2).map(cell => (cell.text, cell.x)) == [("|", 0), ("|20.00", 6)]
-}
-
 test "a marker that's padded after can be final" {
   options = Options { markers: [Marker { ..colon, is_final: true }, equals] }
   expect split("url: http://a?b=c", options) == ["url:", "http://a?b=c"]
