@@ -4,6 +4,10 @@ import random
 import unicode
 import ./generators { random_alignments }
 
+test "wide and combining characters are aligned as a terminal shows them" {
+  expect align("日本\t1\ne\u{301}\t2") == "日本 1\ne\u{301}    2"
+}
+
 test "a marker isn't padded away from the rest of its character" {
   (character, marker) = each(
     ("=\u{338}", Marker { text: "=", padding: :after }),  // This is ≠, as NFD spells it.

@@ -19,6 +19,9 @@ pub const code = Options {
 
 pub fn byte_count(text: Str) -> Int { text.size }
 
+// What a measure of the caller's own might fail with.
+pub data NoGlyph {}
+
 // Measures a text, and adds it to `measured`.
 pub fn recorded(edit measured: List<Text>, text: Str, measure: fn(Str) -> Int = byte_count) -> Int {
   measured.push(text)

@@ -1,6 +1,19 @@
-// Tests that no padding is left at the end of a line.
+// Tests that a line keeps its ending, and that no padding is left at its end.
 import elastic { Alignment, Layout, Options, Span, align }
+import unicode
 import ./helpers { byte_count, check_padded, positions }
+
+test "line endings, and text without tabs, come through as they are" {
+  text = each("", "\n", "a  b \n\n", "a\r\nb\r\n", "a\rb")
+  expect align(text) == text
+}
+
+test "a carriage return is kept, but isn't in a cell" {
+  layout = Layout("a\tb\r\nccc\t\r\n", Options {}, unicode.display_width)
+  expect layout.padded_text() == "a   b\r\nccc\r\n"
+  expect layout.line_count() == 3 and layout.source(0) == "a\tb\r"
+  expect layout.cells(1).map(cell => cell.text) == ["ccc", ""]
+}
 
 test "empty cells at the end of a line aren't padded, but still have an x" {
   text = "Espresso\t5.00\t\nAlmond croissant\t42.00\t*\nGift wrap\t\t"

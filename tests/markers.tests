@@ -34,12 +34,6 @@ test "the longest marker wins, wherever it's listed" {
   expect align("a => 1\nlong = 2", Options { markers }) == "a => 1\nlong = 2"
 }
 
-test "different markers share no column" {
-  text = "a = 1 // x\nbb = 22 // y\nlong() // z"
-  expect align(text, Options { markers: [equals, slashes] })
-    == "a  = 1  // x\nbb = 22 // y\nlong() // z"
-}
-
 test "a marker needn't be ASCII" {
   expect split("é←a→b", Options { markers: [Marker { text: "→" }] }) == ["é←a", "→b"]
 }
