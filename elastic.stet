@@ -4,7 +4,7 @@
 
 pub module
 
-part src/line, src/layout_rules, src/proofs/layout
+part src/line, src/promises/elastic, src/promises/line, src/proofs/line
 
 import unicode
 import ./src/alignment { alignment_of, find_anchor }

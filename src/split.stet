@@ -1,6 +1,6 @@
 // Finds where a line splits into cells.
 
-part split_rules, proofs/split
+part promises/split, proofs/split
 
 import unicode
 import ./stop { Stop }

@@ -12,7 +12,7 @@ pub fn Stop.line_end() -> Stop { Stop { code: -2 } }
 // The marker at this index in the options. Two markers with the same text are different stops.
 pub fn Stop.marker(index: Size) -> Stop { Stop { code: index } }
 
-pub spec fn Stop.marker_index(self) -> Int? {
+pub fn Stop.marker_index(self) -> Size? {
   if @code >= 0 { @code } else { none }
 }
 

@@ -1,4 +1,5 @@
-// The terms and lemmas that the proofs in columns.stet use.
+// What only helps to prove the promises about columns: the invariants of a Slot and a Grid, and the
+// lemmas, with their terms.
 
 part of columns
 
@@ -10,14 +11,6 @@ spec fn are_sound(boxed_anchors: Box<Anchors>?, width: Int, placement: Placement
     and anchors.own.lead + anchors.own.tail == (if placement is :anchored { width } else { 0 })
     and anchors.own.lead <= min(anchors.above.lead, anchors.below.lead)
     and anchors.own.tail <= min(anchors.above.tail, anchors.below.tail)
-}
-
-spec fn Extent.of(self, part: Part) -> Int {
-  match part {
-    :width => @width
-    :lead => @halves.lead
-    :tail => @halves.tail
-  }
 }
 
 // Whether two rows differ at most in what they know of one side.

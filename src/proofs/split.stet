@@ -1,20 +1,14 @@
-// Lemmas about splitting a line.
+// What only helps to prove the promises about splitting: a Scan's invariant, and the lemmas, with
+// their terms.
 
 part of split
 
-// Unless a marker is final, the strings that `find_cuts` keeps are the ones that the quotes alone
-// would give.
-pub proof fn markers_hide_no_string(
-  line: [u8],
-  syntax: Syntax,
-  quotes_alone: Syntax,
-  position: Int,
-) {
-  require every marker in syntax.markers { not marker.is_final }
-  require quotes_alone.quotes == syntax.quotes and quotes_alone.markers.is_empty()
-  claim is_in_string(line, syntax, position) == is_in_string(line, quotes_alone, position)
+// A cut at a tab or a marker never falls inside a character.
+pub proof fn cut_keeps_characters(line: [u8], cut: Cut, markers: [Marker]) {
+  require is_utf8(line) and is_at_tab_or_marker(line, cut, markers)
+  claim line.is_boundary(cut.start) and line.is_boundary(cut.end)
 
-  same_strings_from(line, syntax, quotes_alone, start_of_text(line), position)
+  if cut.start < cut.end { utf8_match(line, [line[cut.end - 1]], cut.end - 1) }
 }
 
 proof fn same_strings_from(line: [u8], a: Syntax, b: Syntax, at: Int, position: Int) {

@@ -1,4 +1,4 @@
-// The lemma that the proofs in tree_list.stet use.
+// What only helps to prove the promises about a TreeList, which is one lemma.
 
 part of tree_list
 

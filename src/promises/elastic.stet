@@ -1,4 +1,5 @@
-// Lemmas about layouts.
+// What's promised of a whole Layout: the theorems, and then the terms that those and the claims of
+// the public calls use. The terms for a single line are in line.stet, beside this file.
 
 part of elastic
 
@@ -110,85 +111,87 @@ pub proof fn no_line_ends_in_padding(layout: Layout, line: Int) {
   rest_is_padding(stored, last)
 }
 
+// Whether a layout has these lines and these options.
+pub spec fn Layout.lays_out(self, sources: [[u8]], options: Options) -> Bool {
+  @syntax.markers == options.markers
+    and @syntax.quotes == options.quotes
+    and @alignments == options.alignments
+    and @grid.spacing.gap == options.gap
+    and @grid.spacing.min_width == options.min_width
+    and @sources() == sources
+}
+
+spec fn Layout.sources(self) -> [[u8]] { @lines.items().map(stored => stored.source.bytes) }
+
+spec fn Layout.has_range(self, start: Int, end: Int) -> Bool {
+  0 <= start <= end <= @lines.items().size
+}
+
+// Whether a layout is `before` with its lines from `start` up to `end` replaced by `sources`, and
+// `redraw` reaches from those to the furthest old line, each way, in which a cell moved.
+spec fn Layout.is_edit_of(
+  self,
+  before: Layout,
+  start: Int,
+  end: Int,
+  sources: [Str],
+  redraw: Span,
+) -> Bool {
+  lines = @lines.items()
+  new_end = start + sources.size
+  before.has_range(start, end)
+    and @syntax == before.syntax
+    and @alignments == before.alignments
+    and @grid.spacing == before.grid.spacing
+    and lines.size == before.lines.items().size - end + new_end
+    and redraw.start <= start
+    and new_end <= redraw.end <= lines.size
+    and (every at in start..new_end { lines[at].source == sources[at - start] })
+    and (every at in 0..start { @keeps_line(at, before, at) })
+    and (every at in new_end..lines.size { @keeps_line(at, before, at - new_end + end) })
+    and (every at in 0..redraw.start { not @has_moved(at, before, at) })
+    and (every at in redraw.end..lines.size { not @has_moved(at, before, at - new_end + end) })
+    and (redraw.start == start or @has_moved(redraw.start, before, redraw.start))
+    and (redraw.end == new_end
+      or @has_moved(redraw.end - 1, before, redraw.end - 1 - new_end + end))
+}
+
+// Whether line `at` is the one that was at `was_at`.
+spec fn Layout.keeps_line(self, at: Int, before: Layout, was_at: Int) -> Bool {
+  require 0 <= at < @lines.items().size and 0 <= was_at < before.lines.items().size
+
+  @lines.items()[at] == before.lines.items()[was_at]
+    and columns.same_cells(@grid.rows.items()[at], before.grid.rows.items()[was_at])
+}
+
+// Whether some cell of line `at` has another x than it had when the line was at `was_at`.
+spec fn Layout.has_moved(self, at: Int, before: Layout, was_at: Int) -> Bool {
+  require 0 <= at < @lines.items().size and 0 <= was_at < before.lines.items().size
+
+  not columns.same_positions(
+    @grid.rows.items()[at],
+    before.grid.rows.items()[was_at],
+    @grid.spacing,
+  )
+}
+
+// Whether each cell that's in a column has the width that `measure` gives its text, and is placed
+// as its column's alignment says.
+pub spec fn Layout.is_measured_by<E>(self, measure: fn(Str) -> Int fails E) -> Bool {
+  every at, stored in @lines.items() {
+    stored.is_measured_as(@grid.rows.items()[at], @alignments, measure)
+  }
+}
+
+spec fn Layout.padded_lines(self) -> [[u8]] {
+  range_list(0, @lines.items().size)
+    .map(at => @lines.items()[at].padded(@grid.rows.items()[at], @grid.spacing))
+}
+
 spec fn ends_in_typed_space(content: [u8]) -> Bool {
   content.find_last_where(byte => byte != '\t') is some(at) and content[at] == ' '
 }
 
 spec fn total_width(text: [u8], byte_widths: [u8; 256]) -> Int {
   text.sum(byte => byte_widths[byte])
-}
-
-spec fn Line.mark_size(self, column: Int) -> Int {
-  require 0 <= column <= @split.cuts.size
-  claim 0 <= result <= @cell(column).size
-
-  @text_start(column) - @cell_start(column)
-}
-
-proof fn padded_has_cell(stored: Line, row: [Slot], spacing: Spacing, column: Int) {
-  require 0 <= column <= stored.split.cuts.size <= row.size
-
-  spec last = stored.last_with_text(stored.split.cuts.size)
-
-  claim if column <= last and stored.has_text(last) {
-    (
-      stored.padded_up_to(column, row, spacing) + stored.cell(column)[stored.mark_size(column)..]
-    ).is_prefix_of(stored.padded(row, spacing))
-  }
-
-  claim stored.cell(column)[..stored.mark_size(column)].is_prefix_of(stored.padded(row, spacing))
-
-  if column < last { padded_parts_grow(stored, row, spacing, column + 1, last) }
-}
-
-proof fn padded_parts_grow(stored: Line, row: [Slot], spacing: Spacing, column: Int, later: Int) {
-  require 0 <= column <= later <= stored.split.cuts.size <= row.size
-  decreases later
-  claim stored.padded_before(column, row, spacing)
-    .is_prefix_of(stored.padded_before(later, row, spacing))
-
-  if column < later { padded_parts_grow(stored, row, spacing, column, later - 1) }
-}
-
-proof fn padded_part_reaches_x(
-  stored: Line,
-  row: [Slot],
-  spacing: Spacing,
-  column: Int,
-  byte_widths: [u8; 256],
-) {
-  require 0 <= column <= stored.split.cuts.size <= row.size and byte_widths[' '] == 1
-  require every c in 0..stored.split.cuts.size {
-    row[c].width == total_width(stored.cell(c), byte_widths)
-  }
-
-  decreases column
-  claim total_width(stored.padded_before(column, row, spacing), byte_widths)
-    == columns.column_start(row, column, spacing)
-      + total_width(stored.cell(column)[..stored.mark_size(column)], byte_widths)
-
-  if column > 0 {
-    padded_part_reaches_x(stored, row, spacing, column - 1, byte_widths)
-  }
-}
-
-proof fn padding_is_blank(source: [u8], cell_start: Int, start: Int, end: Int) {
-  require 0 <= cell_start <= start and split.is_padding(source, start, end)
-  claim without_blanks(source[..end])
-    == without_blanks(source[..cell_start]) + without_blanks(source[cell_start..start])
-}
-
-// No text is lost by leaving off the empty cells at the end of a line.
-proof fn rest_is_padding(stored: Line, column: Int) {
-  require 0 <= column <= stored.split.cuts.size
-  require every later in column + 1..=stored.split.cuts.size { not stored.has_text(later) }
-
-  decreases stored.split.cuts.size - column
-  claim split.is_padding(
-    stored.source.bytes,
-    stored.cell_end(column),
-    stored.cell_end(stored.split.cuts.size),
-  )
-
-  if column < stored.split.cuts.size { rest_is_padding(stored, column + 1) }
 }

@@ -1,79 +1,7 @@
-// The terms that Layout's claims use. They say what a layout has to hold, given its text, its
-// options and its measure.
+// What's promised of a line, as the terms that the claims use. They say what its cells, its slots
+// and its padded text have to be, given its source, the options and the measure.
 
 part of elastic
-
-// Whether a layout has these lines and these options.
-pub spec fn Layout.lays_out(self, sources: [[u8]], options: Options) -> Bool {
-  @syntax.markers == options.markers
-    and @syntax.quotes == options.quotes
-    and @alignments == options.alignments
-    and @grid.spacing.gap == options.gap
-    and @grid.spacing.min_width == options.min_width
-    and @sources() == sources
-}
-
-spec fn Layout.sources(self) -> [[u8]] { @lines.items().map(stored => stored.source.bytes) }
-
-spec fn Layout.has_range(self, start: Int, end: Int) -> Bool {
-  0 <= start <= end <= @lines.items().size
-}
-
-// Whether a layout is `before` with its lines from `start` up to `end` replaced by `sources`, and
-// `redraw` reaches from those to the furthest old line, each way, in which a cell moved.
-spec fn Layout.is_edit_of(
-  self,
-  before: Layout,
-  start: Int,
-  end: Int,
-  sources: [Str],
-  redraw: Span,
-) -> Bool {
-  lines = @lines.items()
-  new_end = start + sources.size
-  before.has_range(start, end)
-    and @syntax == before.syntax
-    and @alignments == before.alignments
-    and @grid.spacing == before.grid.spacing
-    and lines.size == before.lines.items().size - end + new_end
-    and redraw.start <= start
-    and new_end <= redraw.end <= lines.size
-    and (every at in start..new_end { lines[at].source == sources[at - start] })
-    and (every at in 0..start { @keeps_line(at, before, at) })
-    and (every at in new_end..lines.size { @keeps_line(at, before, at - new_end + end) })
-    and (every at in 0..redraw.start { not @has_moved(at, before, at) })
-    and (every at in redraw.end..lines.size { not @has_moved(at, before, at - new_end + end) })
-    and (redraw.start == start or @has_moved(redraw.start, before, redraw.start))
-    and (redraw.end == new_end
-      or @has_moved(redraw.end - 1, before, redraw.end - 1 - new_end + end))
-}
-
-// Whether line `at` is the one that was at `was_at`.
-spec fn Layout.keeps_line(self, at: Int, before: Layout, was_at: Int) -> Bool {
-  require 0 <= at < @lines.items().size and 0 <= was_at < before.lines.items().size
-
-  @lines.items()[at] == before.lines.items()[was_at]
-    and columns.same_cells(@grid.rows.items()[at], before.grid.rows.items()[was_at])
-}
-
-// Whether some cell of line `at` has another x than it had when the line was at `was_at`.
-spec fn Layout.has_moved(self, at: Int, before: Layout, was_at: Int) -> Bool {
-  require 0 <= at < @lines.items().size and 0 <= was_at < before.lines.items().size
-
-  not columns.same_positions(
-    @grid.rows.items()[at],
-    before.grid.rows.items()[was_at],
-    @grid.spacing,
-  )
-}
-
-// Whether each cell that's in a column has the width that `measure` gives its text, and is placed
-// as its column's alignment says.
-pub spec fn Layout.is_measured_by<E>(self, measure: fn(Str) -> Int fails E) -> Bool {
-  every at, stored in @lines.items() {
-    stored.is_measured_as(@grid.rows.items()[at], @alignments, measure)
-  }
-}
 
 spec fn Line.is_measured_as<E>(
   self,
@@ -217,11 +145,6 @@ spec fn Line.cell(self, column: Int) -> [u8] {
   require 0 <= column <= @split.cuts.size
 
   @source.bytes[@cell_start(column)..@cell_end(column)]
-}
-
-spec fn Layout.padded_lines(self) -> [[u8]] {
-  range_list(0, @lines.items().size)
-    .map(at => @lines.items()[at].padded(@grid.rows.items()[at], @grid.spacing))
 }
 
 // A padded line stops at its last text, and then has any carriage return. If it has no text, only

@@ -1,7 +1,22 @@
-// Says where a line splits. `find_cuts` is proved to follow these rules, and shares no code with
-// them.
+// What's promised of splitting: a theorem about strings, and then the terms that it and the claims
+// of `find_cuts` use. Those include the rules for where a line splits, which share no code with it.
 
 part of split
+
+// Unless a marker is final, the strings that `find_cuts` keeps are the ones that the quotes alone
+// would give.
+pub proof fn markers_hide_no_string(
+  line: [u8],
+  syntax: Syntax,
+  quotes_alone: Syntax,
+  position: Int,
+) {
+  require every marker in syntax.markers { not marker.is_final }
+  require quotes_alone.quotes == syntax.quotes and quotes_alone.markers.is_empty()
+  claim is_in_string(line, syntax, position) == is_in_string(line, quotes_alone, position)
+
+  same_strings_from(line, syntax, quotes_alone, start_of_text(line), position)
+}
 
 pub spec fn is_padding(line: [u8], start: Int, end: Int) -> Bool {
   0 <= start <= end <= line.size and every at in start..end { line[at] == ' ' or line[at] == '\t' }
@@ -38,14 +53,6 @@ pub spec fn is_padding_after(markers: [Marker], line: [u8], start: Int, end: Int
   any marker in markers {
     marker.padding is :after and is_padding_of(marker, line, start, end)
   }
-}
-
-// Such a cut never falls inside a character.
-pub proof fn cut_keeps_characters(line: [u8], cut: Cut, markers: [Marker]) {
-  require is_utf8(line) and is_at_tab_or_marker(line, cut, markers)
-  claim line.is_boundary(cut.start) and line.is_boundary(cut.end)
-
-  if cut.start < cut.end { utf8_match(line, [line[cut.end - 1]], cut.end - 1) }
 }
 
 // Whether each tab before `end` has a cut, or else is in a closed string.
