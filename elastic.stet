@@ -38,7 +38,8 @@ pub data Options {
   markers: List<Marker> = [],
   // The least padding after a cell.
   gap: Width = 1,
-  // The least width of a column, including its padding. It's also the width of an indenting tab.
+  // The least width of a column, including its padding. An indenting tab is at least this wide,
+  // and wider if it shares its column with wider text.
   min_width: Width = 0,
   // Between a pair of one of these on a line, tabs and markers are text, and a backslash escapes
   // what follows.

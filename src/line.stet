@@ -21,13 +21,13 @@ fn Line.new(source: Str, syntax: Syntax) -> Line {
   claim never panics
 
   content = source.trim_suffix("\r")
-  found = split.find_cuts(content, syntax)
+  found = split.split_line(content, syntax)
 
   // This is why a line can be sliced at its cuts.
   prove every cut in found.cuts {
     content.bytes.is_boundary(cut.start) and content.bytes.is_boundary(cut.end)
   } by {
-    split.cut_keeps_characters(content.bytes, cut, syntax.markers)
+    split.cut_keeps_code_points(content.bytes, cut, syntax.markers)
   }
 
   Line { source, split: found }
@@ -185,13 +185,13 @@ fn add_padded(edit output: Text, stored: Line, row: [Slot], spacing: Spacing) {
   claim without_blanks(output.bytes) == before + without_blanks(source)
 
   // A byte-order mark stays first on its line, before any spaces.
-  mark_size = split.text_start(stored.source)
+  mark_size = split.byte_order_mark_size(stored.source)
   if mark_size > 0 { output.add(stored.source[..mark_size]) }
   last = stored.find_last_text()
   for column in 0..last {
     invariant output.bytes == (old output).bytes + stored.padded_before(column, row, spacing)
     invariant without_blanks(output.bytes)
-      == before + without_blanks(source[..stored.text_start(column)])
+      == before + without_blanks(source[..stored.cell_text_start(column)])
 
     Piece { start, end, .. } = stored.piece(column)
     slot = row[column]
@@ -201,9 +201,9 @@ fn add_padded(edit output: Text, stored: Line, row: [Slot], spacing: Spacing) {
     add_spaces(edit output, slot.column_width(spacing) - indent - slot.width)
     proof padding_is_blank(
       source,
-      stored.text_start(column),
+      stored.cell_text_start(column),
       stored.cell_end(column),
-      stored.text_start(column + 1),
+      stored.cell_text_start(column + 1),
     )
   }
 
@@ -218,7 +218,7 @@ fn add_padded(edit output: Text, stored: Line, row: [Slot], spacing: Spacing) {
   proof rest_is_padding(stored, last)
   proof padding_is_blank(
     source,
-    stored.text_start(last),
+    stored.cell_text_start(last),
     stored.cell_end(last),
     content_of(source).size,
   )

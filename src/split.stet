@@ -22,10 +22,11 @@ pub type PaddingSide =
 pub data Marker {
   text: MarkerText,
   padding: PaddingSide = :before,
-  // Whether it's only a marker where its padded side has a space, a tab or the end of the line.
+  // Whether it's only a marker where its padded side has a space, a tab or an end of the line.
   // That keeps `=` from splitting `a <= b`, and `:` from splitting `12:30`.
   needs_space: Bool = false,
-  // Whether it's the last marker that counts on its line, as one that starts a comment is.
+  // Whether no marker or quote counts inside it, or after it on its line, as suits one that starts
+  // a comment. Tabs after it still split the line.
   is_final: Bool = false,
 }
 
@@ -44,7 +45,8 @@ pub data Cut { start: Size, end: Size, stop: Stop } where stop != Stop.line_end(
 // `end` is where the last cell ends. Any spaces after that are padding.
 pub data Split { cuts: List<Cut>, end: Size }
 
-pub fn find_cuts(line: Str, syntax: Syntax) -> Split {
+// Finds the cuts between a line's cells, and where its last cell ends.
+pub fn split_line(line: Str, syntax: Syntax) -> Split {
   claim follows_rules(line, syntax, result.cuts, result.end)
 
   // Whatever the rules say, no text is lost, no space inside a cell is taken out, and a tab only
@@ -65,7 +67,8 @@ pub fn find_cuts(line: Str, syntax: Syntax) -> Split {
   // Padding is never put where there was none inside a character that a person sees.
   claim every cut in result.cuts { cut.start < cut.end or starts_character(line, cut.start) }
 
-  var scan = Scan { at: text_start(line), cell_start: text_start(line), end: line.size }
+  start = byte_order_mark_size(line)
+  var scan = Scan { at: start, cell_start: start, end: line.size }
   while scan.at < line.size {
     invariant scan.cell_start <= scan.at <= line.size and scan.is_on_course(line, syntax)
 
@@ -118,7 +121,7 @@ fn Scan.cut(edit self, start: Size, end: Size, stop: Stop) {
   @at = end
 }
 
-// The four steps below are inline so that the proof of `find_cuts` can see into them.
+// The four steps below are inline so that the proof of `split_line` can see into them.
 
 // Passes the string that a quote opens, or just the quote if that string isn't closed.
 inline fn Scan.pass_quote(edit self, line: [u8]) {
@@ -169,7 +172,7 @@ inline fn Scan.pad_after_marker(edit self, line: [u8], index: Size) {
 }
 
 // A file's byte-order mark stays in its first cell, but isn't text that a marker could follow.
-pub fn text_start(line: [u8]) -> Size {
+pub fn byte_order_mark_size(line: [u8]) -> Size {
   claim result == start_of_text(line)
 
   if line.starts_with(byte_order_mark) { byte_order_mark.size } else { 0 }
@@ -205,7 +208,7 @@ fn has_space(line: [u8], at: Size, marker: Marker) -> Bool {
     :after => at + marker.text.size
   }
 
-  beside < text_start(line) or line.get(beside) is none | some(' ' | '\t')
+  beside < byte_order_mark_size(line) or line.get(beside) is none | some(' ' | '\t')
 }
 
 // If a string opens inside a marker, then padding after that marker could land in the string.

@@ -1,6 +1,12 @@
-// Lays out and edits a million lines that are all in one run, with left columns and with others,
-// aligns a line of ten million cells, and scrolls a long log. It checks the answers, and prints the
-// times.
+// Runs the largest inputs, checks the answers and prints the times:
+// - It lays out, pads and edits a million lines in one run, with left columns and with others.
+// - It aligns lines of ten million cells, with text and without.
+// - It aligns lines of millions of spaces, quotes, markers, near misses and empty values.
+// - It splits a line of a million quotes that aren't closed.
+// - It scrolls a log of 80,000 lines.
+//
+// It also fails if one of three times is too long in two tries. Typing a price and scrolling each
+// get a second, and the quotes that aren't closed get half a second.
 import elastic { Layout, Marker, Options, Span }
 import unicode { display_width }
 

@@ -15,7 +15,7 @@ test "old padding shrinks, but spaces on the marker's other side stay" {
   expect align("a     //  1\nb  :    2", options) == "a //  1\nb  : 2"
 }
 
-test "a marker with no text on its padded side is left alone" {
+test "a line's only marker doesn't split it if there's no text on its padded side" {
   text = each("    // note", "// note", "label:", "label:\r", ":")
   expect align(text, Options { markers: [slashes, colon] }) == text
 }

@@ -189,7 +189,8 @@ fn random_line(edit rng: random.Rng) -> Line {
   for _ in 0..column_count {
     ending = if rng.below(4) > 0 { Ending.tab } else { Ending.all[rng.below(Ending.all.size)] }
 
-    // A marker only splits a line if it has text on its padded side.
+    // An `=` with no text before it in its cell wouldn't split, and nor would a `:` that has a tab
+    // straight after it. So no cell is empty before the one or after the other.
     may_be_empty = ending is not :equals and pieces.last()?.ending != :colon
     pieces.push(Piece { text: random_cell(edit rng, rng.below(9) + Int(not may_be_empty)), ending })
   }

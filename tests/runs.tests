@@ -10,11 +10,11 @@ test "a line without a column ends its run" {
   expect align("a\tb\nlong\tc\nplain\nd\te") == "a    b\nlong c\nplain\nd e"
 }
 
-test "a line's last cell widens no column" {
+test "a line's last cell doesn't widen a left column" {
   expect align("a\tvery long\nb\tc\td") == "a very long\nb c d"
 }
 
-test "an indenting tab is as wide as the minimum" {
+test "an indenting tab with no text in its column is as wide as the minimum" {
   expect align("if\n\tx\n\t\ty", Options { min_width: 4 }) == "if\n    x\n        y"
 }
 

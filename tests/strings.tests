@@ -8,7 +8,7 @@ test "no marker counts in a string" {
   expect split("f({string}) // it's", code) == ["f({string})", "// it's"]
 }
 
-test "a string that isn't closed takes the rest of its line, and no more" {
+test "a quote that isn't closed hides the markers after it, but only on its own line" {
   expect align("\"a  // b\\\nc  // d", code) == "\"a  // b\\\nc // d"
 }
 

@@ -121,7 +121,7 @@ spec fn Line.cell_start(self, column: Int) -> Int {
 }
 
 // Where a cell's indent goes, which is after a line's byte-order mark.
-spec fn Line.text_start(self, column: Int) -> Int {
+spec fn Line.cell_text_start(self, column: Int) -> Int {
   require 0 <= column <= @split.cuts.size
 
   if column == 0 { split.start_of_text(@source.bytes) } else { @split.cuts[column - 1].end }
@@ -137,7 +137,7 @@ spec fn Line.cell_end(self, column: Int) -> Int {
 spec fn Line.has_text(self, column: Int) -> Bool {
   require 0 <= column <= @split.cuts.size
 
-  @text_start(column) < @cell_end(column)
+  @cell_text_start(column) < @cell_end(column)
 }
 
 // A cell is all that lies between two cuts.
@@ -154,8 +154,10 @@ spec fn Line.padded(self, row: [Slot], spacing: Spacing) -> [u8] {
 
   last = @last_with_text(@split.cuts.size)
   ending = ending_of(@source.bytes)
-  if not @has_text(last) { return @source.bytes[..@text_start(0)] + ending }
-  @padded_up_to(last, row, spacing) + @source.bytes[@text_start(last)..@cell_end(last)] + ending
+  if not @has_text(last) { return @source.bytes[..@cell_text_start(0)] + ending }
+  @padded_up_to(last, row, spacing)
+    + @source.bytes[@cell_text_start(last)..@cell_end(last)]
+    + ending
 }
 
 // The last column up to `column` whose cell has text, or 0 if there's none.
@@ -180,11 +182,11 @@ spec fn Line.padded_up_to(self, column: Int, row: [Slot], spacing: Spacing) -> [
 spec fn Line.padded_before(self, column: Int, row: [Slot], spacing: Spacing) -> [u8] {
   require 0 <= column <= @split.cuts.size <= row.size
 
-  if column == 0 { return @source.bytes[..@text_start(0)] }
+  if column == 0 { return @source.bytes[..@cell_text_start(0)] }
   slot = row[column - 1]
   @padded_before(column - 1, row, spacing)
     + repeated_byte(' ', slot.indent(spacing))
-    + @source.bytes[@text_start(column - 1)..@split.cuts[column - 1].start]
+    + @source.bytes[@cell_text_start(column - 1)..@split.cuts[column - 1].start]
     + repeated_byte(' ', slot.column_width(spacing) - slot.indent(spacing) - slot.width)
 }
 

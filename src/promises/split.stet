@@ -1,9 +1,10 @@
 // What's promised of splitting: a theorem about strings, and then the terms that it and the claims
-// of `find_cuts` use. Those include the rules for where a line splits, which share no code with it.
+// of `split_line` use. Those include the rules for where a line splits, which share no code with
+// it.
 
 part of split
 
-// Unless a marker is final, the strings that `find_cuts` keeps are the ones that the quotes alone
+// Unless a marker is final, the strings that `split_line` keeps are the ones that the quotes alone
 // would give.
 pub proof fn markers_hide_no_string(
   line: [u8],
@@ -115,11 +116,12 @@ spec fn is_in_string_from(
 
 // Whether these are exactly the cuts, and the end of the last cell, that the rules below give.
 pub spec fn follows_rules(line: [u8], syntax: Syntax, cuts: [Cut], end: Int) -> Bool {
-  SpecSplit { cuts: as_specs(cuts), end } == all_cuts(line, syntax)
+  SpecSplit { cuts: as_specs(cuts), end } == split_by_rules(line, syntax)
 }
 
-spec fn all_cuts(line: [u8], syntax: Syntax) -> SpecSplit {
-  cuts_from(line, syntax, start_of_text(line), [], :normal, 0)
+// A line's cuts, and where its last cell ends.
+spec fn split_by_rules(line: [u8], syntax: Syntax) -> SpecSplit {
+  split_from(line, syntax, start_of_text(line), [], :normal, 0)
 }
 
 // A line's text starts after any byte-order mark.
@@ -135,9 +137,9 @@ spec fn as_specs(cuts: [Cut]) -> [SpecCut] {
   cuts.map(cut => SpecCut { start: cut.start, end: cut.end, stop: cut.stop })
 }
 
-// A line's cuts, given those that were made before `at`. `mode` says what still counts, and no
-// marker does before `marker_end`, where the latest one ends.
-spec fn cuts_from(
+// How a line splits, given the cuts that were made before `at`. `mode` says what still counts, and
+// no marker does before `marker_end`, where the latest one ends.
+spec fn split_from(
   line: [u8],
   syntax: Syntax,
   at: Int,
@@ -151,21 +153,21 @@ spec fn cuts_from(
   if at >= line.size { return SpecSplit { cuts: made, end: line.size } }
   if line[at] == '\t' {
     cut = SpecCut { start: at, end: at + 1, stop: Stop.tab() }
-    return cuts_from(line, syntax, at + 1, made + [cut], mode, marker_end)
+    return split_from(line, syntax, at + 1, made + [cut], mode, marker_end)
   }
 
   if mode is not :after_final_marker and any quote in syntax.quotes { quote == line[at] } {
     end = end_of_string(line, line[at], at + 1)
-      else return cuts_from(line, syntax, at + 1, made, :after_unclosed_quote, marker_end)
-    return cuts_from(line, syntax, end, made, mode, marker_end)
+      else return split_from(line, syntax, at + 1, made, :after_unclosed_quote, marker_end)
+    return split_from(line, syntax, end, made, mode, marker_end)
   }
 
   if mode is not :normal or at < marker_end {
-    return cuts_from(line, syntax, at + 1, made, mode, marker_end)
+    return split_from(line, syntax, at + 1, made, mode, marker_end)
   }
 
   index = chosen_marker(line, at, syntax.markers, syntax.quotes)
-    else return cuts_from(line, syntax, at + 1, made, mode, marker_end)
+    else return split_from(line, syntax, at + 1, made, mode, marker_end)
   marker = syntax.markers[index]
   new_mode: Mode = if marker.is_final { :after_final_marker } else { :normal }
   new_end = at + marker.text.size
@@ -176,7 +178,7 @@ spec fn cuts_from(
       cell_start = made.last()?.end else start_of_text(line)
       if start > cell_start {
         cut = SpecCut { start, end: at, stop }
-        return cuts_from(line, syntax, at + 1, made + [cut], new_mode, new_end)
+        return split_from(line, syntax, at + 1, made + [cut], new_mode, new_end)
       }
     }
     :after => {
@@ -191,11 +193,11 @@ spec fn cuts_from(
         SpecCut { start: new_end, end, stop }
       }
 
-      return cuts_from(line, syntax, cut.end, made + [cut], new_mode, new_end)
+      return split_from(line, syntax, cut.end, made + [cut], new_mode, new_end)
     }
   }
 
-  cuts_from(line, syntax, at + 1, made, new_mode, new_end)
+  split_from(line, syntax, at + 1, made, new_mode, new_end)
 }
 
 // Of the markers that apply, the longest is chosen, and of those the first that's listed.

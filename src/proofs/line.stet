@@ -6,7 +6,7 @@ spec fn Line.mark_size(self, column: Int) -> Int {
   require 0 <= column <= @split.cuts.size
   claim 0 <= result <= @cell(column).size
 
-  @text_start(column) - @cell_start(column)
+  @cell_text_start(column) - @cell_start(column)
 }
 
 proof fn padded_has_cell(stored: Line, row: [Slot], spacing: Spacing, column: Int) {

@@ -3,8 +3,8 @@
 
 part of split
 
-// A cut at a tab or a marker never falls inside a character.
-pub proof fn cut_keeps_characters(line: [u8], cut: Cut, markers: [Marker]) {
+// A cut at a tab or a marker never falls between the bytes of a code point.
+pub proof fn cut_keeps_code_points(line: [u8], cut: Cut, markers: [Marker]) {
   require is_utf8(line) and is_at_tab_or_marker(line, cut, markers)
   claim line.is_boundary(cut.start) and line.is_boundary(cut.end)
 
@@ -56,7 +56,7 @@ spec fn is_sound_split(line: [u8], syntax: Syntax, cuts: [Cut], end: Int) -> Boo
         and not is_in_string(line, syntax, end)))
 }
 
-// This is why `find_cuts` only has to follow the rules to meet its other claims.
+// This is why `split_line` only has to follow the rules to meet its other claims.
 proof fn rules_do_no_harm(line: [u8], syntax: Syntax, cuts: [Cut], end: Int) {
   require line.size <= Size.max_items() and follows_rules(line, syntax, cuts, end)
   claim is_sound_split(line, syntax, cuts, end)
@@ -64,7 +64,7 @@ proof fn rules_do_no_harm(line: [u8], syntax: Syntax, cuts: [Cut], end: Int) {
   no_harm_from(line, syntax, start_of_text(line), [], :normal, 0, cuts, end)
 }
 
-// It has a case for each of those in `cuts_from`.
+// It has a case for each of those in `split_from`.
 proof fn no_harm_from(
   line: [u8],
   syntax: Syntax,
@@ -76,7 +76,7 @@ proof fn no_harm_from(
   end: Int,
 ) {
   require line.size <= Size.max_items() and are_sound_up_to(line, syntax, made, at)
-  require cuts_from(line, syntax, at, as_specs(made), mode, marker_end)
+  require split_from(line, syntax, at, as_specs(made), mode, marker_end)
     == SpecSplit { cuts: as_specs(cuts), end }
 
   // `at` isn't inside a closed string, and none that's still to come has been passed over.
@@ -209,13 +209,13 @@ proof fn skipping_misses_nothing(
 spec fn Scan.is_on_course(self, line: [u8], syntax: Syntax) -> Bool {
   made = as_specs(@cuts)
   if @end != line.size {
-    return @at == line.size and SpecSplit { cuts: made, end: @end } == all_cuts(line, syntax)
+    return @at == line.size and SpecSplit { cuts: made, end: @end } == split_by_rules(line, syntax)
   }
 
   @cell_start == (@cuts.last()?.end else start_of_text(line))
     and (@mode is not :normal or @unclosed_quotes.is_empty())
     and (every quote in @unclosed_quotes { never_closes(line, quote, @at) })
-    and cuts_from(line, syntax, @at, made, @mode, @marker_end) == all_cuts(line, syntax)
+    and split_from(line, syntax, @at, made, @mode, @marker_end) == split_by_rules(line, syntax)
 }
 
 // Whether no string that this quote opens at `at` or later is closed.
