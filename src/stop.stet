@@ -1,5 +1,7 @@
 // Says what ends a cell. Splitting finds that out, and it decides which lines share a column.
 
+part promises/stop
+
 // A tab, one of the markers, or the end of the line. Every cut holds one, so it's kept to a word.
 // A variant takes a byte more, which makes a large layout about 5% slower.
 pub type Stop { code: Int }
