@@ -269,14 +269,18 @@ fn update_upward(edit rows: TreeList<List<Slot>>, new: Span, spacing: Spacing) -
     // The pass leaves each row's cells alone, and its records of what's above.
     invariant every i in 0..before.size { same_except(rows.items()[i], before[i], :below) }
 
-    // The rows passed so far are up to date, and `moved_start` is the first that moved.
+    // The rows passed so far are up to date.
     invariant is_settled(rows.items(), at, before.size, :below)
+
+    // `moved_start` is the first of them that moved.
     invariant every i in at..min(new.start, moved_start + 1) {
       same_positions(rows.items()[i], before[i], spacing) == (i < moved_start)
     }
 
-    // Each row is updated once, and the pass only goes on while it's in a touched run.
+    // Each row is updated once.
     invariant update_row.calls.size == new.end - at
+
+    // The pass only goes on while it's in a touched run.
     invariant at >= new.start or may_change(before, new.start - 1, at, :below)
 
     effect = update_row(edit rows, at, :below, spacing)

@@ -27,6 +27,7 @@ fn Line.new(source: Str, syntax: Syntax) -> Line {
   prove every cut in found.cuts {
     content.bytes.is_boundary(cut.start) and content.bytes.is_boundary(cut.end)
   } by {
+    // Every cut is at a tab or a marker.
     split.cut_keeps_code_points(content.bytes, cut, syntax.markers)
   }
 
@@ -108,8 +109,6 @@ fn Line.measured<E>(
   var row = List<Slot>()
   row.reserve_exact(slot_count)
   for column in 0..slot_count {
-    invariant row.size == column
-
     Piece { start, end, stop } = @piece(column)
     aligned = alignment_of(alignments, column)
     row.push(measured_cell(@source[start..end], stop, aligned, line, measure))

@@ -89,7 +89,7 @@ proof fn no_harm_from(
   claim is_sound_split(line, syntax, cuts, end)
 
   if at >= line.size {
-    prove made == cuts
+    prove made == cuts  // The rules make no more.
   } else if line[at] == '\t' {
     cut = Cut { start: at, end: at + 1, stop: Stop.tab() }
     no_harm_from(line, syntax, at + 1, made + [cut], mode, marker_end, cuts, end)
@@ -109,7 +109,6 @@ proof fn no_harm_from(
       if start > (made.last()?.end else start_of_text(line)) {
         cut = Cut { start, end: at, stop: Stop.marker(index) }
         padding_is_outside_strings(line, syntax, start, at)
-        prove is_harmless(line, syntax, cut)
         no_harm_from(line, syntax, at + 1, made + [cut], new_mode, new_end, cuts, end)
       } else {
         no_harm_from(line, syntax, at + 1, made, new_mode, new_end, cuts, end)
@@ -135,7 +134,6 @@ proof fn no_harm_from(
         }
 
         padding_is_outside_strings(line, syntax, cut.start, cut.end)
-        prove is_harmless(line, syntax, cut)
         no_harm_from(line, syntax, cut.end, made + [cut], new_mode, new_end, cuts, end)
       }
     }
