@@ -184,43 +184,34 @@ fn add_padded(edit output: Text, stored: Line, row: [Slot], spacing: Spacing) {
   claim without_blanks(output.bytes) == before + without_blanks(source)
 
   // A byte-order mark stays first on its line, before any spaces.
-  mark_size = split.byte_order_mark_size(stored.source)
-  if mark_size > 0 { output.add(stored.source[..mark_size]) }
+  var start = split.byte_order_mark_size(stored.source)
+  if start > 0 { output.add(stored.source[..start]) }
   last = stored.find_last_text()
   for column in 0..last {
+    invariant start == stored.cell_text_start(column)
     invariant output.bytes == (old output).bytes + stored.padded_before(column, row, spacing)
-    invariant without_blanks(output.bytes)
-      == before + without_blanks(source[..stored.cell_text_start(column)])
+    invariant without_blanks(output.bytes) == before + without_blanks(source[..start])
 
-    Piece { start, end, .. } = stored.piece(column)
+    end = stored.piece(column).end
+    next_start = stored.piece(column + 1).start
     slot = row[column]
     indent = slot.indent(spacing)
     add_spaces(edit output, indent)
-    output.add(stored.source[max(start, mark_size)..end])
+    output.add(stored.source[start..end])
     add_spaces(edit output, slot.column_width(spacing) - indent - slot.width)
-    proof padding_is_blank(
-      source,
-      stored.cell_text_start(column),
-      stored.cell_end(column),
-      stored.cell_text_start(column + 1),
-    )
+    proof padding_is_blank(source, start, end, next_start)
+    start = next_start
   }
 
   // No padding follows the last text.
-  Piece { start, end, .. } = stored.piece(last)
-  text = stored.source[max(start, mark_size)..end]
-  if not text.is_empty() {
+  end = stored.piece(last).end
+  if start < end {
     add_spaces(edit output, indent_at(row, last, spacing))
-    output.add(text)
+    output.add(stored.source[start..end])
   }
 
   proof rest_is_padding(stored, last)
-  proof padding_is_blank(
-    source,
-    stored.cell_text_start(last),
-    stored.cell_end(last),
-    content_of(source).size,
-  )
+  proof padding_is_blank(source, start, end, content_of(source).size)
   if stored.source.ends_with("\r") { output.push('\r') }
 }
 
@@ -237,5 +228,10 @@ fn add_spaces(edit output: Text, count: Int) {
   claim output.bytes == (old output).bytes + repeated_byte(' ', count)
   claim without_blanks(output.bytes) == without_blanks((old output).bytes)
 
-  for _ in 0..count { output.push(' ') }
+  // Most counts are tiny, and a `for` is slower for those, since it's vectorized.
+  var left = count
+  while left > 0 {
+    output.push(' ')
+    left -= 1
+  }
 }
